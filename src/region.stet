@@ -1,0 +1,221 @@
+// The memory that an allocator manages. Every access is checked and counted.
+//
+// Students can call the pub methods. The internal ones are the grader's side.
+
+must only panic explicitly
+
+import hint
+import ./address_set { AddressSet }
+
+// Space is counted in whole pages, as an operating system would count it.
+pub const page_size = 4096
+
+// A smaller region holds too few blocks to show a technique. In the largest, an address or a size
+// still fits in a 32-bit word, with room for flags.
+pub type RegionSize = Int where 1 << 16 <= it <= 1 << 30
+
+// The number of bytes in one access.
+pub type Width = Int where 1 <= it <= 8
+
+pub data Access { is_write: Bool, address: Int, width: Width }
+
+// Why the region refused an access.
+pub type Misstep = outside(Access) | on_live_block(Access) | too_many_accesses
+
+// The failure of a refused access. An allocator should just pass it on. The region keeps the
+// reason, so catching this hides nothing, and its private field keeps anyone else from making one.
+pub type Stopped { is_refused: Bool = true }
+
+Stopped is Shown {
+  fn text(self) -> LogLine { "the grader refused an access to the region" }
+}
+
+// It's unique so that an allocator can't work on a copy, or put one back to undo the counts.
+pub unique type Region {
+  pub readonly size: RegionSize,
+  bytes: List<u8>,
+  live: AddressSet,
+  is_page_used: List<Bool>,
+  internal readonly accesses: Int = 0,
+  internal readonly bytes_touched: Int = 0,
+  accesses_left: Int = 0,
+  internal readonly misstep: Misstep? = none,
+} where bytes.size == size and live.limit == size and is_page_used.size == size / page_size + 1
+  claim every pub method except [allow_accesses, occupy, vacate] {
+    // Nothing that an allocator can call changes a live byte, or which bytes are live.
+    @size == old @size and every address in 0..@size {
+      @is_live(address) == (old self).is_live(address)
+        and (not @is_live(address) or @bytes[address] == old @bytes[address])
+    }
+  }
+
+  claim every pub method {
+    // The first misstep is never forgotten or replaced, and the counts never go down.
+    (old @misstep is none or @misstep == old @misstep)
+      and @accesses >= old @accesses
+      and @bytes_touched >= old @bytes_touched
+  }
+
+// Numbers are little-endian, and their addresses needn't be aligned.
+
+pub fn Region.load8(edit self, address: Int) -> u8 fails Stopped uses nothing {
+  @admit(false, address, 1)
+  @bytes[address]
+}
+
+pub fn Region.load16(edit self, address: Int) -> u16 fails Stopped uses nothing {
+  @admit(false, address, 2)
+  @bytes.load_le16(address)
+}
+
+pub fn Region.load32(edit self, address: Int) -> u32 fails Stopped uses nothing {
+  @admit(false, address, 4)
+  @bytes.load_le32(address)
+}
+
+pub fn Region.load64(edit self, address: Int) -> u64 fails Stopped uses nothing {
+  @admit(false, address, 8)
+  @bytes.load_le64(address)
+}
+
+pub fn Region.store8(edit self, address: Int, value: u8) fails Stopped uses nothing {
+  @admit(true, address, 1)
+  @bytes[address] = value
+}
+
+pub fn Region.store16(edit self, address: Int, value: u16) fails Stopped uses nothing {
+  @admit(true, address, 2)
+  @bytes.store_le16(address, value)
+}
+
+pub fn Region.store32(edit self, address: Int, value: u32) fails Stopped uses nothing {
+  @admit(true, address, 4)
+  @bytes.store_le32(address, value)
+}
+
+pub fn Region.store64(edit self, address: Int, value: u64) fails Stopped uses nothing {
+  @admit(true, address, 8)
+  @bytes.store_le64(address, value)
+}
+
+// Counts an access, or refuses it.
+inline fn Region.admit(edit self, is_write: Bool, address: Int, width: Width) fails Stopped {
+  claim succeeds
+    == (old @misstep is none
+      and old @accesses_left > 0
+      and 0 <= address
+      and address + width <= @size
+      and not (is_write and any byte in address..address + width { (old self).is_live(byte) }))
+  claim fails == (@misstep is not none)
+  claim if succeeds {
+    @accesses == old @accesses + 1 and @bytes_touched == old @bytes_touched + width
+  }
+
+  if @misstep is not none { fail Stopped {} }
+  if not @holds(address, width) { @refuse(:outside(Access { is_write, address, width })) }
+  if is_write and @live.has_any(address, address + width) {
+    @refuse(:on_live_block(Access { is_write, address, width }))
+  }
+
+  if @accesses_left <= 0 { @refuse(:too_many_accesses) }
+
+  @accesses_left -= 1
+  @accesses += 1
+  @bytes_touched = @bytes_touched.checked_add(width) else panic("no run lasts for 2^60 accesses")
+  if is_write {
+    @is_page_used[address / page_size] = true
+    @is_page_used[(address + width - 1) / page_size] = true
+  }
+}
+
+fn Region.refuse(edit self, misstep: Misstep) -> never fails Stopped {
+  hint.cold_path()
+  @misstep = misstep
+  fail Stopped {}
+}
+
+// Returns a region of zeros, which allows no accesses yet.
+internal fn Region.new(size: RegionSize) -> Region {
+  claim result.size == size and result.misstep is none
+  claim every address in 0..size { not result.is_live(address) }
+
+  Region {
+    size,
+    bytes: List.filled(size, u8(0)),
+    live: AddressSet.new(size),
+    is_page_used: List.filled(size / page_size + 1, false),
+  }
+}
+
+// Sets how many accesses the allocator's next call may make.
+internal fn Region.allow_accesses(edit self, count: Size) { @accesses_left = count }
+
+internal fn Region.holds(self, address: Int, size: Size) -> Bool { 0 <= address <= @size - size }
+
+internal fn Region.is_live(self, address: Int) -> Bool {
+  require 0 <= address < @size
+
+  @live.has(address)
+}
+
+internal fn Region.has_live_byte(self, address: Size, size: Size) -> Bool {
+  require size > 0, address + size <= @size
+  claim result == any byte in address..address + size { @is_live(byte) }
+
+  @live.has_any(address, address + size)
+}
+
+// Makes a block live, and fills it by repeating the pattern.
+internal fn Region.occupy(edit self, address: Size, size: Size, pattern: u64) {
+  require size > 0, address + size <= @size
+  claim @size == old @size
+  claim every byte in 0..@size {
+    @is_live(byte) == (address <= byte < address + size or (old self).is_live(byte))
+  }
+
+  @live.assign(address, address + size, true)
+  for page in address / page_size..=(address + size - 1) / page_size { @is_page_used[page] = true }
+  write_pattern(edit @bytes[address..address + size], pattern)
+}
+
+// Gives a block's bytes back to the allocator.
+internal fn Region.vacate(edit self, address: Size, size: Size) {
+  require size > 0, address + size <= @size
+  claim @size == old @size
+  claim every byte in 0..@size {
+    @is_live(byte) == (not (address <= byte < address + size) and (old self).is_live(byte))
+  }
+
+  @live.assign(address, address + size, false)
+}
+
+internal fn Region.has_pattern(self, address: Size, size: Size, pattern: u64) -> Bool {
+  require address + size <= @size
+
+  matches_pattern(@bytes[address..address + size], pattern)
+}
+
+// The size of all the pages that have ever held a block or been written to. Unlike a high-water
+// mark, it's the same whichever end of the region an allocator starts from.
+internal fn Region.footprint(self) -> Int { @is_page_used.count(is_used => is_used) * page_size }
+
+simd fn write_pattern(edit block: [u8], pattern: u64) {
+  if block.size < 8 {
+    for at in 0..block.size { block[at] = pattern.le_bytes()[at] }
+    return
+  }
+
+  for word in 0..block.size / 8 { block.store_le64(word * 8, pattern) }
+  block.store_le64(block.size - 8, last_word(block.size, pattern))
+}
+
+simd fn matches_pattern(block: [u8], pattern: u64) -> Bool {
+  if block.size < 8 { return block == pattern.le_bytes()[..block.size] }
+
+  var difference = block.load_le64(block.size - 8) ^ last_word(block.size, pattern)
+  for word in 0..block.size / 8 { difference |= block.load_le64(word * 8) ^ pattern }
+  difference == 0
+}
+
+// What a block's last eight bytes hold. One overlapping word is quicker than a loop over the tail.
+fn last_word(size: Size, pattern: u64) -> u64 { pattern.rotate_right(size % 8 * 8) }

@@ -1,0 +1,113 @@
+const size = 1 << 16
+const pattern: u64 = 0x0807_0605_0403_0201
+
+fn open_region() -> Region {
+  var region = Region.new(size)
+  region.allow_accesses(100)
+  region
+}
+
+fn store(edit region: Region, address: Int, width: Int) {
+  match width {
+    1 => region.store8(address, 0)
+    2 => region.store16(address, 0)
+    4 => region.store32(address, 0)
+    else => region.store64(address, 0)
+  }
+}
+
+fn load(edit region: Region, address: Int, width: Int) -> u64 {
+  match width {
+    1 => region.load8(address)
+    2 => region.load16(address)
+    4 => region.load32(address)
+    else => region.load64(address)
+  }
+}
+
+test "numbers read back in little-endian order, at any address" {
+  var region = open_region()
+  region.store64(3, pattern)
+  region.store32(11, 0x0c0b_0a09)
+  region.store16(15, 0x0e0d)
+  region.store8(17, 0x0f)
+  expect region.load8(2) == 0 and region.load16(3) == 0x0201 and region.load32(5) == 0x0605_0403
+  expect region.load64(10) == 0x0f0e_0d0c_0b0a_0908
+}
+
+test "each access is counted, with its bytes" {
+  width = each(1, 2, 4, 8)
+  var region = open_region()
+  store(edit region, 0, width)
+  _ = load(edit region, size - width, width)
+  expect region.accesses == 2 and region.bytes_touched == 2 * width
+}
+
+test "an access outside the region is refused" {
+  width = each(1, 2, 4, 8)
+  address = each(Int.min_value(), -1, size - width + 1, Int.max_value())
+  var reader = open_region(), writer = open_region()
+  expect load(edit reader, address, width) fails Stopped { .. }
+  expect store(edit writer, address, width) fails Stopped { .. }
+  expect reader.misstep == :outside(Access { is_write: false, address, width })
+  expect writer.misstep == :outside(Access { is_write: true, address, width })
+}
+
+test "a write is refused just when it reaches a live byte, and a read never is" {
+  width = each(1, 2, 4, 8)
+  address = each(50..72)
+  var region = open_region()
+  region.occupy(60, 10, pattern)
+  expect load(edit region, address, width) succeeds
+
+  store(edit region, address, width) catch _ {}
+  expect (region.misstep is some(:on_live_block(_))) == (address < 70 and address + width > 60)
+  expect region.has_pattern(60, 10, pattern)
+}
+
+test "a vacated block can be written to again" {
+  var region = open_region()
+  region.occupy(60, 10, pattern)
+  region.vacate(60, 10)
+  expect region.store64(61, 0) succeeds
+}
+
+test "the first misstep is kept, and stops all later accesses" {
+  var region = open_region()
+  expect region.load8(-1) fails Stopped { .. }
+  region.allow_accesses(100)
+  expect region.load8(0) fails Stopped { .. }
+  expect region.store8(size, 0) fails Stopped { .. }
+  expect region.misstep == :outside(Access { is_write: false, address: -1, width: 1 })
+}
+
+test "a call gets just the accesses that it was allowed" {
+  var region = open_region()
+  for _ in 0..100 { _ = region.load8(0) }
+  expect region.load8(0) fails Stopped { .. }
+  expect region.misstep == :too_many_accesses
+}
+
+test "the footprint has the pages that were written to or held a block" {
+  var region = open_region()
+  _ = region.load64(0)
+  expect region.footprint() == 0
+  region.store16(page_size - 1, 1)
+  expect region.footprint() == 2 * page_size
+  region.occupy(size - 2 * page_size - 1, 2 * page_size + 1, pattern)
+  region.vacate(size - 2 * page_size - 1, 2 * page_size + 1)
+  expect region.footprint() == 5 * page_size
+}
+
+test "a pattern repeats through its block, and a change to any byte is noticed" {
+  block_size = each(1..42)
+  var block = List.filled(block_size, u8(0))
+  write_pattern(edit block, pattern)
+  expect block == List.filled_by(block_size, at => u8(at % 8 + 1))
+  expect matches_pattern(block, pattern)
+  for at in 0..block_size {
+    block[at] ^= 0x80
+    expect not matches_pattern(block, pattern)
+    block[at] ^= 0x80
+  }
+}
