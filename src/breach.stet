@@ -1,0 +1,51 @@
+// The promises that an allocator can break, and how each is explained to its author.
+
+import ./region { Access }
+import ./submission { Block, Call }
+
+// An Int here is the address that allocate returned, and a Block is the live one that was hit.
+pub type Violation =
+  | block_outside(Int)
+  | misaligned(Int)
+  | overlap(Int, Block)
+  | damage(Access, Block)
+  | access_outside(Access)
+  | too_many_accesses(Size)
+
+// The name of the promise that was broken.
+pub fn Violation.promise(self) -> Str uses nothing {
+  match self {
+    :block_outside(_) => "Blocks lie inside the region"
+    :misaligned(_) => "Blocks are aligned as requested"
+    :overlap(_, _) => "Live blocks never overlap"
+    :damage(_, _) => "Live blocks are left alone"
+    :access_outside(_) => "Accesses stay inside the region"
+    :too_many_accesses(_) => "Every call returns"
+  }
+}
+
+Violation is Shown {
+  fn text(self) -> Text {
+    match self {
+      :block_outside(address) => "returned {address}, where the block doesn't fit in the region"
+      :misaligned(address) => "returned {address}, which isn't a multiple of the alignment"
+      :overlap(address, block) => "returned {address}, which overlaps {block}"
+      :damage(access, block) => "{describe(access)}, damaging {block}"
+      :access_outside(access) => "{describe(access)}, which isn't all inside the region"
+      :too_many_accesses(limit) => "was still running after {limit} accesses"
+        + " (max_accesses_per_call). Does one of its lists lead back to itself?"
+    }
+  }
+}
+
+fn describe(access: Access) -> Text {
+  verb = if access.is_write { "wrote" } else { "read" }
+  "{verb} {access.width.with_noun("byte", "bytes")} at {access.address}"
+}
+
+// A violation, and the call that made it. Calls are numbered from set_up, which is 0.
+pub data Breach { call_number: Int, call: Call, violation: Violation }
+
+Breach is Shown {
+  fn text(self) -> Text { "Call {@call_number}, {@call}, {@violation}" }
+}

@@ -1,0 +1,201 @@
+import ./region { Access, Stopped }
+
+const region_size = 1 << 16
+
+// What a scripted allocator does in one call: an optional access, and then its answer.
+data Move { access: Access? = none, hides_failure: Bool = false, answer: Int? = none }
+
+fn play(edit region: Region, move: Move) -> Int? {
+  if move.access is some(access) {
+    touch(edit region, access) catch e {
+      if not move.hides_failure { fail e }
+    }
+  }
+
+  move.answer
+}
+
+fn touch(edit region: Region, access: Access) {
+  match (access.is_write, access.width) {
+    (true, 1) => region.store8(access.address, 0)
+    (true, _) => region.store64(access.address, 0)
+    (false, 1) => _ = region.load8(access.address)
+    (false, _) => _ = region.load64(access.address)
+  }
+}
+
+fn scripted_set_up(edit region: Region, move: Move) { _ = play(edit region, move) }
+
+fn scripted_allocate(edit region: Region, _size: Int, _alignment: Int, move: Move) -> Int? {
+  play(edit region, move)
+}
+
+fn scripted_free(edit region: Region, _address: Int, move: Move) { _ = play(edit region, move) }
+
+fn scripted(move: Move) -> Submission {
+  Submission {
+    set_up: scripted_set_up(_, move),
+    allocate: scripted_allocate(_, _, _, move),
+    free: scripted_free(_, _, move),
+  }
+}
+
+fn new_referee() -> Referee { Referee.start(scripted(Move {}), region_size, 100) }
+
+fn Referee.place(edit self, slot: Size, address: Int, size: Size, alignment: Size = 1) -> Block? {
+  @submission = scripted(Move { answer: address })
+  @allocate(slot, Request { size, alignment })
+}
+
+fn write_at(address: Int) -> Access { Access { is_write: true, address, width: 8 } }
+
+test "blocks may touch each other and both ends of the region" {
+  var referee = new_referee()
+  expect referee.place(0, 0, 100) succeeds
+  expect referee.place(1, 101, region_size - 101) succeeds
+  expect referee.place(2, 100, 1) == Block { address: 100, size: 1, call_number: 3 }
+  expect referee.finish().peak_live_bytes == region_size
+}
+
+test "a block outside the region is a breach" {
+  address = each(Int.min_value(), -1, region_size - 7, Int.max_value())
+  var referee = new_referee()
+  expect referee.place(0, address, 8) fails Breach { violation: :block_outside(_), .. }
+}
+
+test "an overlap names the lowest block that it hits" {
+  var referee = new_referee()
+  _ = referee.place(0, 300, 10)
+  _ = referee.place(1, 200, 10)
+  message = {
+    _ = referee.place(2, 0, 1000, 8)
+    ""
+  } catch breach {
+    "{breach}"
+  }
+
+  expect message
+    == "Call 3, allocate(size 1000, alignment 8), returned 0, which overlaps the block"
+      + " at 200..210 from call 2"
+}
+
+test "damage is a breach even if the allocator catches the failure" {
+  var referee = new_referee()
+  _ = referee.place(0, 200, 10)
+  _ = referee.place(1, 210, 10)
+  referee.submission = scripted(Move { access: write_at(203), hides_failure: each(false, true) })
+  message = {
+    referee.free(0)
+    ""
+  } catch breach {
+    "{breach}"
+  }
+
+  expect message
+    == "Call 3, free(200), wrote 8 bytes at 203, damaging the block at 210..220 from call 2"
+}
+
+test "set_up is checked too" {
+  expect Referee.start(scripted(Move { access: write_at(-8) }), region_size, 100) fails Breach {
+    call_number: 0,
+    call: :set_up,
+    violation: :access_outside(_),
+  }
+}
+
+fn peek(edit region: Region, _size: Int, _alignment: Int) -> Int? { Int(region.load8(5)) * 8 }
+
+test "a returned block is filled with its pattern" {
+  var referee = new_referee()
+  _ = referee.place(0, 0, 8)
+  referee.submission.allocate = peek
+  expect referee.allocate(1, Request { size: 1, alignment: 1 })?.address == 0x79 * 8
+}
+
+// A small world, with addresses on both sides of the region's start, so that things often collide.
+type Spot = Int where -4 <= it < 140
+type Slot = Int where 0 <= it < 4
+type SmallSize = Int where 1 <= it <= 70
+type Shift = Int where 0 <= it <= 2
+data Touch { is_write: Bool, at: Spot, is_wide: Bool, hides_failure: Bool }
+data Step { slot: Slot, size: SmallSize, shift: Shift, touch: Touch?, answer: Spot? }
+
+// The rules, written plainly over a list of live blocks.
+fn model_violation(live: [Block], access: Access?, request: Request, answer: Int?) -> Violation? {
+  if access is some(made) {
+    if made.address < 0 { return :access_outside(made) }
+    if made.is_write and model_owner(live, made.address, made.width) is some(block) {
+      return :damage(made, block)
+    }
+  }
+
+  address = try answer
+  if address < 0 { return :block_outside(address) }
+  if address % request.alignment != 0 { return :misaligned(address) }
+  :overlap(address, try model_owner(live, address, request.size))
+}
+
+fn model_owner(live: [Block], address: Int, size: Int) -> Block? {
+  for byte in address..address + size {
+    for block in live {
+      if block.address <= byte < block.address + block.size { return block }
+    }
+  }
+
+  none
+}
+
+test "it agrees with a plain list of blocks on the first breach and the counts" (
+  steps: List<Step>,
+) {
+  var referee = new_referee(), live = Map<Int, Block>(), counts = Counts {}
+  for index, step in steps {
+    access = step.touch.map(made => Access {
+      is_write: made.is_write,
+      address: made.at,
+      width: if made.is_wide { 8 } else { 1 },
+    })
+
+    request = Request { size: step.size, alignment: 1 << step.shift }
+    freed = live.swap_remove(step.slot)
+    answer: Int? = if freed is none and step.answer is some(spot) { spot } else { none }
+    call: Call = if freed is some(block) { :free(block) } else { :allocate(request) }
+    expected = model_violation(live.values(), access, request, answer)
+
+    hides_failure = step.touch?.hides_failure else false
+    referee.submission = scripted(Move { access, hides_failure, answer })
+    {
+      if freed is none { _ = referee.allocate(step.slot, request) } else { referee.free(step.slot) }
+    } catch breach {
+      expect breach.call_number == index + 1
+        and breach.call == call
+        and breach.violation == expected
+      return
+    }
+
+    expect expected is none
+    if freed is none {
+      counts.requests += 1
+      counts.requested_bytes += step.size
+    }
+
+    if answer is some(address) {
+      live[step.slot] = Block { address, size: step.size, call_number: index + 1 }
+      counts.served += 1
+      counts.served_bytes += step.size
+      counts.footprint = 4096
+    }
+
+    if access is some(made) {
+      counts.accesses += 1
+      counts.bytes_touched += made.width
+      if made.is_write { counts.footprint = 4096 }
+    }
+
+    counts.peak_live_bytes =
+      max(counts.peak_live_bytes, live.values().sum(block => Int(block.size)))
+  }
+
+  referee.submission = scripted(Move {})
+  expect referee.finish() == counts
+}

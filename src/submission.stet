@@ -1,0 +1,45 @@
+// What a student hands in, and the calls that the grader makes to it.
+
+import ./region { Region, Stopped }
+
+// An allocator is three named functions. They can't reach files or the clock, or keep anything
+// between calls except in the region, so all of their bookkeeping is seen and counted.
+pub data Submission {
+  // Called once on a new region, which holds zeros.
+  set_up: fn(edit Region) fails Stopped,
+
+  // Takes a size of at least 1 and an alignment that's a power of two. Returns the address of a
+  // block, or none to refuse.
+  allocate: fn(edit Region, Int, Int) -> Int? fails Stopped,
+
+  // Takes the address of a live block, whose bytes are then the allocator's again.
+  free: fn(edit Region, Int) fails Stopped,
+}
+
+pub data Request { size: Size, alignment: Size } where size > 0 and alignment.is_power_of_two()
+
+// A block that an allocator returned, and the number of the call that returned it.
+pub data Block { address: Size, size: Size, call_number: Int } where size > 0
+
+pub fn Block.end(self) -> Int uses nothing { @address + @size }
+
+// Whether the block has any of the bytes in start..end.
+pub fn Block.overlaps(self, start: Int, end: Int) -> Bool uses nothing {
+  @address < end and start < @end()
+}
+
+Block is Shown {
+  fn text(self) -> Text { "the block at {@address}..{@end()} from call {@call_number}" }
+}
+
+pub type Call = set_up | allocate(Request) | free(Block)
+
+Call is Shown {
+  fn text(self) -> Text {
+    match self {
+      :set_up => "set_up()"
+      :allocate(request) => "allocate(size {request.size}, alignment {request.alignment})"
+      :free(block) => "free({block.address})"
+    }
+  }
+}
