@@ -85,6 +85,20 @@ pub fn Referee.free(edit self, slot: Size) {
   _ = @make_call(:free(block))
 }
 
+// A live block, and the slot that holds it.
+pub data Held { slot: Size, block: Block }
+
+// Returns the live blocks in the order of their addresses.
+pub fn Referee.layout(self) -> List<Held> {
+  var layout = List<Held>()
+  for slot, held in @slots {
+    if held is some(block) { layout.push(Held { slot, block }) }
+  }
+
+  layout.sort_by_int(held => held.block.address)
+  layout
+}
+
 // Frees all the blocks that are left, and returns the run's counts.
 pub fn Referee.finish(edit self) -> Counts {
   for slot in 0..@slots.size { @free(slot) }
@@ -152,8 +166,9 @@ fn Referee.explain_misstep(self, misstep: Misstep) -> Violation {
 }
 
 fn Referee.lowest_block_in(self, address: Int, size: Size) -> Block {
-  blocks = @slots.filter_map(held => held).filter(block => block.overlaps(address, address + size))
-  blocks.min_by(block => block.address) else panic("every live byte is in a slot's block")
+  layout = @layout()
+  lowest = layout.first_where(held => held.block.overlaps(address, address + size))
+  lowest?.block else panic("every live byte is in a slot's block")
 }
 
 fn Referee.breach(self, call: Call, violation: Violation) -> Breach {

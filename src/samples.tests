@@ -1,0 +1,123 @@
+// Allocators for the tests. They all keep their promises, and differ in where they put blocks and
+// in which techniques they have.
+
+import ./region { Region }
+import ./submission { Submission }
+
+fn load(edit region: Region, address: Int) -> Int { region.load32(address) }
+fn store(edit region: Region, address: Int, value: Int) { region.store32(address, u32(value)) }
+
+fn skip_set_up(edit _region: Region) {}
+fn skip_free(edit _region: Region, _address: Int) {}
+fn refuse(edit _region: Region, _size: Int, _alignment: Int) -> Int? { none }
+
+pub fn refuser() -> Submission {
+  Submission { set_up: skip_set_up, allocate: refuse, free: skip_free }
+}
+
+// Never reuses anything. The word at 0 is the number of bytes that it has used.
+pub fn bump() -> Submission { Submission { ..refuser(), allocate: bump_allocate } }
+
+fn bump_allocate(edit region: Region, size: Int, alignment: Int) -> Int? {
+  address = (4 + load(edit region, 0)).round_up(alignment)
+  if address + size > region.size { return none }
+  store(edit region, 0, address + size - 4)
+  address
+}
+
+pub data Skills { splits: Bool = true, merges_lower: Bool = true, merges_higher: Bool = true }
+
+// Searches all chunks from the start. A chunk begins and ends with its size, plus 1 if it's in use,
+// and the word before a block is its chunk's address. Beyond the last chunk, the region is zeros.
+pub fn first_fit(skills: Skills = Skills {}) -> Submission {
+  Submission {
+    set_up: skip_set_up,
+    allocate: first_fit_allocate(_, _, _, skills),
+    free: first_fit_free(_, _, skills),
+  }
+}
+
+fn tag(edit region: Region, chunk: Int, size: Int, is_used: Bool) {
+  store(edit region, chunk, size + Int(is_used))
+  store(edit region, chunk + size - 4, size + Int(is_used))
+}
+
+fn first_fit_allocate(edit region: Region, size: Int, alignment: Int, skills: Skills) -> Int? {
+  var chunk = 0
+  loop {
+    address = (chunk + 8).round_up(alignment)
+    needed = (address + size + 4).round_up(8) - chunk
+    if chunk + needed + 4 > region.size { return none }
+
+    header = load(edit region, chunk)
+    room = if header == 0 { needed } else { header & ~1 }
+    if header % 2 == 0 and room >= needed {
+      taken = if skills.splits and room - needed >= 16 { needed } else { room }
+      tag(edit region, chunk, taken, true)
+      if taken < room { tag(edit region, chunk + taken, room - taken, false) }
+      store(edit region, address - 4, chunk)
+      return address
+    }
+
+    chunk += room
+  }
+}
+
+fn first_fit_free(edit region: Region, address: Int, skills: Skills) {
+  var start = load(edit region, address - 4)
+  var end = start + load(edit region, start) - 1
+  higher = load(edit region, end)
+  if skills.merges_higher and higher % 2 == 0 { end += higher }
+  if skills.merges_lower and start > 0 {
+    lower = load(edit region, start - 4)
+    if lower % 2 == 0 { start -= lower }
+  }
+
+  tag(edit region, start, end - start, false)
+}
+
+// Starts each search at a place that the salt picks, so its blocks land anywhere. The region's last
+// word counts its calls, and the bytes before that have the state of each granule.
+pub fn scattered(salt: u32) -> Submission {
+  Submission { set_up: skip_set_up, allocate: scatter(_, _, _, salt), free: gather }
+}
+
+const granule = 32
+const vacant: u8 = 0
+const first: u8 = 1
+const later: u8 = 2
+
+fn granule_count(region: Region) -> Int { (region.size - 8) / (granule + 1) }
+
+fn scatter(edit region: Region, size: Int, alignment: Int, salt: u32) -> Int? {
+  calls = region.load32(region.size - 4) + 1
+  region.store32(region.size - 4, calls)
+  count = granule_count(region)
+  states = count * granule
+  needed = size.ceil_div(granule)
+  for from in [Int((calls ^ salt) *% 2_654_435_761) % count, 0] {
+    var start = from
+    for at in from..count {
+      if region.load8(states + at) != vacant or start * granule % alignment != 0 {
+        start = at + 1
+      } else if at + 1 - start == needed {
+        for taken in start..=at {
+          region.store8(states + taken, if taken == start { first } else { later })
+        }
+
+        return start * granule
+      }
+    }
+  }
+
+  none
+}
+
+fn gather(edit region: Region, address: Int) {
+  var state = granule_count(region) * granule + address / granule
+  loop {
+    region.store8(state, vacant)
+    state += 1
+    if region.load8(state) != later { return }
+  }
+}
