@@ -2,21 +2,8 @@
 
 import ./breach { Breach, Violation }
 import ./region { Misstep, Region, RegionSize }
+import ./score { Counts }
 import ./submission { Block, Call, Request, Submission }
-
-// What an allocator was asked for in one run, and what it used.
-pub data Counts {
-  requests: Size = 0,
-  requested_bytes: Size = 0,
-  served: Size = 0,
-  served_bytes: Size = 0,
-  peak_live_bytes: Size = 0,
-
-  // The size of the pages that ever held a block or were written to.
-  footprint: Size = 0,
-  accesses: Size = 0,
-  bytes_touched: Size = 0,
-}
 
 // The caller keeps each live block in a numbered slot of its choice, so nothing is searched for
 // until a promise has been broken.

@@ -2,7 +2,8 @@
 // allocator that reuses its memory has room to spare.
 
 import random { Rng }
-import ./referee { Counts, Referee }
+import ./referee { Referee }
+import ./score { Counts }
 import ./submission { Request }
 
 pub table Workload | title: Str {

@@ -1,0 +1,100 @@
+// Turns a run's counts into marks, with whole numbers alone.
+
+must not panic
+
+// What an allocator was asked for in one run, and what it used.
+pub data Counts {
+  requests: Size = 0,
+  requested_bytes: Size = 0,
+  served: Size = 0,
+  served_bytes: Size = 0,
+  peak_live_bytes: Size = 0,
+
+  // The size of the pages that ever held a block or were written to.
+  footprint: Size = 0,
+  accesses: Size = 0,
+  bytes_touched: Size = 0,
+}
+
+// What a good allocator needs to allocate one block and free it. Using no more earns full marks.
+pub const par_bytes = 80
+pub const par_accesses = 20
+
+pub type Percent = Int where 0 <= it <= 100
+
+pub data Marks {
+  // The share of the requests that were served, by number or by bytes, whichever is lower.
+  served: Percent,
+
+  // The most bytes that were live at once, as a share of the footprint.
+  space: Percent,
+
+  // Par, as a share of what was used.
+  bytes_touched: Percent,
+  accesses: Percent,
+}
+
+pub fn marks_for(counts: Counts) -> Marks {
+  // Doing nothing uses no space and touches no bytes, but that's no achievement.
+  if counts.served == 0 {
+    return Marks { served: 0, space: 0, bytes_touched: 0, accesses: 0 }
+  }
+
+  Marks {
+    served: min(
+      percent(counts.served, counts.requests),
+      percent(counts.served_bytes, counts.requested_bytes),
+    ),
+    space: percent(counts.peak_live_bytes, counts.footprint),
+    bytes_touched: percent(par_bytes * counts.served, counts.bytes_touched),
+    accesses: percent(par_accesses * counts.served, counts.accesses),
+  }
+}
+
+// Space is worth 60 points, and bytes touched and accesses 20 each. They're scaled by the share
+// that was served, since refusing a request saves all three.
+pub fn Marks.score(self) -> Percent uses nothing {
+  (60 * @space + 20 * @bytes_touched + 20 * @accesses) * @served / 10_000
+}
+
+// Rounds down, so only the whole is 100.
+fn percent(part: Int, whole: Size) -> Percent {
+  require part >= 0
+  claim (result == 100) == (part >= whole)
+  claim if part < whole { result * whole <= 100 * part < (result + 1) * whole }
+
+  if part >= whole { 100 } else { 100 * part / whole }
+}
+
+pub proof fn refusals_are_paid_for(counts: Counts) {
+  spec score = marks_for(counts).score()
+
+  claim score * counts.requests <= 100 * counts.served
+  claim score * counts.requested_bytes <= 100 * counts.served_bytes
+  claim if counts.served == 0 { score == 0 }
+}
+
+pub proof fn waste_never_pays(lean: Counts, wasteful: Counts) {
+  require wasteful.requests == lean.requests, wasteful.requested_bytes == lean.requested_bytes
+  require wasteful.served == lean.served, wasteful.served_bytes == lean.served_bytes
+  require wasteful.peak_live_bytes == lean.peak_live_bytes
+  require wasteful.footprint >= lean.footprint, wasteful.accesses >= lean.accesses
+  require wasteful.bytes_touched >= lean.bytes_touched
+  claim marks_for(wasteful).score() <= marks_for(lean).score()
+
+  percent_falls(lean.peak_live_bytes, lean.footprint, wasteful.footprint)
+  percent_falls(par_bytes * lean.served, lean.bytes_touched, wasteful.bytes_touched)
+  percent_falls(par_accesses * lean.served, lean.accesses, wasteful.accesses)
+  score_follows_marks(marks_for(wasteful), marks_for(lean))
+}
+
+proof fn percent_falls(part: Int, whole: Size, larger: Size) {
+  require 0 <= part <= Int.max_value(), whole <= larger
+  claim percent(part, larger) <= percent(part, whole)
+}
+
+proof fn score_follows_marks(low: Marks, high: Marks) {
+  require low.served == high.served, low.space <= high.space
+  require low.bytes_touched <= high.bytes_touched, low.accesses <= high.accesses
+  claim low.score() <= high.score()
+}
