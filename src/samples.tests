@@ -121,3 +121,44 @@ fn gather(edit region: Region, address: Int) {
     if region.load8(state) != later { return }
   }
 }
+
+// A buddy allocator for a region whose size is a power of two. It pads heavily, and merges only
+// aligned pairs. A chunk begins with its size, plus 1 if it's in use.
+pub fn buddy() -> Submission {
+  Submission { set_up: buddy_set_up, allocate: buddy_allocate, free: buddy_free }
+}
+
+fn buddy_set_up(edit region: Region) { store(edit region, 0, region.size) }
+
+fn buddy_allocate(edit region: Region, size: Int, alignment: Int) -> Int? {
+  offset = max(alignment, 32)
+  var chunk = 0
+  while chunk < region.size {
+    var room = load(edit region, chunk)
+    if room % 2 == 0 and room >= offset + size {
+      while room / 2 >= offset + size {
+        room /= 2
+        store(edit region, chunk + room, room)
+      }
+
+      store(edit region, chunk, room + 1)
+      store(edit region, chunk + offset - 4, chunk)
+      return chunk + offset
+    }
+
+    chunk += room & ~1
+  }
+
+  none
+}
+
+fn buddy_free(edit region: Region, address: Int) {
+  var chunk = load(edit region, address - 4)
+  var room = load(edit region, chunk) - 1
+  while room < region.size and load(edit region, chunk ^ room) == room {
+    chunk &= ~room
+    room *= 2
+  }
+
+  store(edit region, chunk, room)
+}

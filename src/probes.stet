@@ -1,0 +1,94 @@
+// Finds out which techniques an allocator has, from where it puts blocks.
+//
+// A probe fills the region, frees some blocks to make holes, and then makes requests that only the
+// technique can fit into those holes. The region is full so that an allocator that prefers fresh
+// memory has to use the holes too, and isn't mistaken for one that can't.
+
+import ./referee { Held, Referee }
+import ./submission { Request }
+
+// Each hole is made from run_length neighbors, and counts as used once it has needed_blocks in it.
+pub table Technique | title: Str                         | run_length: Size | needed_blocks: Size {
+  reuse             | "reuse"                            | 1                | 1
+  splitting         | "splitting"                        | 1                | 2
+  merging_lower     | "merging with the lower neighbor"  | 4                | 1
+  merging_higher    | "merging with the higher neighbor" | 4                | 1
+}
+
+pub data Finding { technique: Technique, holes: Size, holes_used: Size }
+
+// It's untested if the allocator served too few blocks to make a hole between them.
+pub type Evidence = shown | missing | untested
+
+// Half of the holes is enough, since an allocator may hold some freed blocks back on purpose.
+pub fn Finding.evidence(self) -> Evidence uses nothing {
+  if @holes == 0 { :untested } else if 2 * @holes_used >= @holes { :shown } else { :missing }
+}
+
+// The span of some neighboring blocks that were freed, and how many blocks have since landed in it.
+data Hole { start: Int, end: Int, landed: Size = 0 }
+
+// Needs a referee with no live blocks, and leaves it with none.
+pub fn probe(technique: Technique, edit referee: Referee) -> Finding {
+  // This gives at most about a thousand blocks, so even a linear search is quick to probe.
+  block_size = 1000 * referee.region_size().ceil_div(1 << 20)
+
+  var slot = 0
+  while referee.allocate(slot, Request { size: block_size, alignment: 8 }) is not none { slot += 1 }
+  layout = referee.layout()
+  var holes = make_holes(technique, edit referee, layout)
+
+  if not holes.is_empty() {
+    request = Request { size: refill_size(technique, block_size, layout), alignment: 8 }
+    while referee.allocate(slot, request) is some(block) {
+      slot += 1
+      nearest = holes.partition_point(hole => hole.end <= block.address)
+      if edit holes.get(nearest) is some(hole) and block.overlaps(hole.start, hole.end) {
+        hole.landed += 1
+      }
+    }
+  }
+
+  _ = referee.finish()
+  holes_used = holes.count(hole => hole.landed >= technique.needed_blocks)
+  Finding { technique, holes: holes.size, holes_used }
+}
+
+// Frees runs of neighbors, and leaves a live block on both sides of each.
+fn make_holes(technique: Technique, edit referee: Referee, layout: [Held]) -> List<Hole> {
+  var holes = List<Hole>(), first = 1
+  while first + technique.run_length < layout.size {
+    run = layout[first..first + technique.run_length]
+
+    // Going down, a block's free neighbor is always the higher one. Going up, it's the lower.
+    if technique is :merging_higher {
+      for held in reverse run { referee.free(held.slot) }
+    } else {
+      for held in run { referee.free(held.slot) }
+    }
+
+    holes.push(Hole { start: run[0].block.address, end: run[run.size - 1].block.end() })
+    first += run.size + 1
+  }
+
+  holes
+}
+
+fn refill_size(technique: Technique, block_size: Size, layout: [Held]) -> Size {
+  match technique {
+    :reuse => block_size
+    :splitting => block_size / 4
+
+    // However much the allocator pads its blocks, this doesn't fit in the place of just one.
+    :merging_lower | :merging_higher => usual_spacing(layout) + 1
+  }
+}
+
+// The median distance from one block's start to the next's.
+fn usual_spacing(layout: [Held]) -> Size {
+  require layout.size >= 2
+
+  spacings =
+    List.filled_by(layout.size - 1, at => layout[at + 1].block.address - layout[at].block.address)
+  spacings.sorted()[spacings.size / 2]
+}
