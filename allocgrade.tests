@@ -1,0 +1,108 @@
+import ./src/samples { Skills }
+
+const quick = Options { region_size: 1 << 16, requests: 600 }
+
+fn violation_of(allocator: Submission) -> Violation? {
+  :failed(failure) = grade(allocator, quick) else return none
+  failure.breach.violation
+}
+
+test "a valid allocator passes, wherever it puts its blocks" {
+  allocator = each(
+    samples.refuser(),
+    samples.bump(),
+    samples.first_fit(),
+    samples.buddy(),
+    samples.scattered(1),
+  )
+  expect grade(allocator, quick) is :passed(_)
+}
+
+test "grading again gives the same grade" {
+  allocator = each(samples.first_fit(), samples.scattered(1), with_allocate(shifted(_, _, _, 1)))
+  expect grade(allocator, quick) == grade(allocator, quick)
+}
+
+test "better allocators score higher, and refusing everything scores nothing" {
+  long = Options { ..quick, requests: 3000 }
+  expect grade(samples.refuser(), long).score() == 0
+  expect 0 < grade(samples.bump(), long).score() < grade(samples.buddy(), long).score()
+  expect grade(samples.buddy(), long).score() < grade(samples.first_fit(), long).score()
+}
+
+// Each of these is the first-fit allocator with one of the mistakes that students make.
+
+fn with_allocate(take allocate: fn(edit Region, Int, Int) -> Int? fails Stopped) -> Submission {
+  Submission { ..samples.first_fit(), allocate }
+}
+
+fn with_free(take free: fn(edit Region, Int) fails Stopped) -> Submission {
+  Submission { ..samples.first_fit(), free }
+}
+
+fn shifted(edit memory: Region, size: Int, alignment: Int, shift: Int) -> Int? {
+  (try samples.first_fit().allocate(edit memory, size, alignment)) + shift
+}
+
+fn ignores_alignment(edit memory: Region, size: Int, _alignment: Int) -> Int? {
+  samples.first_fit().allocate(edit memory, size, 8)
+}
+
+fn one_byte_short(edit memory: Region, size: Int, alignment: Int) -> Int? {
+  samples.bump().allocate(edit memory, size - 1, alignment)
+}
+
+fn overruns_when_full(edit memory: Region, size: Int, alignment: Int) -> Int? {
+  samples.first_fit().allocate(edit memory, size, alignment) else (memory.size - 8)
+}
+
+// It puts back just what it read, and hides the failure.
+fn rewrites_a_neighbor(edit memory: Region, address: Int) {
+  if address >= 16 {
+    memory.store8(address - 16, memory.load8(address - 16)) catch _ { return }
+  }
+
+  samples.first_fit().free(edit memory, address)
+}
+
+fn follows_the_contents(edit memory: Region, address: Int) {
+  _ = memory.load32(memory.load32(address))
+}
+
+fn follows_a_cycle(edit memory: Region, _address: Int) {
+  loop { _ = memory.load32(0) }
+}
+
+test "a block that overlaps by one byte fails" {
+  expect violation_of(Submission { ..samples.bump(), allocate: one_byte_short })
+    is some(:overlap(_, _))
+}
+
+test "ignoring a large alignment fails" {
+  expect grade(with_allocate(ignores_alignment), quick) is :failed(Failure {
+    trial: :workload(:mixed_blocks),
+    breach: Breach { violation: :misaligned(_), .. },
+  })
+}
+
+test "a write to a live block fails, even if it changes nothing and is hidden" {
+  expect violation_of(with_free(rewrites_a_neighbor)) is some(:damage(_, _))
+  expect grade(with_free(rewrites_a_neighbor), quick).score() == 0
+}
+
+test "a mistake that only shows in a full region fails too" {
+  expect grade(with_allocate(overruns_when_full), quick) is :failed(Failure {
+    trial: :probe(:reuse),
+    breach: Breach { violation: :block_outside(_), .. },
+  })
+}
+
+test "taking a block's contents for an address fails" {
+  expect violation_of(with_free(follows_the_contents)) is some(:access_outside(_))
+}
+
+test "a list that leads back to itself fails" {
+  expect violation_of(with_free(follows_a_cycle)) == :too_many_accesses(16 << 16)
+  expect grade(with_free(follows_a_cycle), Options { ..quick, max_accesses_per_call: 5000 })
+    is :failed(Failure { breach: Breach { violation: :too_many_accesses(5000), .. }, .. })
+}
