@@ -4,6 +4,7 @@
 pub module
 
 import ./src/breach
+import ./src/feedback
 import ./src/probes
 import ./src/region
 import ./src/score
@@ -61,5 +62,15 @@ pub fn Grade.score(self) -> Int uses nothing {
   match self {
     :passed(results) => results.score()
     :failed(_) => 0
+  }
+}
+
+// The feedback for the student.
+Grade is Shown {
+  fn text(self) -> Text {
+    match self {
+      :passed(results) => feedback.for_pass(results)
+      :failed(failure) => feedback.for_failure(failure)
+    }
   }
 }

@@ -33,7 +33,7 @@ Violation is Shown {
       :damage(access, block) => "{describe(access)}, damaging {block}"
       :access_outside(access) => "{describe(access)}, which isn't all inside the region"
       :too_many_accesses(limit) => "was still running after {limit} accesses"
-        + " (max_accesses_per_call). Does one of its lists lead back to itself?"
+        + " (max_accesses_per_call), as it would if a list led back to itself"
     }
   }
 }

@@ -34,20 +34,17 @@ pub data Marks {
   accesses: Percent,
 }
 
-pub fn marks_for(counts: Counts) -> Marks {
+pub fn Counts.marks(self) -> Marks uses nothing {
   // Doing nothing uses no space and touches no bytes, but that's no achievement.
-  if counts.served == 0 {
+  if @served == 0 {
     return Marks { served: 0, space: 0, bytes_touched: 0, accesses: 0 }
   }
 
   Marks {
-    served: min(
-      percent(counts.served, counts.requests),
-      percent(counts.served_bytes, counts.requested_bytes),
-    ),
-    space: percent(counts.peak_live_bytes, counts.footprint),
-    bytes_touched: percent(par_bytes * counts.served, counts.bytes_touched),
-    accesses: percent(par_accesses * counts.served, counts.accesses),
+    served: min(percent(@served, @requests), percent(@served_bytes, @requested_bytes)),
+    space: percent(@peak_live_bytes, @footprint),
+    bytes_touched: percent(par_bytes * @served, @bytes_touched),
+    accesses: percent(par_accesses * @served, @accesses),
   }
 }
 
@@ -67,7 +64,7 @@ fn percent(part: Int, whole: Size) -> Percent {
 }
 
 pub proof fn refusals_are_paid_for(counts: Counts) {
-  spec score = marks_for(counts).score()
+  spec score = counts.marks().score()
 
   claim score * counts.requests <= 100 * counts.served
   claim score * counts.requested_bytes <= 100 * counts.served_bytes
@@ -80,12 +77,12 @@ pub proof fn waste_never_pays(lean: Counts, wasteful: Counts) {
   require wasteful.peak_live_bytes == lean.peak_live_bytes
   require wasteful.footprint >= lean.footprint, wasteful.accesses >= lean.accesses
   require wasteful.bytes_touched >= lean.bytes_touched
-  claim marks_for(wasteful).score() <= marks_for(lean).score()
+  claim wasteful.marks().score() <= lean.marks().score()
 
   percent_falls(lean.peak_live_bytes, lean.footprint, wasteful.footprint)
   percent_falls(par_bytes * lean.served, lean.bytes_touched, wasteful.bytes_touched)
   percent_falls(par_accesses * lean.served, lean.accesses, wasteful.accesses)
-  score_follows_marks(marks_for(wasteful), marks_for(lean))
+  score_follows_marks(wasteful.marks(), lean.marks())
 }
 
 proof fn percent_falls(part: Int, whole: Size, larger: Size) {

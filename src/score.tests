@@ -9,7 +9,7 @@ const perfect = Counts {
   bytes_touched: 8000,
 }
 
-fn score(counts: Counts) -> Int { marks_for(counts).score() }
+fn score(counts: Counts) -> Int { counts.marks().score() }
 
 test score {
   perfect                                         => 100
@@ -33,6 +33,6 @@ test "each mark comes from its own count" {
     bytes_touched: 16_000,
   }
 
-  expect marks_for(counts) == Marks { served: 80, space: 33, bytes_touched: 50, accesses: 25 }
+  expect counts.marks() == Marks { served: 80, space: 33, bytes_touched: 50, accesses: 25 }
   expect score(counts) == 27
 }

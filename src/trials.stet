@@ -42,7 +42,7 @@ pub data Results { runs: List<Run>, findings: List<Finding> } where not runs.is_
 
 // The mean of the workloads' scores. The probes only give advice.
 pub fn Results.score(self) -> Percent uses nothing {
-  @runs.sum(run => Int(score.marks_for(run.counts).score())) / @runs.size
+  @runs.sum(run => Int(run.counts.marks().score())) / @runs.size
 }
 
 // Stops at the first broken promise, and fails with it.

@@ -1,0 +1,108 @@
+import ./breach { Breach, Violation }
+import ./region { Access }
+import ./samples { Skills }
+import ./score { Counts }
+import ./submission { Block, Request, Submission }
+import ./trials { Options }
+
+fn advice_for(submission: Submission) -> List<Text> {
+  advice(trials.run_all(submission, Options { region_size: 1 << 16, requests: 100 }))
+}
+
+test "a pass shows each workload's marks" {
+  counts = Counts {
+    requests: 100,
+    requested_bytes: 5000,
+    served: 100,
+    served_bytes: 5000,
+    peak_live_bytes: 3072,
+    footprint: 4096,
+    accesses: 4000,
+    bytes_touched: 10_000,
+  }
+
+  runs: List<Run> = [
+    Run { workload: :small_blocks, counts },
+    Run { workload: :shifting_sizes, counts: Counts { ..counts, footprint: 8192 } },
+  ]
+
+  expect for_pass(Results { runs, findings: [] }) == """
+    PASSED with 59 of 100.
+
+    workload           score    served     space     bytes  accesses
+    small blocks          71       100        75        80        50
+    shifting sizes        48       100        37        80        50
+
+    No technique is missing.
+    """
+}
+
+test "each missing technique is named" {
+  lines = advice_for(samples.first_fit(Skills { splits: false, merges_lower: false }))
+  expect lines.size == 2
+  expect lines[0]
+    == "Missing technique: splitting. With the region full, 0 of 31 freed blocks were shared among smaller ones."
+  expect lines[1]
+    == "Missing technique: merging with the lower neighbor. Of runs of neighbors freed upward, 0 of 12 then held a larger block."
+
+  expect advice_for(samples.first_fit(Skills { merges_higher: false }))[0].starts_with(
+    "Missing technique: merging with the higher neighbor. Of runs of neighbors freed downward, 0 of 12"
+  )
+}
+
+test "without reuse, the techniques that build on it aren't mentioned" {
+  expect advice_for(samples.bump()) == [
+    "It refused 21 requests, which lowers the score.",
+    "Missing technique: reuse. With the region full, 0 of 32 freed blocks were used again.",
+  ]
+}
+
+test "refusing everything isn't put down to a technique" {
+  expect advice_for(samples.refuser()) == [
+    "It refused 300 requests, which lowers the score.",
+    "It served too few blocks to be probed for reuse.",
+  ]
+}
+
+test "a search of every block is named" {
+  results = trials.run_all(samples.first_fit(), Options { region_size: 1 << 16, requests: 1000 })
+  [line] = advice(results) else panic("one line of advice")
+  expect line.starts_with("Missing technique: fast search. On small blocks, it made 1")
+}
+
+const block = Block { address: 64, size: 16, call_number: 2 }
+const write = Access { is_write: true, address: 79, width: 1 }
+
+fn explained(violation: Violation) -> Text {
+  breach = Breach { call_number: 9, call: :allocate(Request { size: 24, alignment: 8 }), violation }
+  for_failure(Failure { trial: :probe(:splitting), breach })
+}
+
+test "a failure names its trial, its promise and its call" {
+  expect explained(:damage(write, block)) == """
+    FAILED in the probe for splitting.
+    Broken promise: Live blocks are left alone.
+    Call 9, allocate(size 24, alignment 8), wrote 1 byte at 79, damaging the block at 64..80 from call 2.
+    """
+}
+
+test "each violation has its own promise and details" {
+  (violation, promise, details) = each(
+    (Violation.block_outside(-8), "lie inside", "returned -8, where the block doesn't fit"),
+    (Violation.misaligned(12), "are aligned", "returned 12, which isn't a multiple"),
+    (Violation.overlap(56, block), "never overlap", "returned 56, which overlaps the block at 64"),
+    (
+      Violation.access_outside(Access { is_write: false, address: -4, width: 4 }),
+      "stay inside",
+      "read 4 bytes at -4",
+    ),
+    (
+      Violation.too_many_accesses(500),
+      "call returns",
+      "after 500 accesses (max_accesses_per_call)",
+    ),
+  )
+
+  text = explained(violation)
+  expect text.lines()[1].contains(promise) and text.lines()[2].contains(details)
+}
