@@ -28,6 +28,7 @@ pub type Stopped = region.Stopped
 // What a course needs.
 pub type Options = trials.Options
 pub type Grade = passed(Results) | failed(Failure)
+pub type Ungraded = trials.Ungraded
 
 // The details of a pass.
 pub type Results = trials.Results
@@ -49,8 +50,13 @@ pub type Request = submission.Request
 pub type Block = submission.Block
 pub type Access = region.Access
 
-pub fn grade(allocator: Submission, options: Options = Options {}) -> Grade uses nothing {
-  results = trials.run_all(allocator, options) catch failure { return :failed(failure) }
+// Stops at the first broken promise. It fails only if a trial is cut off, and gives no grade then.
+pub fn grade(allocator: Submission, options: Options = Options {}) -> Grade fails Ungraded
+    uses tasks {
+  results = trials.run_all(allocator, options) catch trials.Failure(failure) {
+    return :failed(failure)
+  }
+
   :passed(results)
 }
 

@@ -1,3 +1,5 @@
+import sim
+import tasks
 import ./src/samples { Skills }
 
 const quick = Options { region_size: 1 << 16, requests: 600 }
@@ -105,4 +107,59 @@ test "a list that leads back to itself fails" {
   expect violation_of(with_free(follows_a_cycle)) == :too_many_accesses(16 << 16)
   expect grade(with_free(follows_a_cycle), Options { ..quick, max_accesses_per_call: 5000 })
     is :failed(Failure { breach: Breach { violation: :too_many_accesses(5000), .. }, .. })
+}
+
+fn panics_at_once(edit _memory: Region) { panic("not written yet") }
+
+// The region's last byte counts the frees, in hundreds.
+fn overflows_later(edit memory: Region, address: Int) {
+  memory.store8(memory.size - 1, memory.load8(memory.size - 1) + 100)
+  samples.first_fit().free(edit memory, address)
+}
+
+fn fails_later(edit memory: Region, address: Int) {
+  if memory.load8(memory.size - 1) == 200 { _ = memory.load8(-1) }
+  overflows_later(edit memory, address)
+}
+
+test "a panic fails the submission" {
+  sim.allow_panics(2)
+  text = "{grade(Submission { ..samples.bump(), set_up: panics_at_once }, quick)}"
+  expect text.ends_with("Broken promise: Every call returns.\nCall 0, set_up(), panicked.")
+}
+
+test "a panic names the same call as any other breach there would" {
+  sim.allow_panics(2)
+  :failed(panicked) = grade(with_free(overflows_later), quick) else panic("it overflows")
+  :failed(refused) = grade(with_free(fails_later), quick) else panic("it reads at -1")
+  expect panicked.breach.violation is :panicked
+  expect panicked.breach.call is :free(_) and panicked.breach.call == refused.breach.call
+  expect panicked.breach.call_number == refused.breach.call_number
+}
+
+test "submissions that are graded at the same time don't affect each other" {
+  sim.allow_panics(8)
+  tiny = Options { ..quick, requests: 100 }
+  allocators = [
+    with_free(overflows_later),
+    samples.bump(),
+    Submission { ..samples.bump(), set_up: panics_at_once },
+  ]
+  alone = allocators.map(allocator => grade(allocator, tiny))
+  simulate(only: [], () => {
+    expect tasks.map(allocators, allocator => grade(allocator, tiny)) == alone
+  })
+}
+
+fn hoards_memory(edit memory: Region) {
+  hoard = List.filled(64 << 20, memory.load8(0))
+  memory.store8(0, hoard[memory.load8(1)])
+}
+
+test "running out of memory gives no grade" {
+  sim.allow_panics(1)
+  expect grade(
+    Submission { ..samples.bump(), set_up: hoards_memory },
+    Options { ..quick, memory_limit: 1 << 20 },
+  ) fails Ungraded { trial: :workload(:small_blocks), reason: :memory }
 }

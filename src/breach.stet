@@ -11,6 +11,7 @@ pub type Violation =
   | damage(Access, Block)
   | access_outside(Access)
   | too_many_accesses(Size)
+  | panicked
 
 // The name of the promise that was broken.
 pub fn Violation.promise(self) -> Str uses nothing {
@@ -20,7 +21,7 @@ pub fn Violation.promise(self) -> Str uses nothing {
     :overlap(_, _) => "Live blocks never overlap"
     :damage(_, _) => "Live blocks are left alone"
     :access_outside(_) => "Accesses stay inside the region"
-    :too_many_accesses(_) => "Every call returns"
+    :too_many_accesses(_) | :panicked => "Every call returns"
   }
 }
 
@@ -34,6 +35,7 @@ Violation is Shown {
       :access_outside(access) => "{describe(access)}, which isn't all inside the region"
       :too_many_accesses(limit) => "was still running after {limit} accesses"
         + " (max_accesses_per_call), as it would if a list led back to itself"
+      :panicked => "panicked"
     }
   }
 }

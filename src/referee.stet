@@ -4,6 +4,7 @@ import ./breach { Breach, Violation }
 import ./region { Misstep, Region, RegionSize }
 import ./score { Counts }
 import ./submission { Block, Call, Request, Submission }
+import ./tracing { RunningCall, Trace }
 
 // The caller keeps each live block in a numbered slot of its choice, so nothing is searched for
 // until a promise has been broken.
@@ -11,19 +12,21 @@ pub type Referee {
   submission: Submission,
   region: Region,
   max_accesses_per_call: Size,
+  is_traced: Bool,
   slots: List<Block?> = [],
   call_number: Int = 0,
   live_bytes: Size = 0,
   counts: Counts = Counts {},
 }
 
-// Makes a new region, and has the allocator set it up.
+// Makes a new region, and has the allocator set it up. Tracing its calls is slow.
 pub fn Referee.start(
   submission: Submission,
   size: RegionSize,
   max_accesses_per_call: Size,
+  is_traced: Bool = false,
 ) -> Referee {
-  var referee = Referee { submission, region: Region.new(size), max_accesses_per_call }
+  var referee = Referee { submission, region: Region.new(size), max_accesses_per_call, is_traced }
   _ = referee.make_call(:set_up)
   referee
 }
@@ -102,9 +105,13 @@ inline fn Referee.make_call(edit self, call: Call) -> Int? {
   claim if succeeds { @region.misstep is none }
 
   @region.allow_accesses(@max_accesses_per_call)
+  if @is_traced {
+    Trace.set_running(RunningCall { call_number: @call_number, call })
+  }
 
   // The region has the reason for a failure, and has it even if the student's code caught it.
   address = dispatch(@submission, edit @region, call) catch _ { none }
+  if @is_traced { Trace.set_running(none) }
   if @region.misstep is some(misstep) { fail @breach(call, @explain_misstep(misstep)) }
   address
 }

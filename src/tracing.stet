@@ -1,0 +1,17 @@
+// Remembers which call is running, somewhere that survives a panic in that call.
+
+import ./submission { Call }
+
+pub data RunningCall { call_number: Int, call: Call }
+
+pub port Trace {
+  set_running(running: RunningCall?)
+  running() readonly -> RunningCall?
+}
+
+pub shared type Recorder { pub current: RunningCall? = none }
+
+pub Recorder is Trace {
+  fn set_running(edit self, running: RunningCall?) { @current = running }
+  fn running(self) -> RunningCall? { @current }
+}
