@@ -1,0 +1,28 @@
+import allocgrade { Options }
+import system { FakeLog, FakeStdout }
+
+test "the demo shows a good pass, a poor pass and a failure" {
+  set_time_limit(120s)
+  var stdout = FakeStdout.new()
+  with Console = edit stdout, Log = FakeLog.new() { main() }
+
+  output = stdout.out.utf8_lossy()
+  expect output.contains("Ada: PASSED with 72 of 100.")
+    and output.contains("No technique is missing.")
+  expect output.contains("Ben: PASSED with 7 of 100.")
+    and output.contains("Missing technique: reuse.")
+  expect output.contains("Cy: FAILED")
+    and output.contains("Call 32, free(656), wrote 8 bytes at 664")
+}
+
+type ExtraBytes = Int where 0 <= it <= 70_000
+
+test "free lists show every technique, with any seed and region size" (
+  seed: Int,
+  extra: ExtraBytes,
+) {
+  options = Options { region_size: (1 << 16) + extra, requests: 300, seed }
+  :passed(results) = allocgrade.grade(free_lists.submission(), options) else panic("it's valid")
+  expect results.findings.all(finding => finding.evidence() is :shown)
+  expect results.runs.all(run => run.counts.served == 300)
+}
