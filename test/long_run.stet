@@ -1,0 +1,31 @@
+// Grades long runs and the largest region, and checks that a request's cost doesn't grow with the
+// length of the run.
+
+import allocgrade { Options }
+import ../demo/free_lists
+
+fn time_to_grade(options: Options) -> Duration {
+  start = Clock.monotonic()
+  grade = allocgrade.grade(free_lists.submission(), options)
+  time = Clock.monotonic() - start
+  Console.print("{options.requests} requests on {options.region_size} bytes took {time}")
+
+  :passed(results) = grade else panic("a valid allocator failed")
+  if results.runs.any(run => run.counts.served != options.requests) { panic("it refused some") }
+  if results.findings.any(found => found.evidence() is not :shown) {
+    panic("a technique is missed")
+  }
+
+  time
+}
+
+fn main() {
+  short = time_to_grade(Options { requests: 100_000 })
+  long = time_to_grade(Options { requests: 2_000_000 })
+
+  // That's 20 times the work. The margin is for a busy machine, and a square would be 400.
+  if long > short * 100 { panic("checking slows down as a run goes on") }
+
+  // The grader's own memory mustn't eat into the submission's limit.
+  _ = time_to_grade(Options { region_size: 1 << 30, requests: 1_000_000, memory_limit: 1 << 20 })
+}
