@@ -27,12 +27,11 @@ pub inline fn AddressSet.has_any(self, start: Size, end: Size) -> Bool {
   require start < end <= @limit
   claim result == any address in start..end { @has(address) }
 
+  if end - start <= 64 { return @has_any_short(start, end) }
+
   first = start / 64
   last = (end - 1) / 64
-  head = from_place(start % 64)
-  tail = up_to_place((end - 1) % 64)
-  if first == last { return @word_has_any(first, head & tail) }
-  if @word_has_any(first, head) { return true }
+  if @word_has_any(first, from_place(start % 64)) { return true }
 
   for index in first + 1..last {
     invariant every address in start..index * 64 { not @has(address) }
@@ -40,7 +39,21 @@ pub inline fn AddressSet.has_any(self, start: Size, end: Size) -> Bool {
     if @word_has_any(index, all_places) { return true }
   }
 
-  @word_has_any(last, tail)
+  @word_has_any(last, up_to_place((end - 1) % 64))
+}
+
+// The same for a range that lies in at most two words. It has no loop, since it runs on every
+// write.
+pub inline fn AddressSet.has_any_short(self, start: Size, end: Size) -> Bool {
+  require start < end <= @limit, end - start <= 64
+  claim result == any address in start..end { @has(address) }
+
+  first = start / 64
+  last = (end - 1) / 64
+  head = from_place(start % 64)
+  tail = up_to_place((end - 1) % 64)
+  if first == last { return @word_has_any(first, head & tail) }
+  @word_has_any(first, head) or @word_has_any(last, tail)
 }
 
 fn AddressSet.word_has_any(self, index: Size, mask: u64) -> Bool {

@@ -113,7 +113,7 @@ inline fn Region.admit(edit self, is_write: Bool, address: Int, width: Width) fa
 
   if @misstep is not none { fail Stopped {} }
   if not @holds(address, width) { @refuse(:outside(Access { is_write, address, width })) }
-  if is_write and @live.has_any(address, address + width) {
+  if is_write and @live.has_any_short(address, address + width) {
     @refuse(:on_live_block(Access { is_write, address, width }))
   }
 
