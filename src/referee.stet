@@ -39,6 +39,14 @@ pub fn Referee.is_empty(self, slot: Size) -> Bool { slot >= @slots.size or @slot
 pub fn Referee.allocate(edit self, slot: Size, request: Request) -> Block? {
   require @is_empty(slot)
 
+  // However the allocator behaves, a misaligned block or a refused access never goes unnoticed.
+  claim if succeeds { @region.misstep is none }
+  claim if succeeds and result is some(block) {
+    block.size == request.size
+      and block.address % request.alignment == 0
+      and block.address + block.size <= @region.size
+  }
+
   @call_number += 1
   @counts.requests += 1
   @counts.requested_bytes += request.size
@@ -61,6 +69,8 @@ pub fn Referee.allocate(edit self, slot: Size, request: Request) -> Block? {
 
 // Frees the block in a slot. A slot whose request was refused has none, and then nothing happens.
 pub fn Referee.free(edit self, slot: Size) {
+  claim if succeeds and not (old self).is_empty(slot) { @region.misstep is none }
+
   if @is_empty(slot) { return }
   block = @slots[slot].take() else panic("the slot isn't empty")
 

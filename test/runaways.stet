@@ -11,6 +11,7 @@ fn spin(edit region: Region, address: Int) {
   region.store64(8, odd)
 }
 
+// allow(may-not-terminate): the script needs a recursion that never ends
 fn descend(depth: Int) -> Int {
   if depth == 0 { 0 } else { descend(depth + 1) ^ descend(depth + 2) }
 }
