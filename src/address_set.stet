@@ -34,6 +34,7 @@ pub inline fn AddressSet.has_any(self, start: Size, end: Size) -> Bool {
   if @word_has_any(first, from_place(start % 64)) { return true }
 
   for index in first + 1..last {
+    // The words so far held none of the range.
     invariant every address in start..index * 64 { not @has(address) }
 
     if @word_has_any(index, all_places) { return true }

@@ -79,15 +79,7 @@ pub proof fn waste_never_pays(lean: Counts, wasteful: Counts) {
   require wasteful.bytes_touched >= lean.bytes_touched
   claim wasteful.marks().score() <= lean.marks().score()
 
-  percent_falls(lean.peak_live_bytes, lean.footprint, wasteful.footprint)
-  percent_falls(par_bytes * lean.served, lean.bytes_touched, wasteful.bytes_touched)
-  percent_falls(par_accesses * lean.served, lean.accesses, wasteful.accesses)
   score_follows_marks(wasteful.marks(), lean.marks())
-}
-
-proof fn percent_falls(part: Int, whole: Size, larger: Size) {
-  require 0 <= part <= Int.max_value(), whole <= larger
-  claim percent(part, larger) <= percent(part, whole)
 }
 
 proof fn score_follows_marks(low: Marks, high: Marks) {
