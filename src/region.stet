@@ -4,7 +4,6 @@
 
 must only panic explicitly
 
-import hint
 import ./address_set { AddressSet }
 
 // Space is counted in whole pages, as an operating system would count it.
@@ -129,7 +128,6 @@ inline fn Region.admit(edit self, is_write: Bool, address: Int, width: Width) fa
 }
 
 fn Region.refuse(edit self, misstep: Misstep) -> never fails Stopped {
-  hint.cold_path()
   @misstep = misstep
   fail Stopped {}
 }
