@@ -163,3 +163,8 @@ test "running out of memory gives no grade" {
     Options { ..quick, memory_limit: 1 << 20 },
   ) fails Ungraded { trial: :workload(:small_blocks), reason: :memory }
 }
+
+test "a cut-off names the option that set its limit" {
+  expect "{Ungraded { trial: :probe(:reuse), reason: :memory }}"
+    == "NOT GRADED: the probe for reuse was cut off, because it reached the memory_limit."
+}
