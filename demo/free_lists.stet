@@ -28,7 +28,7 @@ fn set_up(edit region: Region) {
   add_free_chunk(edit region, first_chunk, end - first_chunk)
 }
 
-fn allocate(edit region: Region, size: Int, alignment: Int) -> Int? {
+pub fn allocate(edit region: Region, size: Int, alignment: Int) -> Int? {
   needed = (size + 8).round_up(8)
 
   // Blocks are at multiples of 8 anyway. For more than that, leave room for a chunk in front.
