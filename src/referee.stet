@@ -105,8 +105,8 @@ pub fn Referee.finish(edit self) -> Counts {
   Counts {
     ..@counts,
     footprint: @region.footprint(),
-    accesses: @region.accesses,
-    bytes_touched: @region.bytes_touched,
+    accesses: @region.accesses(),
+    bytes_touched: @region.bytes_touched(),
   }
 }
 

@@ -4,6 +4,7 @@
 
 must only panic explicitly
 
+import hint
 import ./address_set { AddressSet }
 
 // Space is counted in whole pages, as an operating system would count it.
@@ -12,6 +13,13 @@ pub const page_size = 4096
 // A smaller region holds too few blocks to show a technique. In the largest, an address or a size
 // still fits in a 32-bit word, with room for flags.
 pub type RegionSize = Int where 1 << 16 <= it <= 1 << 30
+
+// Bytes are counted by how far each access is from this width, so the commonest adds nothing.
+const usual_width = 4
+
+// An allocator that walks its blocks waits for each load before it can start the next. Fetching
+// this far ahead of every load means that they're already in the nearest cache.
+const read_ahead = 1024
 
 // The number of bytes in one access.
 pub type Width = Int where 1 <= it <= 8
@@ -35,9 +43,11 @@ pub unique type Region {
   bytes: List<u8>,
   live: AddressSet,
   is_page_used: List<Bool>,
-  internal readonly accesses: Int = 0,
-  internal readonly bytes_touched: Int = 0,
-  accesses_left: Int = 0,
+
+  // An access only counts down. The number made is the difference of these two.
+  accesses_allowed: Int = 0,
+  accesses_left: Size = 0,
+  extra_bytes: Int = 0,
   internal readonly misstep: Misstep? = none,
 } where bytes.size == size and live.limit == size and is_page_used.size == size / page_size + 1
   claim every pub method except [allow_accesses, occupy, vacate] {
@@ -51,86 +61,106 @@ pub unique type Region {
   claim every pub method {
     // The first misstep is never forgotten or replaced, and the counts never go down.
     (old @misstep is none or @misstep == old @misstep)
-      and @accesses >= old @accesses
-      and @bytes_touched >= old @bytes_touched
+      and @accesses() >= (old self).accesses()
+      and @bytes_touched() >= (old self).bytes_touched()
   }
 
 // Numbers are little-endian, and their addresses needn't be aligned.
 
 pub fn Region.load8(edit self, address: Int) -> u8 fails Stopped uses nothing {
-  @admit(false, address, 1)
-  @bytes[address]
+  at = @admit(false, address, 1)
+  @bytes[at]
 }
 
 pub fn Region.load16(edit self, address: Int) -> u16 fails Stopped uses nothing {
-  @admit(false, address, 2)
-  @bytes.load_le16(address)
+  at = @admit(false, address, 2)
+  @bytes.load_le16(at)
 }
 
 pub fn Region.load32(edit self, address: Int) -> u32 fails Stopped uses nothing {
-  @admit(false, address, 4)
-  @bytes.load_le32(address)
+  at = @admit(false, address, 4)
+  @bytes.load_le32(at)
 }
 
 pub fn Region.load64(edit self, address: Int) -> u64 fails Stopped uses nothing {
-  @admit(false, address, 8)
-  @bytes.load_le64(address)
+  at = @admit(false, address, 8)
+  @bytes.load_le64(at)
 }
 
 pub fn Region.store8(edit self, address: Int, value: u8) fails Stopped uses nothing {
-  @admit(true, address, 1)
-  @bytes[address] = value
+  at = @admit(true, address, 1)
+  @bytes[at] = value
 }
 
 pub fn Region.store16(edit self, address: Int, value: u16) fails Stopped uses nothing {
-  @admit(true, address, 2)
-  @bytes.store_le16(address, value)
+  at = @admit(true, address, 2)
+  @bytes.store_le16(at, value)
 }
 
 pub fn Region.store32(edit self, address: Int, value: u32) fails Stopped uses nothing {
-  @admit(true, address, 4)
-  @bytes.store_le32(address, value)
+  at = @admit(true, address, 4)
+  @bytes.store_le32(at, value)
 }
 
 pub fn Region.store64(edit self, address: Int, value: u64) fails Stopped uses nothing {
-  @admit(true, address, 8)
-  @bytes.store_le64(address, value)
+  at = @admit(true, address, 8)
+  @bytes.store_le64(at, value)
 }
 
-// Counts an access, or refuses it.
-inline fn Region.admit(edit self, is_write: Bool, address: Int, width: Width) fails Stopped {
-  claim succeeds
+// Counts an access and returns its address, or refuses it.
+inline fn Region.admit(edit self, is_write: Bool, address: Int, width: Width) -> Size
+    fails Stopped {
+  tested claim succeeds
     == (old @misstep is none
       and old @accesses_left > 0
       and 0 <= address
       and address + width <= @size
       and not (is_write and any byte in address..address + width { (old self).is_live(byte) }))
-  claim fails == (@misstep is not none)
-  claim if succeeds {
-    @accesses == old @accesses + 1 and @bytes_touched == old @bytes_touched + width
+  tested claim fails == (@misstep is not none)
+  tested claim if succeeds {
+    @accesses() == (old self).accesses() + 1
+      and @bytes_touched() == (old self).bytes_touched() + width
   }
 
-  if @misstep is not none { fail Stopped {} }
-  if not @holds(address, width) { @refuse(:outside(Access { is_write, address, width })) }
-  if is_write and @live.has_any_short(address, address + width) {
-    @refuse(:on_live_block(Access { is_write, address, width }))
-  }
+  // Without its sign, a negative address is a huge one, so one test covers both ends.
+  if u64.wrap(address) > u64(@size - width) { @refuse(is_write, address, width) }
+  at = Int(u64.wrap(address))
+  left = @accesses_left - 1
+  if left < 0 or (is_write and @live.has_any_short(at, width)) { @refuse(is_write, address, width) }
 
-  if @accesses_left <= 0 { @refuse(:too_many_accesses) }
-
-  @accesses_left -= 1
-  @accesses += 1
-  @bytes_touched = @bytes_touched.checked_add(width) else panic("no run lasts for 2^60 accesses")
+  @accesses_left = left
+  @extra_bytes += width - usual_width
   if is_write {
-    @is_page_used[address / page_size] = true
-    @is_page_used[(address + width - 1) / page_size] = true
+    @is_page_used[at / page_size] = true
+    @is_page_used[(at + width - 1) / page_size] = true
+  } else {
+    @bytes.prefetch(at + read_ahead)
   }
+
+  at
 }
 
-fn Region.refuse(edit self, misstep: Misstep) -> never fails Stopped {
-  @misstep = misstep
+// Works out why an access was refused. It leaves no accesses, so every later one comes here too.
+fn Region.refuse(edit self, is_write: Bool, address: Int, width: Width) -> never fails Stopped {
+  hint.no_inline()
+  if @misstep is none {
+    access = Access { is_write, address, width }
+    @misstep = if not @holds(address, width) {
+      :outside(access)
+    } else if is_write and @live.has_any_short(address, width) {
+      :on_live_block(access)
+    } else {
+      :too_many_accesses
+    }
+  }
+
+  @accesses_allowed -= @accesses_left
+  @accesses_left = 0
   fail Stopped {}
 }
+
+internal fn Region.accesses(self) -> Int { @accesses_allowed - @accesses_left }
+internal fn Region.bytes_touched(self) -> Int { usual_width * @accesses() + @extra_bytes }
 
 // Returns a region of zeros, which allows no accesses yet.
 internal fn Region.new(size: RegionSize) -> Region {
@@ -145,8 +175,13 @@ internal fn Region.new(size: RegionSize) -> Region {
   }
 }
 
-// Sets how many accesses the allocator's next call may make.
-internal fn Region.allow_accesses(edit self, count: Size) { @accesses_left = count }
+// Sets how many accesses the allocator's next call may make. After a misstep, it's always none.
+internal fn Region.allow_accesses(edit self, count: Size) {
+  if @misstep is none {
+    @accesses_allowed += count - @accesses_left
+    @accesses_left = count
+  }
+}
 
 internal fn Region.holds(self, address: Int, size: Size) -> Bool { 0 <= address <= @size - size }
 
