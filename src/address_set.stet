@@ -50,6 +50,8 @@ pub inline fn AddressSet.has_any_short(self, start: Address, count: Size) -> Boo
   ((u32(@bits.load_le16(start / 8)) >> (start % 8)) & ((u32(1) << count) - 1)) != 0
 }
 
+pub inline fn AddressSet.prefetch(self, address: Int) { @bits.prefetch(address >> 3) }
+
 inline fn AddressSet.word(self, index: Size) -> u64 {
   require index <= @limit / 64
 

@@ -1,10 +1,21 @@
 // Makes calls to one allocator on one region, and checks each of them.
 
+import hint
 import ./breach { Breach, Violation }
 import ./region { Misstep, Region, RegionSize }
 import ./score { Counts }
 import ./submission { Block, Call, Request, Submission }
 import ./tracing { RunningCall, Trace }
+
+// A block in half the space, since a large region has a quarter of a million. A size of 0 means
+// that the slot is empty.
+data Slot { address: u32 = 0, size: u32 = 0, call_number: Int = 0 }
+
+fn Slot.block(self) -> Block {
+  require @size > 0
+
+  Block { address: @address, size: @size, call_number: @call_number }
+}
 
 // The caller keeps each live block in a numbered slot of its choice, so nothing is searched for
 // until a promise has been broken.
@@ -13,10 +24,14 @@ pub type Referee {
   region: Region,
   max_accesses_per_call: Size,
   is_traced: Bool,
-  slots: List<Block?> = [],
+  slots: List<Slot> = [],
   call_number: Int = 0,
-  live_bytes: Size = 0,
-  counts: Counts = Counts {},
+  requests: Int = 0,
+  requested_bytes: Int = 0,
+  refusals: Int = 0,
+  refused_bytes: Int = 0,
+  live_bytes: Int = 0,
+  peak_live_bytes: Int = 0,
 }
 
 // Makes a new region, and has the allocator set it up. Tracing its calls is slow.
@@ -33,56 +48,73 @@ pub fn Referee.start(
 
 pub fn Referee.region_size(self) -> RegionSize { @region.size }
 
-pub fn Referee.is_empty(self, slot: Size) -> Bool { slot >= @slots.size or @slots[slot] is none }
+pub fn Referee.is_empty(self, slot: Size) -> Bool { slot >= @slots.size or @slots[slot].size == 0 }
+
+// Makes room for this many slots at once. Otherwise they're added as they're used.
+pub fn Referee.make_slots(edit self, count: Size) {
+  hint.no_inline()
+  @slots.grow_to(count, Slot {})
+}
 
 // Requests a block for an empty slot. Returns none if the allocator refuses.
-pub fn Referee.allocate(edit self, slot: Size, request: Request) -> Block? {
+pub inline fn Referee.allocate(edit self, slot: Size, request: Request) -> Block? {
   require @is_empty(slot)
 
   // However the allocator behaves, a misaligned block or a refused access never goes unnoticed.
-  claim if succeeds { @region.misstep is none }
-  claim if succeeds and result is some(block) {
+  tested claim if succeeds { @region.misstep is none }
+  tested claim if succeeds and result is some(block) {
     block.size == request.size
       and block.address % request.alignment == 0
       and block.address + block.size <= @region.size
   }
 
   @call_number += 1
-  @counts.requests += 1
-  @counts.requested_bytes += request.size
-  address = try @make_call(:allocate(request))
-  if find_flaw(@region, request, address) is some(flaw) {
-    fail @breach(:allocate(request), @explain_flaw(flaw, request, address))
+  @requests += 1
+  @requested_bytes += request.size
+  address = @make_call(:allocate(request)) else {
+    @refusals += 1
+    @refused_bytes += request.size
+    return none
   }
 
-  block = Block { address, size: request.size, call_number: @call_number }
-  @region.occupy(block.address, block.size, pattern_for(block))
-  if slot >= @slots.size { @slots.grow_to(slot + 1, none) }
-  @slots[slot] = block
+  if find_flaw(@region, request, address) is some(flaw) { @reject_block(flaw, request, address) }
 
-  @live_bytes += block.size
-  @counts.served += 1
-  @counts.served_bytes += block.size
-  @counts.peak_live_bytes = max(@counts.peak_live_bytes, @live_bytes)
-  block
+  filled = Slot { address: u32(address), size: u32(request.size), call_number: @call_number }
+  @region.occupy(address, request.size, pattern_for(filled))
+  if slot >= @slots.size { @make_slots(slot + 1) }
+  @slots[slot] = filled
+
+  @live_bytes += request.size
+  @peak_live_bytes = max(@peak_live_bytes, @live_bytes)
+  filled.block()
 }
 
 // Frees the block in a slot. A slot whose request was refused has none, and then nothing happens.
-pub fn Referee.free(edit self, slot: Size) {
-  claim if succeeds and not (old self).is_empty(slot) { @region.misstep is none }
+pub inline fn Referee.free(edit self, slot: Size) {
+  tested claim if succeeds and not (old self).is_empty(slot) { @region.misstep is none }
 
   if @is_empty(slot) { return }
-  block = @slots[slot].take() else panic("the slot isn't empty")
+  freed = @slots[slot]
+  @slots[slot].size = 0
 
   // A second line of defense, which doesn't rely on the region's record of live bytes.
-  if not @region.has_pattern(block.address, block.size, pattern_for(block)) {
+  if not @region.has_pattern(freed.address, freed.size, pattern_for(freed)) {
     panic("a live block changed without the region seeing it")
   }
 
-  @region.vacate(block.address, block.size)
-  @live_bytes -= block.size
+  @region.vacate(freed.address, freed.size)
+  @live_bytes -= freed.size
   @call_number += 1
-  _ = @make_call(:free(block))
+  _ = @make_call(:free(freed.block()))
+}
+
+// A caller that knows which slots it will free can have their memory fetched in two stages, since
+// the slot has to arrive before it can say where its block is. Neither changes anything.
+
+pub inline fn Referee.prefetch_slot(self, slot: Size) { @slots.prefetch(slot) }
+
+pub inline fn Referee.prefetch_block(self, slot: Size) {
+  if @slots.get(slot) is some(held) { @region.prefetch(held.address, held.size) }
 }
 
 // A live block, and the slot that holds it.
@@ -92,7 +124,7 @@ pub data Held { slot: Size, block: Block }
 pub fn Referee.layout(self) -> List<Held> {
   var layout = List<Held>()
   for slot, held in @slots {
-    if held is some(block) { layout.push(Held { slot, block }) }
+    if held.size > 0 { layout.push(Held { slot, block: held.block() }) }
   }
 
   layout.sort_by_int(held => held.block.address)
@@ -100,10 +132,18 @@ pub fn Referee.layout(self) -> List<Held> {
 }
 
 // Frees all the blocks that are left, and returns the run's counts.
-pub fn Referee.finish(edit self) -> Counts {
-  for slot in 0..@slots.size { @free(slot) }
+pub simd fn Referee.finish(edit self) -> Counts {
+  for slot in 0..@slots.size {
+    @prefetch_block(slot + 4)
+    @free(slot)
+  }
+
   Counts {
-    ..@counts,
+    requests: @requests,
+    requested_bytes: @requested_bytes,
+    served: @requests - @refusals,
+    served_bytes: @requested_bytes - @refused_bytes,
+    peak_live_bytes: @peak_live_bytes,
     footprint: @region.footprint(),
     accesses: @region.accesses(),
     bytes_touched: @region.bytes_touched(),
@@ -112,18 +152,28 @@ pub fn Referee.finish(edit self) -> Counts {
 
 // Runs the student's code, and returns the address if it gave one.
 inline fn Referee.make_call(edit self, call: Call) -> Int? {
-  claim if succeeds { @region.misstep is none }
+  tested claim if succeeds { @region.misstep is none }
 
   @region.allow_accesses(@max_accesses_per_call)
   if @is_traced {
-    Trace.set_running(RunningCall { call_number: @call_number, call })
+    hint.cold_path()
+    trace_call(RunningCall { call_number: @call_number, call })
   }
 
   // The region has the reason for a failure, and has it even if the student's code caught it.
   address = dispatch(@submission, edit @region, call) catch _ { none }
-  if @is_traced { Trace.set_running(none) }
-  if @region.misstep is some(misstep) { fail @breach(call, @explain_misstep(misstep)) }
+  if @is_traced {
+    hint.cold_path()
+    trace_call(none)
+  }
+
+  if @region.misstep is some(misstep) { @reject_call(call, misstep) }
   address
+}
+
+fn trace_call(running: RunningCall?) {
+  hint.no_inline()
+  Trace.set_running(running)
 }
 
 inline fn dispatch(submission: Submission, edit region: Region, call: Call) -> Int? {
@@ -139,9 +189,9 @@ inline fn dispatch(submission: Submission, edit region: Region, call: Call) -> I
 type Flaw = outside | misaligned | overlapping
 
 // Says what's wrong with the address that was returned for a request, if anything is.
-fn find_flaw(region: Region, request: Request, address: Int) -> Flaw? {
+inline fn find_flaw(region: Region, request: Request, address: Int) -> Flaw? {
   // Any aligned place that's free is accepted, and no other.
-  claim (result is none)
+  tested claim (result is none)
     == (0 <= address
       and address + request.size <= region.size
       and address % request.alignment == 0
@@ -153,20 +203,26 @@ fn find_flaw(region: Region, request: Request, address: Int) -> Flaw? {
   none
 }
 
-fn Referee.explain_flaw(self, flaw: Flaw, request: Request, address: Int) -> Violation {
-  match flaw {
+fn Referee.reject_block(self, flaw: Flaw, request: Request, address: Int) -> never fails Breach {
+  hint.no_inline()
+  violation: Violation = match flaw {
     :outside => :block_outside(address)
     :misaligned => :misaligned(address)
     :overlapping => :overlap(address, @lowest_block_in(address, request.size))
   }
+
+  fail Breach { call_number: @call_number, call: :allocate(request), violation }
 }
 
-fn Referee.explain_misstep(self, misstep: Misstep) -> Violation {
-  match misstep {
+fn Referee.reject_call(self, call: Call, misstep: Misstep) -> never fails Breach {
+  hint.no_inline()
+  violation: Violation = match misstep {
     :outside(access) => :access_outside(access)
     :on_live_block(access) => :damage(access, @lowest_block_in(access.address, access.width))
     :too_many_accesses => :too_many_accesses(@max_accesses_per_call)
   }
+
+  fail Breach { call_number: @call_number, call, violation }
 }
 
 fn Referee.lowest_block_in(self, address: Int, size: Size) -> Block {
@@ -175,12 +231,8 @@ fn Referee.lowest_block_in(self, address: Int, size: Size) -> Block {
   lowest?.block else panic("every live byte is in a slot's block")
 }
 
-fn Referee.breach(self, call: Call, violation: Violation) -> Breach {
-  Breach { call_number: @call_number, call, violation }
-}
-
 // Each block gets its own pattern. No byte of it is zero, so an allocator that mistakes a freed
 // block's contents for its own bookkeeping doesn't get away with it.
-fn pattern_for(block: Block) -> u64 {
-  (u64(block.call_number) *% 0x9e37_79b9_7f4a_7c15) | 0x0101_0101_0101_0101
+fn pattern_for(slot: Slot) -> u64 {
+  (u64(slot.call_number) *% 0x9e37_79b9_7f4a_7c15) | 0x0101_0101_0101_0101
 }

@@ -116,11 +116,11 @@ test "a returned block is filled with its pattern" {
 
 // A small world, with addresses on both sides of the region's start, so that things often collide.
 type Spot = Int where -4 <= it < 140
-type Slot = Int where 0 <= it < 4
+type SlotNumber = Int where 0 <= it < 4
 type SmallSize = Int where 1 <= it <= 70
 type Shift = Int where 0 <= it <= 2
 data Touch { is_write: Bool, at: Spot, is_wide: Bool, hides_failure: Bool }
-data Step { slot: Slot, size: SmallSize, shift: Shift, touch: Touch?, answer: Spot? }
+data Step { slot: SlotNumber, size: SmallSize, shift: Shift, touch: Touch?, answer: Spot? }
 
 // The rules, written plainly over a list of live blocks.
 fn model_violation(live: [Block], access: Access?, request: Request, answer: Int?) -> Violation? {

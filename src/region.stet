@@ -176,7 +176,7 @@ internal fn Region.new(size: RegionSize) -> Region {
 }
 
 // Sets how many accesses the allocator's next call may make. After a misstep, it's always none.
-internal fn Region.allow_accesses(edit self, count: Size) {
+internal inline fn Region.allow_accesses(edit self, count: Size) {
   if @misstep is none {
     @accesses_allowed += count - @accesses_left
     @accesses_left = count
@@ -191,7 +191,7 @@ internal fn Region.is_live(self, address: Int) -> Bool {
   @live.has(address)
 }
 
-internal fn Region.has_live_byte(self, address: Size, size: Size) -> Bool {
+internal inline fn Region.has_live_byte(self, address: Size, size: Size) -> Bool {
   require size > 0, address + size <= @size
   claim result == any byte in address..address + size { @is_live(byte) }
 
@@ -199,7 +199,7 @@ internal fn Region.has_live_byte(self, address: Size, size: Size) -> Bool {
 }
 
 // Makes a block live, and fills it by repeating the pattern.
-internal fn Region.occupy(edit self, address: Size, size: Size, pattern: u64) {
+internal inline fn Region.occupy(edit self, address: Size, size: Size, pattern: u64) {
   require size > 0, address + size <= @size
   claim @size == old @size
   claim every byte in 0..@size {
@@ -212,7 +212,7 @@ internal fn Region.occupy(edit self, address: Size, size: Size, pattern: u64) {
 }
 
 // Gives a block's bytes back to the allocator.
-internal fn Region.vacate(edit self, address: Size, size: Size) {
+internal inline fn Region.vacate(edit self, address: Size, size: Size) {
   require size > 0, address + size <= @size
   claim @size == old @size
   claim every byte in 0..@size {
@@ -222,10 +222,18 @@ internal fn Region.vacate(edit self, address: Size, size: Size) {
   @live.assign(address, address + size, false)
 }
 
-internal fn Region.has_pattern(self, address: Size, size: Size, pattern: u64) -> Bool {
+internal inline fn Region.has_pattern(self, address: Size, size: Size, pattern: u64) -> Bool {
   require address + size <= @size
 
   matches_pattern(@bytes[address..address + size], pattern)
+}
+
+// Starts to fetch what freeing a block will read. Its bookkeeping is usually just outside it.
+internal inline fn Region.prefetch(self, address: Int, size: Int) {
+  @live.prefetch(address)
+  @bytes.prefetch(address - 8)
+  @bytes.prefetch(address + 56)
+  @bytes.prefetch(address + size)
 }
 
 // The size of all the pages that have ever held a block or been written to. Unlike a high-water

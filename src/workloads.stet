@@ -33,6 +33,14 @@ fn mixed_request(edit rng: Rng) -> Request {
   Request { size: least + rng.below(least), alignment: 1 << rng.between(0, 8) }
 }
 
+// Frees the block in a slot, and asks for another in its place.
+data Step { slot: u32 = 0, size: u16 = 1, alignment: u16 = 1 }
+
+// The steps don't depend on the allocator, so they're drawn a batch at a time, and each one's
+// memory is fetched a few steps before it's needed.
+const batch_size = 512
+const lead = 4
+
 // Keeps replacing a random block, so that some blocks are short-lived and others last.
 fn churn(
   edit referee: Referee,
@@ -41,10 +49,28 @@ fn churn(
   slots: Size,
   next_request: fn(edit Rng) -> Request,
 ) {
-  for _ in 0..requests {
-    slot = rng.below(slots)
-    referee.free(slot)
-    _ = referee.allocate(slot, next_request(edit rng))
+  referee.make_slots(slots)
+  var batch = [Step {}; batch_size + 2 * lead]
+  for done in 0..requests by batch_size {
+    count = min(requests - done, batch_size)
+    for edit step in batch[..count] {
+      slot = rng.below(slots)
+      request = next_request(edit rng)
+      step = Step { slot: u32(slot), size: u16(request.size), alignment: u16(request.alignment) }
+    }
+
+    replace_blocks(edit referee, batch[..count + 2 * lead])
+  }
+}
+
+// The last few steps are only there to be fetched for, so they can be any at all.
+simd fn replace_blocks(edit referee: Referee, steps: [Step]) {
+  for at in 0..steps.size - 2 * lead {
+    referee.prefetch_slot(steps[at + 2 * lead].slot)
+    referee.prefetch_block(steps[at + lead].slot)
+    step = steps[at]
+    referee.free(step.slot)
+    _ = referee.allocate(step.slot, Request { size: step.size, alignment: step.alignment })
   }
 }
 

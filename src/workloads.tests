@@ -1,3 +1,4 @@
+import ./plain_workloads
 import ./samples
 import ./submission { Submission }
 
@@ -24,6 +25,44 @@ test "an allocator with every technique has room for every request" {
 
 test "no placement is a breach" (salt: u32, seed: Int, workload: Workload) {
   expect counts_for(samples.scattered(salt), workload, seed, 200) succeeds
+}
+
+fn agrees_with_plain(
+  submission: Submission,
+  workload: Workload,
+  seed: Int,
+  size: Int,
+  requests: Size,
+) -> Bool {
+  var fast = Referee.start(submission, size, 1 << 20)
+  var plain = Referee.start(submission, size, 1 << 20)
+  run(workload, edit fast, seed, requests)
+    == plain_workloads.run(workload, edit plain, seed, requests)
+}
+
+// The bump allocator fills the region, so it has refusals too.
+test "a run agrees with the plain one, wherever its last batch ends" {
+  requests = each(1, batch_size - 1, batch_size, batch_size + 1, 3 * batch_size + 7)
+  submission = each(samples.bump(), samples.first_fit())
+  expect agrees_with_plain(submission, each(Workload.all), 1, region_size, requests)
+}
+
+type FewRequests = Int where 0 <= it <= 400
+
+test "a run agrees with the plain one, for any seed, size and placement" (
+  workload: Workload,
+  seed: Int,
+  extra_bytes: u16,
+  requests: FewRequests,
+  salt: u32,
+) {
+  expect agrees_with_plain(
+    samples.scattered(salt),
+    workload,
+    seed,
+    region_size + extra_bytes,
+    requests,
+  )
 }
 
 test "the seed picks the requests" {
