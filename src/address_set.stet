@@ -5,20 +5,25 @@
 
 must only panic explicitly
 
-// Spare bytes at the end, so that a whole word can be read at any address.
-const padding = 8
+// A range is handled a row of words at a time, as one vector, starting from its first word. Most
+// blocks fit in one row, so there's no branch on their size for the processor to guess.
+const lanes = 8
+const row_span = 64 * lanes
+
+type Row = [u64; lanes]
 
 pub type Address = Int where 0 <= it <= 1 << 30
 
+// The spare bytes at the end let a row start at any word.
 pub type AddressSet { pub readonly limit: Address, bits: List<u8> }
-  where bits.size == limit / 8 + padding
+  where bits.size == limit / 8 + 8 * lanes
 
 // Returns an empty set that can hold the addresses below limit.
 pub fn AddressSet.new(limit: Address) -> AddressSet {
   claim result.limit == limit
   claim every address in 0..limit { not result.has(address) }
 
-  AddressSet { limit, bits: List.filled(limit / 8 + padding, u8(0)) }
+  AddressSet { limit, bits: List.filled(limit / 8 + 8 * lanes, u8(0)) }
 }
 
 pub fn AddressSet.has(self, address: Int) -> Bool {
@@ -32,14 +37,20 @@ pub inline fn AddressSet.has_any(self, start: Address, end: Address) -> Bool {
   require start < end <= @limit
   tested claim result == any address in start..end { @has(address) }
 
-  first = start / 64
-  last = (end - 1) / 64
-  head = from_place(start % 64)
-  tail = up_to_place((end - 1) % 64)
-  if first == last { return (@word(first) & head & tail) != 0 }
-  var found = (@word(first) & head) | (@word(last) & tail)
-  for index in first + 1..last { found |= @word(index) }
-  found != 0
+  var base = start / 64 * 64
+  var found = @members_in_row(base, start, end)
+  while base + row_span < end {
+    base += row_span
+    more = @members_in_row(base, base, end)
+    for k in 0..lanes { found[k] |= more[k] }
+  }
+
+  var busy_lanes: u8 = 0
+  for k in 0..lanes {
+    busy_lanes |= if found[k] != 0 { u8(1) << k } else { 0 }
+  }
+
+  busy_lanes != 0
 }
 
 // The same for a range of at most 8 addresses. It takes one load, since it runs on every write.
@@ -50,14 +61,6 @@ pub inline fn AddressSet.has_any_short(self, start: Address, count: Size) -> Boo
   ((u32(@bits.load_le16(start / 8)) >> (start % 8)) & ((u32(1) << count) - 1)) != 0
 }
 
-pub inline fn AddressSet.prefetch(self, address: Int) { @bits.prefetch(address >> 3) }
-
-inline fn AddressSet.word(self, index: Size) -> u64 {
-  require index <= @limit / 64
-
-  @bits.load_le64(8 * index)
-}
-
 // Adds all of start..end to the set if is_member is true, and otherwise removes it.
 pub inline fn AddressSet.assign(edit self, start: Address, end: Address, is_member: Bool) {
   require start < end <= @limit
@@ -66,32 +69,58 @@ pub inline fn AddressSet.assign(edit self, start: Address, end: Address, is_memb
     @has(address) == if start <= address < end { is_member } else { (old self).has(address) }
   }
 
-  first = start / 64
-  last = (end - 1) / 64
-  head = from_place(start % 64)
-  tail = up_to_place((end - 1) % 64)
-  if first == last {
-    @bits.store_le64(8 * first, assigned(@word(first), head & tail, is_member))
-    return
+  var base = start / 64 * 64
+  @assign_in_row(base, start, end, is_member)
+  while base + row_span < end {
+    base += row_span
+    @assign_in_row(base, base, end, is_member)
   }
-
-  @bits.store_le64(8 * first, assigned(@word(first), head, is_member))
-  for index in first + 1..last {
-    @bits.store_le64(8 * index, assigned(0, all_places, is_member))
-  }
-
-  @bits.store_le64(8 * last, assigned(@word(last), tail, is_member))
 }
 
-// The position of a bit in a word.
-type Place = Int where 0 <= it < 64
+pub inline fn AddressSet.prefetch(self, address: Int) { @bits.prefetch(address >> 3) }
 
-const all_places = u64.max_value()
+// These two handle the part of start..end that's in the row which begins at the address base.
 
-fn from_place(low: Place) -> u64 { all_places <<% low }
+inline fn AddressSet.members_in_row(self, base: Address, start: Address, end: Address) -> Row {
+  require base < @limit
 
-fn up_to_place(high: Place) -> u64 { all_places >> (63 - high) }
+  var row = mask_for(start - base, end - base)
+  for k in 0..lanes { row[k] &= @bits.load_le64(base / 8 + 8 * k) }
+  row
+}
 
-fn assigned(word: u64, mask: u64, is_member: Bool) -> u64 {
-  if is_member { word | mask } else { word & ~mask }
+inline fn AddressSet.assign_in_row(
+  edit self,
+  base: Address,
+  start: Address,
+  end: Address,
+  is_member: Bool,
+) {
+  require base < @limit
+
+  var row = mask_for(start - base, end - base)
+  for k in 0..lanes {
+    word = @bits.load_le64(base / 8 + 8 * k)
+    row[k] = if is_member { word | row[k] } else { word & ~row[k] }
+  }
+
+  for k in 0..lanes { @bits.store_le64(base / 8 + 8 * k, row[k]) }
+}
+
+// A row with the bits from low up to high set.
+inline fn mask_for(low: Int, high: Int) -> Row {
+  require 0 <= low <= high
+
+  var mask = [u64(0); lanes]
+  for k in 0..lanes {
+    mask[k] = bits_from(low - 64 * k) & ~bits_from(high - 64 * k)
+  }
+
+  mask
+}
+
+// A word with the bits from this place up set. The place may be outside the word.
+inline fn bits_from(place: Int) -> u64 {
+  shift = u64(max(place, 0))
+  if shift < 64 { u64.max_value() <<% shift } else { 0 }
 }

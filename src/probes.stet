@@ -29,7 +29,7 @@ pub fn Finding.evidence(self) -> Evidence uses nothing {
 data Hole { start: Int, end: Int, landed: Size = 0 }
 
 // Needs a referee with no live blocks, and leaves it with none.
-pub fn probe(technique: Technique, edit referee: Referee) -> Finding {
+pub simd fn probe(technique: Technique, edit referee: Referee) -> Finding {
   // This gives at most about a thousand blocks, so even a linear search is quick to probe.
   block_size = 1000 * referee.region_size().ceil_div(1 << 20)
 
@@ -55,7 +55,7 @@ pub fn probe(technique: Technique, edit referee: Referee) -> Finding {
 }
 
 // Frees runs of neighbors, and leaves a live block on both sides of each.
-fn make_holes(technique: Technique, edit referee: Referee, layout: [Held]) -> List<Hole> {
+simd fn make_holes(technique: Technique, edit referee: Referee, layout: [Held]) -> List<Hole> {
   var holes = List<Hole>(), first = 1
   while first + technique.run_length < layout.size {
     run = layout[first..first + technique.run_length]

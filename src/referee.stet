@@ -1,6 +1,7 @@
 // Makes calls to one allocator on one region, and checks each of them.
 
 import hint
+import cpu/simd512
 import ./breach { Breach, Violation }
 import ./region { Misstep, Region, RegionSize }
 import ./score { Counts }
@@ -154,6 +155,8 @@ pub simd fn Referee.finish(edit self) -> Counts {
 inline fn Referee.make_call(edit self, call: Call) -> Int? {
   tested claim if succeeds { @region.misstep is none }
 
+  // This is inlined into each loop that makes calls, and gives that loop a version for AVX-512.
+  simd512.enable()
   @region.allow_accesses(@max_accesses_per_call)
   if @is_traced {
     hint.cold_path()

@@ -6,6 +6,7 @@ must only panic explicitly
 
 import hint
 import ./address_set { AddressSet }
+import ./patterns { row_size }
 
 // Space is counted in whole pages, as an operating system would count it.
 pub const page_size = 4096
@@ -49,7 +50,10 @@ pub unique type Region {
   accesses_left: Size = 0,
   extra_bytes: Int = 0,
   internal readonly misstep: Misstep? = none,
-} where bytes.size == size and live.limit == size and is_page_used.size == size / page_size + 1
+}
+  where bytes.size == size + row_size
+    and live.limit == size
+    and is_page_used.size == size / page_size + 1
   claim every pub method except [allow_accesses, occupy, vacate] {
     // Nothing that an allocator can call changes a live byte, or which bytes are live.
     @size == old @size and every address in 0..@size {
@@ -169,7 +173,7 @@ internal fn Region.new(size: RegionSize) -> Region {
 
   Region {
     size,
-    bytes: List.filled(size, u8(0)),
+    bytes: List.filled(size + row_size, u8(0)),
     live: AddressSet.new(size),
     is_page_used: List.filled(size / page_size + 1, false),
   }
@@ -207,8 +211,12 @@ internal inline fn Region.occupy(edit self, address: Size, size: Size, pattern: 
   }
 
   @live.assign(address, address + size, true)
-  for page in address / page_size..=(address + size - 1) / page_size { @is_page_used[page] = true }
-  write_pattern(edit @bytes[address..address + size], pattern)
+  first_page = address / page_size
+  last_page = (address + size - 1) / page_size
+  @is_page_used[first_page] = true
+  @is_page_used[last_page] = true
+  if size > page_size { @is_page_used[first_page..last_page].fill(true) }
+  patterns.fill(edit @bytes, address, size, pattern)
 }
 
 // Gives a block's bytes back to the allocator.
@@ -225,7 +233,7 @@ internal inline fn Region.vacate(edit self, address: Size, size: Size) {
 internal inline fn Region.has_pattern(self, address: Size, size: Size, pattern: u64) -> Bool {
   require address + size <= @size
 
-  matches_pattern(@bytes[address..address + size], pattern)
+  patterns.matches(@bytes, address, size, pattern)
 }
 
 // Starts to fetch what freeing a block will read. Its bookkeeping is usually just outside it.
@@ -239,24 +247,3 @@ internal inline fn Region.prefetch(self, address: Int, size: Int) {
 // The size of all the pages that have ever held a block or been written to. Unlike a high-water
 // mark, it's the same whichever end of the region an allocator starts from.
 internal fn Region.footprint(self) -> Int { @is_page_used.count(is_used => is_used) * page_size }
-
-simd fn write_pattern(edit block: [u8], pattern: u64) {
-  if block.size < 8 {
-    for at in 0..block.size { block[at] = pattern.le_bytes()[at] }
-    return
-  }
-
-  for word in 0..block.size / 8 { block.store_le64(word * 8, pattern) }
-  block.store_le64(block.size - 8, last_word(block.size, pattern))
-}
-
-simd fn matches_pattern(block: [u8], pattern: u64) -> Bool {
-  if block.size < 8 { return block == pattern.le_bytes()[..block.size] }
-
-  var difference = block.load_le64(block.size - 8) ^ last_word(block.size, pattern)
-  for word in 0..block.size / 8 { difference |= block.load_le64(word * 8) ^ pattern }
-  difference == 0
-}
-
-// What a block's last eight bytes hold. One overlapping word is quicker than a loop over the tail.
-fn last_word(size: Size, pattern: u64) -> u64 { pattern.rotate_right(size % 8 * 8) }

@@ -99,15 +99,11 @@ test "the footprint has the pages that were written to or held a block" {
   expect region.footprint() == 5 * page_size
 }
 
-test "a pattern repeats through its block, and a change to any byte is noticed" {
-  block_size = each(1..42)
-  var block = List.filled(block_size, u8(0))
-  write_pattern(edit block, pattern)
-  expect block == List.filled_by(block_size, at => u8(at % 8 + 1))
-  expect matches_pattern(block, pattern)
-  for at in 0..block_size {
-    block[at] ^= 0x80
-    expect not matches_pattern(block, pattern)
-    block[at] ^= 0x80
-  }
+test "a block at the very end of the region is filled and checked" {
+  block_size = each(1, 63, 64, 65)
+  var region = open_region()
+  region.occupy(size - block_size, block_size, pattern)
+  expect region.load8(size - block_size) == 1 and region.load8(size - block_size - 1) == 0
+  expect region.has_pattern(size - block_size, block_size, pattern)
+  expect region.load8(size) fails Stopped { .. }
 }

@@ -77,7 +77,7 @@ simd fn replace_blocks(edit referee: Referee, steps: [Step]) {
 // Each round fills the empty slots with blocks of a new size, and then frees half of the blocks by
 // where the allocator put them. Freeing alternate blocks leaves holes that only reuse can fill, and
 // freeing runs of neighbors leaves holes that larger blocks fit only after merging.
-fn shift_sizes(edit referee: Referee, edit rng: Rng, requests: Size, slots: Size) {
+simd fn shift_sizes(edit referee: Referee, edit rng: Rng, requests: Size, slots: Size) {
   least_sizes = [32, 64, 128, 256]
   run_lengths = [1, 8, 3]
 
@@ -97,7 +97,7 @@ fn shift_sizes(edit referee: Referee, edit rng: Rng, requests: Size, slots: Size
   }
 }
 
-fn free_alternate_runs(edit referee: Referee, run_length: Size, offset: Size) {
+simd fn free_alternate_runs(edit referee: Referee, run_length: Size, offset: Size) {
   layout = referee.layout()
   for position, held in layout {
     if (position + offset) / run_length % 2 == 0 { referee.free(held.slot) }
