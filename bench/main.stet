@@ -1,7 +1,7 @@
 // Grades a class of forty, one submission after another, and prints every grade with its counts.
 // The times go to standard error. To grade just one group, name it, as in `tmp/bench walkers`.
 
-import allocgrade { Options, Region, Submission }
+import allocgrade { Options, Region, Results, Submission }
 import ../demo/bump
 import ../demo/free_lists
 import ./first_fit
@@ -22,11 +22,23 @@ fn main() {
     for student in 0..group.students {
       grade = allocgrade.grade(submission(group, student), options(group, student))
       Console.print("{group} {student}: {grade}")
-      if grade is :passed(results) { Console.print("{results}") }
+      if grade is :passed(results) { print_counts(results) }
     }
 
     Log.line("{group}: {(Clock.monotonic() - start).ms()} ms")
   }
+}
+
+fn print_counts(results: Results) {
+  for run in results.runs {
+    counts = run.counts
+    Console.print(
+      "{counts.served} of {counts.requests} blocks, {counts.served_bytes} of {counts.requested_bytes} bytes,"
+        + " {counts.peak_live_bytes} live in {counts.footprint}, {counts.accesses} accesses to {counts.bytes_touched}"
+    )
+  }
+
+  Console.print("Holes used: {results.findings.map(found => (found.holes_used, found.holes))}")
 }
 
 fn options(group: Group, student: Int) -> Options {
