@@ -60,7 +60,7 @@ fn shift_sizes(edit referee: Referee, edit rng: Rng, requests: Size, slots: Size
 }
 
 fn free_alternate_runs(edit referee: Referee, run_length: Size, offset: Size) {
-  layout = referee.layout()
+  layout = referee.layout().sorted_by(held => held.block.address)
   for position, held in layout {
     if (position + offset) / run_length % 2 == 0 { referee.free(held.slot) }
   }

@@ -3,6 +3,7 @@
 import hint
 import cpu/simd512
 import ./breach { Breach, Violation }
+import ./ranking { Start }
 import ./region { Misstep, Region, RegionSize }
 import ./score { Counts }
 import ./submission { Block, Call, Request, Submission }
@@ -123,13 +124,31 @@ pub data Held { slot: Size, block: Block }
 
 // Returns the live blocks in the order of their addresses.
 pub fn Referee.layout(self) -> List<Held> {
-  var layout = List<Held>()
+  @slots_by_address().map(slot => Held { slot, block: @slots[slot].block() })
+}
+
+// Returns the slots of the live blocks, in the order of their addresses.
+pub simd fn Referee.slots_by_address(self) -> List<u32> {
+  var starts = List.filled(@slots.size, Start {}), count = 0, least_size = u32(@region.size)
   for slot, held in @slots {
-    if held.size > 0 { layout.push(Held { slot, block: held.block() }) }
+    starts[count] = Start { address: held.address, slot: u32(slot) }
+    count += Int(held.size > 0)
+    least_size = min(least_size, if held.size > 0 { held.size } else { u32.max_value() })
   }
 
-  layout.sort_by_int(held => held.block.address)
-  layout
+  ranking.in_order(starts[..count], u32(@region.size), spacing: least_size)
+}
+
+// Returns the empty slots in order, out of those that have been made.
+pub fn Referee.empty_slots(self) -> List<u32> {
+  var empty = List.filled(@slots.size, u32(0)), count = 0
+  for slot, held in @slots {
+    empty[count] = u32(slot)
+    count += Int(held.size == 0)
+  }
+
+  empty.truncate(count)
+  empty
 }
 
 // Frees all the blocks that are left, and returns the run's counts.
@@ -229,9 +248,9 @@ fn Referee.reject_call(self, call: Call, misstep: Misstep) -> never fails Breach
 }
 
 fn Referee.lowest_block_in(self, address: Int, size: Size) -> Block {
-  layout = @layout()
-  lowest = layout.first_where(held => held.block.overlaps(address, address + size))
-  lowest?.block else panic("every live byte is in a slot's block")
+  hit = @slots.filter(held => held.size > 0 and held.block().overlaps(address, address + size))
+  lowest = hit.min_by(held => held.address) else panic("every live byte is in a slot's block")
+  lowest.block()
 }
 
 // Each block gets its own pattern. No byte of it is zero, so an allocator that mistakes a freed

@@ -194,6 +194,8 @@ test "it agrees with a plain list of blocks on the first breach and the counts" 
       if made.is_write { counts.footprint = 4096 }
     }
 
+    expect referee.layout().map(held => held.block)
+      == live.values().sorted_by(block => block.address)
     counts.peak_live_bytes =
       max(counts.peak_live_bytes, live.values().sum(block => Int(block.size)))
   }

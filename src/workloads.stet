@@ -77,19 +77,17 @@ simd fn replace_blocks(edit referee: Referee, steps: [Step]) {
 // Each round fills the empty slots with blocks of a new size, and then frees half of the blocks by
 // where the allocator put them. Freeing alternate blocks leaves holes that only reuse can fill, and
 // freeing runs of neighbors leaves holes that larger blocks fit only after merging.
-simd fn shift_sizes(edit referee: Referee, edit rng: Rng, requests: Size, slots: Size) {
-  least_sizes = [32, 64, 128, 256]
+fn shift_sizes(edit referee: Referee, edit rng: Rng, requests: Size, slots: Size) {
+  least_sizes: [u16; 4] = [32, 64, 128, 256]
   run_lengths = [1, 8, 3]
 
+  referee.make_slots(slots)
   var requests_left = requests, round = 0
   while requests_left > 0 {
-    least = least_sizes[round % least_sizes.size]
-    for slot in 0..slots {
-      if requests_left > 0 and referee.is_empty(slot) {
-        _ = referee.allocate(slot, Request { size: least + rng.below(least / 2), alignment: 8 })
-        requests_left -= 1
-      }
-    }
+    empty = referee.empty_slots()
+    refilled = empty.first_items(requests_left)
+    refill(edit referee, edit rng, refilled, least_sizes[round % least_sizes.size])
+    requests_left -= refilled.size
 
     run_length = run_lengths[round % run_lengths.size]
     free_alternate_runs(edit referee, run_length, offset: rng.below(2 * run_length))
@@ -97,9 +95,38 @@ simd fn shift_sizes(edit referee: Referee, edit rng: Rng, requests: Size, slots:
   }
 }
 
-simd fn free_alternate_runs(edit referee: Referee, run_length: Size, offset: Size) {
-  layout = referee.layout()
-  for position, held in layout {
-    if (position + offset) / run_length % 2 == 0 { referee.free(held.slot) }
+simd fn refill(edit referee: Referee, edit rng: Rng, slots: [u32], least_size: u16) {
+  require least_size >= 2
+
+  for slot in slots {
+    _ = referee.allocate(slot, Request {
+      size: Int(least_size) + rng.below(least_size / 2),
+      alignment: 8,
+    })
+  }
+}
+
+fn free_alternate_runs(edit referee: Referee, run_length: Size, offset: Size) {
+  require offset < 2 * run_length
+
+  // The chosen slots are moved to the front, with no branch to be guessed.
+  var slots = referee.slots_by_address(), chosen = 0, phase = offset
+  for at in 0..slots.size {
+    slots[chosen] = slots[at]
+    chosen += Int(phase < run_length)
+    phase = if phase + 1 == 2 * run_length { 0 } else { phase + 1 }
+  }
+
+  free_each(edit referee, slots[..chosen])
+}
+
+simd fn free_each(edit referee: Referee, slots: [u32]) {
+  for at, slot in slots {
+    if at + 2 * lead < slots.size {
+      referee.prefetch_slot(slots[at + 2 * lead])
+      referee.prefetch_block(slots[at + lead])
+    }
+
+    referee.free(slot)
   }
 }
