@@ -77,7 +77,11 @@ pub inline fn AddressSet.assign(edit self, start: Address, end: Address, is_memb
   }
 }
 
-pub inline fn AddressSet.prefetch(self, address: Int) { @bits.prefetch(address >> 3) }
+// Starts to fetch both ends of the row that a range from this address would begin with.
+pub inline fn AddressSet.prefetch(self, address: Size) {
+  @bits.prefetch(address / 8 - 8)
+  @bits.prefetch(address / 8 + 8 * (lanes - 1))
+}
 
 // These two handle the part of start..end that's in the row which begins at the address base.
 

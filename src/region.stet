@@ -22,6 +22,9 @@ const usual_width = 4
 // this far ahead of every load means that they're already in the nearest cache.
 const read_ahead = 1024
 
+const cache_line = 64
+const cached_size = 4 << 20
+
 // The number of bytes in one access.
 pub type Width = Int where 1 <= it <= 8
 
@@ -237,11 +240,18 @@ internal inline fn Region.has_pattern(self, address: Size, size: Size, pattern: 
 }
 
 // Starts to fetch what freeing a block will read. Its bookkeeping is usually just outside it.
-internal inline fn Region.prefetch(self, address: Int, size: Int) {
-  @live.prefetch(address)
-  @bytes.prefetch(address - 8)
-  @bytes.prefetch(address + 56)
-  @bytes.prefetch(address + size)
+internal inline fn Region.prefetch(self, address: u32, size: u32) {
+  start = Int(address)
+  @live.prefetch(start)
+  @bytes.prefetch(start - 8)
+  @bytes.prefetch(start - 8 + cache_line)
+  @bytes.prefetch(start + size)
+
+  // A small region stays in the cache, and there this loop's branch costs more than it saves.
+  if @size > cached_size {
+    @live.prefetch(start + size)
+    for at in 2 * cache_line - 8..Int(size) by cache_line { @bytes.prefetch(start + at) }
+  }
 }
 
 // The size of all the pages that have ever held a block or been written to. Unlike a high-water

@@ -39,7 +39,7 @@ data Step { slot: u32 = 0, size: u16 = 1, alignment: u16 = 1 }
 // The steps don't depend on the allocator, so they're drawn a batch at a time, and each one's
 // memory is fetched a few steps before it's needed.
 const batch_size = 512
-const lead = 4
+const lead = 6
 
 // Keeps replacing a random block, so that some blocks are short-lived and others last.
 fn churn(
