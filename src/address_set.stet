@@ -5,6 +5,8 @@
 
 must only panic explicitly
 
+import arrays
+
 // A range is handled a row of words at a time, as one vector, starting from its first word. Most
 // blocks fit in one row, so there's no branch on their size for the processor to guess.
 const lanes = 8
@@ -58,8 +60,12 @@ pub inline fn AddressSet.has_any_short(self, start: Address, count: Size) -> Boo
   require 1 <= count <= 8, start + count <= @limit
   tested claim result == any address in start..start + count { @has(address) }
 
-  ((u32(@bits.load_le16(start / 8)) >> (start % 8)) & ((u32(1) << count) - 1)) != 0
+  (@bits.load_le16(start / 8) & short_masks[8 * (count - 1) + start % 8]) != 0
 }
+
+// The bits of a short range, by its size and where it starts in its byte. A student's code is built
+// for any processor, and so has no quick way to shift by a variable.
+const short_masks: [u16; 64] = arrays.filled_by(at => u16(((2 << (at / 8)) - 1) << (at % 8)))
 
 // Adds all of start..end to the set if is_member is true, and otherwise removes it.
 pub inline fn AddressSet.assign(edit self, start: Address, end: Address, is_member: Bool) {

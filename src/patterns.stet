@@ -15,9 +15,13 @@ pub inline fn fill(edit bytes: [u8], start: Size, size: Size, pattern: u64) {
 
   last = max(size - row_size, 0)
   count = u8(min(size, row_size))
+
+  // A short block's row keeps its neighbor's bytes. A longer one keeps none, so it reads the spare
+  // row instead, and doesn't wait for its own memory to arrive.
+  kept = if size < row_size { start } else { bytes.size - row_size }
   var head = row_at(0, pattern), tail = row_at(last, pattern)
   for k in 0..row_size {
-    neighbor = bytes[start + k]
+    neighbor = bytes[kept + k]
     head[k] = if u8(k) < count { head[k] } else { neighbor }
     tail[k] = if u8(k) < count { tail[k] } else { neighbor }
   }

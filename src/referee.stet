@@ -165,7 +165,7 @@ pub simd fn Referee.finish(edit self) -> Counts {
     served_bytes: @requested_bytes - @refused_bytes,
     peak_live_bytes: @peak_live_bytes,
     footprint: @region.footprint(),
-    accesses: @region.accesses(),
+    accesses: @region.accesses,
     bytes_touched: @region.bytes_touched(),
   }
 }

@@ -47,10 +47,8 @@ pub unique type Region {
   bytes: List<u8>,
   live: AddressSet,
   is_page_used: List<Bool>,
-
-  // An access only counts down. The number made is the difference of these two.
-  accesses_allowed: Int = 0,
-  accesses_left: Size = 0,
+  internal readonly accesses: Int = 0,
+  access_limit: Int = 0,
   extra_bytes: Int = 0,
   internal readonly misstep: Misstep? = none,
 }
@@ -68,7 +66,7 @@ pub unique type Region {
   claim every pub method {
     // The first misstep is never forgotten or replaced, and the counts never go down.
     (old @misstep is none or @misstep == old @misstep)
-      and @accesses() >= (old self).accesses()
+      and @accesses >= old @accesses
       and @bytes_touched() >= (old self).bytes_touched()
   }
 
@@ -119,27 +117,32 @@ inline fn Region.admit(edit self, is_write: Bool, address: Int, width: Width) ->
     fails Stopped {
   tested claim succeeds
     == (old @misstep is none
-      and old @accesses_left > 0
+      and old @accesses < old @access_limit
       and 0 <= address
       and address + width <= @size
       and not (is_write and any byte in address..address + width { (old self).is_live(byte) }))
   tested claim fails == (@misstep is not none)
   tested claim if succeeds {
-    @accesses() == (old self).accesses() + 1
-      and @bytes_touched() == (old self).bytes_touched() + width
+    @accesses == old @accesses + 1 and @bytes_touched() == (old self).bytes_touched() + width
   }
 
   // Without its sign, a negative address is a huge one, so one test covers both ends.
   if u64.wrap(address) > u64(@size - width) { @refuse(is_write, address, width) }
   at = Int(u64.wrap(address))
-  left = @accesses_left - 1
-  if left < 0 or (is_write and @live.has_any_short(at, width)) { @refuse(is_write, address, width) }
+  if @accesses >= @access_limit or (is_write and @live.has_any_short(at, width)) {
+    @refuse(is_write, address, width)
+  }
 
-  @accesses_left = left
+  @accesses += 1
   @extra_bytes += width - usual_width
   if is_write {
     @is_page_used[at / page_size] = true
-    @is_page_used[(at + width - 1) / page_size] = true
+
+    // Only an access that isn't aligned can reach into a second page.
+    if at % width != 0 {
+      hint.cold_path()
+      @is_page_used[(at + width - 1) / page_size] = true
+    }
   } else {
     @bytes.prefetch(at + read_ahead)
   }
@@ -161,13 +164,11 @@ fn Region.refuse(edit self, is_write: Bool, address: Int, width: Width) -> never
     }
   }
 
-  @accesses_allowed -= @accesses_left
-  @accesses_left = 0
+  @access_limit = @accesses
   fail Stopped {}
 }
 
-internal fn Region.accesses(self) -> Int { @accesses_allowed - @accesses_left }
-internal fn Region.bytes_touched(self) -> Int { usual_width * @accesses() + @extra_bytes }
+internal fn Region.bytes_touched(self) -> Int { usual_width * @accesses + @extra_bytes }
 
 // Returns a region of zeros, which allows no accesses yet.
 internal fn Region.new(size: RegionSize) -> Region {
@@ -184,10 +185,7 @@ internal fn Region.new(size: RegionSize) -> Region {
 
 // Sets how many accesses the allocator's next call may make. After a misstep, it's always none.
 internal inline fn Region.allow_accesses(edit self, count: Size) {
-  if @misstep is none {
-    @accesses_allowed += count - @accesses_left
-    @accesses_left = count
-  }
+  if @misstep is none { @access_limit = @accesses + count }
 }
 
 internal fn Region.holds(self, address: Int, size: Size) -> Bool { 0 <= address <= @size - size }

@@ -40,7 +40,7 @@ test "each access is counted, with its bytes" {
   var region = open_region()
   store(edit region, 0, width)
   _ = load(edit region, size - width, width)
-  expect region.accesses() == 2 and region.bytes_touched() == 2 * width
+  expect region.accesses == 2 and region.bytes_touched() == 2 * width
 }
 
 test "an access outside the region is refused" {
