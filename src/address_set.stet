@@ -37,47 +37,49 @@ pub fn AddressSet.has(self, address: Int) -> Bool {
 // Whether the set has any address in start..end.
 pub inline fn AddressSet.has_any(self, start: Address, end: Address) -> Bool {
   require start < end <= @limit
-  tested claim result == any address in start..end { @has(address) }
+  claim result == any address in start..end { @has(address) }
 
   var base = start / 64 * 64
   var found = @members_in_row(base, start, end)
   while base + row_span < end {
+    invariant base % 64 == 0 and start < base + row_span and base < end
+    invariant has_bits(found)
+      == any address in start..min(base + row_span, end) { bit_at(@bits, address) }
+
     base += row_span
-    more = @members_in_row(base, base, end)
-    for k in 0..lanes { found[k] |= more[k] }
+    found = union(found, @members_in_row(base, base, end))
   }
 
-  var busy_lanes: u8 = 0
-  for k in 0..lanes {
-    busy_lanes |= if found[k] != 0 { u8(1) << k } else { 0 }
-  }
-
-  busy_lanes != 0
+  is_nonzero(found)
 }
 
 // The same for a range of at most 8 addresses. It takes one load, since it runs on every write.
 pub inline fn AddressSet.has_any_short(self, start: Address, count: Size) -> Bool {
   require 1 <= count <= 8, start + count <= @limit
-  tested claim result == any address in start..start + count { @has(address) }
+  claim result == any address in start..start + count { @has(address) }
 
+  proof short_mask_finds(@bits, start, count)
   (@bits.load_le16(start / 8) & short_masks[8 * (count - 1) + start % 8]) != 0
 }
 
 // The bits of a short range, by its size and where it starts in its byte. A student's code is built
-// for any processor, and so has no quick way to shift by a variable.
+// for any processor, and so can't use the quick shifts by a variable.
 const short_masks: [u16; 64] = arrays.filled_by(at => u16(((2 << (at / 8)) - 1) << (at % 8)))
 
 // Adds all of start..end to the set if is_member is true, and otherwise removes it.
 pub inline fn AddressSet.assign(edit self, start: Address, end: Address, is_member: Bool) {
   require start < end <= @limit
   claim @limit == old @limit
-  tested claim every address in 0..@limit {
+  claim every address in 0..@limit {
     @has(address) == if start <= address < end { is_member } else { (old self).has(address) }
   }
 
   var base = start / 64 * 64
   @assign_in_row(base, start, end, is_member)
   while base + row_span < end {
+    invariant base % 64 == 0 and start < base + row_span and base < end and @limit == old @limit
+    invariant is_assigned(old @bits, @bits, start, min(base + row_span, end), is_member)
+
     base += row_span
     @assign_in_row(base, base, end, is_member)
   }
@@ -92,10 +94,20 @@ pub inline fn AddressSet.prefetch(self, address: Size) {
 // These two handle the part of start..end that's in the row which begins at the address base.
 
 inline fn AddressSet.members_in_row(self, base: Address, start: Address, end: Address) -> Row {
-  require base < @limit
+  require base <= start < end <= @limit, base % 64 == 0
+  claim has_bits(result)
+    == any address in start..min(base + row_span, end) { bit_at(@bits, address) }
 
-  var row = mask_for(start - base, end - base)
-  for k in 0..lanes { row[k] &= @bits.load_le64(base / 8 + 8 * k) }
+  var row = [u64(0); lanes]
+  for k in 0..lanes {
+    invariant (any lane in 0..k { row[lane] != 0 })
+      == any address in start..min(base + 64 * k, end) { bit_at(@bits, address) }
+
+    row[k] =
+      @bits.load_le64(base / 8 + 8 * k) & mask_for(start - base - 64 * k, end - base - 64 * k)
+    proof masked_word_finds(@bits, base / 8 + 8 * k, start, end)
+  }
+
   row
 }
 
@@ -106,31 +118,194 @@ inline fn AddressSet.assign_in_row(
   end: Address,
   is_member: Bool,
 ) {
-  require base < @limit
+  require base <= start < end <= @limit, base % 64 == 0
+  claim @limit == old @limit
+  claim is_assigned(old @bits, @bits, start, min(base + row_span, end), is_member)
 
-  var row = mask_for(start - base, end - base)
+  var row = [u64(0); lanes]
   for k in 0..lanes {
-    word = @bits.load_le64(base / 8 + 8 * k)
-    row[k] = if is_member { word | row[k] } else { word & ~row[k] }
+    invariant every lane in 0..k {
+      row[lane] == assigned(
+        @bits.load_le64(base / 8 + 8 * lane),
+        start - base - 64 * lane,
+        end - base - 64 * lane,
+        is_member,
+      )
+    }
+
+    row[k] = assigned(
+      @bits.load_le64(base / 8 + 8 * k),
+      start - base - 64 * k,
+      end - base - 64 * k,
+      is_member,
+    )
   }
 
-  for k in 0..lanes { @bits.store_le64(base / 8 + 8 * k, row[k]) }
+  for k in 0..lanes {
+    invariant @limit == old @limit and @bits.size == (old @bits).size
+    invariant every at in base / 8 + 8 * k..@bits.size { @bits[at] == (old @bits)[at] }
+    invariant is_assigned(old @bits, @bits, start, min(base + 64 * k, end), is_member)
+
+    spec before = @bits
+    @bits.store_le64(base / 8 + 8 * k, row[k])
+    proof stored_word_assigns(old @bits, @bits, base / 8 + 8 * k, start, end, is_member)
+    prove every address in 0..8 * @bits.size {
+      base + 64 * k <= address < base + 64 * k + 64
+        or bit_at(@bits, address) == bit_at(before, address)
+    }
+  }
 }
 
-// A row with the bits from low up to high set.
-inline fn mask_for(low: Int, high: Int) -> Row {
-  require 0 <= low <= high
+inline fn union(a: Row, b: Row) -> Row {
+  claim has_bits(result) == (has_bits(a) or has_bits(b))
 
-  var mask = [u64(0); lanes]
+  var row = a
   for k in 0..lanes {
-    mask[k] = bits_from(low - 64 * k) & ~bits_from(high - 64 * k)
+    invariant every lane in 0..lanes {
+      (row[lane] != 0) == (a[lane] != 0 or lane < k and b[lane] != 0)
+    }
+
+    invariant every lane in k..lanes { row[lane] == a[lane] }
+
+    row[k] |= b[k]
   }
 
-  mask
+  row
 }
 
-// A word with the bits from this place up set. The place may be outside the word.
-inline fn bits_from(place: Int) -> u64 {
-  shift = u64(max(place, 0))
+inline fn is_nonzero(row: Row) -> Bool {
+  claim result == has_bits(row)
+
+  var busy_lanes: u8 = 0
+  for k in 0..lanes {
+    invariant (busy_lanes != 0) == any lane in 0..k { row[lane] != 0 }
+
+    busy_lanes |= if row[k] != 0 { u8(1) << k } else { 0 }
+  }
+
+  busy_lanes != 0
+}
+
+// The position of a bit, counted from the start of a word. It may be outside that word.
+type Place = Int where -(1 << 32) <= it <= 1 << 32
+
+inline fn assigned(word: u64, low: Place, high: Place, is_member: Bool) -> u64 {
+  claim every place in 0..64 {
+    has_bit(result, place) == if low <= place < high { is_member } else { has_bit(word, place) }
+  }
+
+  mask = mask_for(low, high)
+  if is_member { word | mask } else { word & ~mask }
+}
+
+// A word with the bits from low up to high set.
+inline fn mask_for(low: Place, high: Place) -> u64 {
+  claim every place in 0..64 { has_bit(result, place) == (low <= place < high) }
+
+  bits_from(low) & ~bits_from(high)
+}
+
+inline fn bits_from(low: Place) -> u64 {
+  claim every place in 0..64 { has_bit(result, place) == (low <= place) }
+
+  shift = u64(max(low, 0))
   if shift < 64 { u64.max_value() <<% shift } else { 0 }
+}
+
+// The rest is for proofs, and ties the bits of a word to the bits of the bytes that it came from.
+
+spec fn bit_at(bits: [u8], address: Int) -> Bool {
+  0 <= address < 8 * bits.size and ((bits[address / 8] >> (address % 8)) & 1) == 1
+}
+
+// Whether after is before, with the bits in start..end all set to is_member.
+spec fn is_assigned(before: [u8], after: [u8], start: Int, end: Int, is_member: Bool) -> Bool {
+  every address in 0..8 * after.size {
+    bit_at(after, address)
+      == if start <= address < end { is_member } else { bit_at(before, address) }
+  }
+}
+
+spec fn has_bits(row: Row) -> Bool {
+  any lane in 0..lanes { row[lane] != 0 }
+}
+
+proof fn byte_has_bit(word: u64, place: Int) {
+  require 0 <= place < 64
+  claim has_bit(word, place) == (((byte_of(word, place / 8) >> (place % 8)) & 1) == 1) by bits
+}
+
+proof fn word_has_bits(bits: [u8], at: Size) {
+  require at + 8 <= bits.size
+  claim every address in 8 * at..8 * at + 64 {
+    has_bit(bits.load_le64(at), address - 8 * at) == bit_at(bits, address)
+  } by {
+    loaded_word_has_bytes(bits, at)
+    byte_has_bit(bits.load_le64(at), address - 8 * at)
+  }
+}
+
+proof fn lowest_bit_is_set(word: u64) {
+  require word != 0
+  claim word.trailing_zeros() < 64 and has_bit(word, word.trailing_zeros())
+}
+
+proof fn masked_word_finds(bits: [u8], at: Size, start: Address, end: Address) {
+  require at + 8 <= bits.size, at <= 1 << 28
+
+  spec word = bits.load_le64(at)
+  spec masked = word & mask_for(start - 8 * at, end - 8 * at)
+  claim (masked != 0)
+    == any address in max(start, 8 * at)..min(end, 8 * at + 64) { bit_at(bits, address) }
+
+  word_has_bits(bits, at)
+  prove every address in 8 * at..8 * at + 64 {
+    has_bit(masked, address - 8 * at) == (start <= address < end and bit_at(bits, address))
+  }
+
+  if masked != 0 {
+    lowest_bit_is_set(masked)
+    spec lowest = 8 * at + masked.trailing_zeros()
+    prove start <= lowest < end and bit_at(bits, lowest)
+  } else {
+    zero_has_no_bits()
+  }
+}
+
+proof fn stored_word_assigns(
+  before: [u8],
+  after: [u8],
+  at: Size,
+  start: Address,
+  end: Address,
+  is_member: Bool,
+) {
+  require at + 8 <= before.size, at + 8 <= after.size, at <= 1 << 28
+  require after.load_le64(at)
+    == assigned(before.load_le64(at), start - 8 * at, end - 8 * at, is_member)
+  claim every address in 8 * at..8 * at + 64 {
+    bit_at(after, address)
+      == if start <= address < end { is_member } else { bit_at(before, address) }
+  }
+
+  word_has_bits(before, at)
+  word_has_bits(after, at)
+}
+
+proof fn short_mask_finds(bits: [u8], start: Address, count: Size) {
+  require 1 <= count <= 8, start / 8 + 8 <= bits.size, start + count <= 1 << 30
+
+  spec at = start / 8
+  spec mask = short_masks[8 * (count - 1) + start % 8]
+  claim ((bits.load_le16(at) & mask) != 0)
+    == any address in start..start + count { bit_at(bits, address) }
+
+  masked_word_finds(bits, at, start, start + count)
+  prove u64(mask) == mask_for(start % 8, start % 8 + count) by {
+    cases count
+    cases start % 8
+  }
+
+  prove bits.load_le16(at) == u16.wrap(bits.load_le64(at))
+  prove u64(bits.load_le16(at) & mask) == (bits.load_le64(at) & u64(mask))
 }

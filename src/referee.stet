@@ -63,8 +63,8 @@ pub inline fn Referee.allocate(edit self, slot: Size, request: Request) -> Block
   require @is_empty(slot)
 
   // However the allocator behaves, a misaligned block or a refused access never goes unnoticed.
-  tested claim if succeeds { @region.misstep is none }
-  tested claim if succeeds and result is some(block) {
+  claim if succeeds { @region.misstep is none }
+  claim if succeeds and result is some(block) {
     block.size == request.size
       and block.address % request.alignment == 0
       and block.address + block.size <= @region.size
@@ -93,7 +93,7 @@ pub inline fn Referee.allocate(edit self, slot: Size, request: Request) -> Block
 
 // Frees the block in a slot. A slot whose request was refused has none, and then nothing happens.
 pub inline fn Referee.free(edit self, slot: Size) {
-  tested claim if succeeds and not (old self).is_empty(slot) { @region.misstep is none }
+  claim if succeeds and not (old self).is_empty(slot) { @region.misstep is none }
 
   if @is_empty(slot) { return }
   freed = @slots[slot]
@@ -172,7 +172,7 @@ pub simd fn Referee.finish(edit self) -> Counts {
 
 // Runs the student's code, and returns the address if it gave one.
 inline fn Referee.make_call(edit self, call: Call) -> Int? {
-  tested claim if succeeds { @region.misstep is none }
+  claim if succeeds { @region.misstep is none }
 
   // This is inlined into each loop that makes calls, and gives that loop a version for AVX-512.
   simd512.enable()
@@ -213,7 +213,7 @@ type Flaw = outside | misaligned | overlapping
 // Says what's wrong with the address that was returned for a request, if anything is.
 inline fn find_flaw(region: Region, request: Request, address: Int) -> Flaw? {
   // Any aligned place that's free is accepted, and no other.
-  tested claim (result is none)
+  claim (result is none)
     == (0 <= address
       and address + request.size <= region.size
       and address % request.alignment == 0

@@ -23,7 +23,12 @@ const usual_width = 4
 const read_ahead = 1024
 
 const cache_line = 64
+
+// About the largest region whose busy part stays in a core's own cache.
 const cached_size = 4 << 20
+
+// It would take decades to count this far, and eight times as much still fits in an Int.
+type AccessCount = Int where 0 <= it <= 1 << 59
 
 // The number of bytes in one access.
 pub type Width = Int where 1 <= it <= 8
@@ -44,17 +49,25 @@ Stopped is Shown {
 // It's unique so that an allocator can't work on a copy, or put one back to undo the counts.
 pub unique type Region {
   pub readonly size: RegionSize,
+
+  // It has a spare row after the region's end, which no access can reach.
   bytes: List<u8>,
   live: AddressSet,
   is_page_used: List<Bool>,
-  internal readonly accesses: Int = 0,
-  access_limit: Int = 0,
+  internal readonly accesses: AccessCount = 0,
+  access_limit: AccessCount = 0,
   extra_bytes: Int = 0,
   internal readonly misstep: Misstep? = none,
 }
   where bytes.size == size + row_size
     and live.limit == size
     and is_page_used.size == size / page_size + 1
+  // An access only has to test the limit, since a misstep leaves none to be made.
+  claim @misstep is none or @access_limit == @accesses
+
+  // Each access touches from 1 to 8 bytes.
+  claim (1 - usual_width) * @accesses <= @extra_bytes <= (8 - usual_width) * @accesses
+
   claim every pub method except [allow_accesses, occupy, vacate] {
     // Nothing that an allocator can call changes a live byte, or which bytes are live.
     @size == old @size and every address in 0..@size {
@@ -115,14 +128,14 @@ pub fn Region.store64(edit self, address: Int, value: u64) fails Stopped uses no
 // Counts an access and returns its address, or refuses it.
 inline fn Region.admit(edit self, is_write: Bool, address: Int, width: Width) -> Size
     fails Stopped {
-  tested claim succeeds
+  claim succeeds
     == (old @misstep is none
       and old @accesses < old @access_limit
       and 0 <= address
       and address + width <= @size
       and not (is_write and any byte in address..address + width { (old self).is_live(byte) }))
-  tested claim fails == (@misstep is not none)
-  tested claim if succeeds {
+  claim fails == (@misstep is not none)
+  claim if succeeds {
     @accesses == old @accesses + 1 and @bytes_touched() == (old self).bytes_touched() + width
   }
 
@@ -185,7 +198,9 @@ internal fn Region.new(size: RegionSize) -> Region {
 
 // Sets how many accesses the allocator's next call may make. After a misstep, it's always none.
 internal inline fn Region.allow_accesses(edit self, count: Size) {
-  if @misstep is none { @access_limit = @accesses + count }
+  if @misstep is none {
+    @access_limit = AccessCount.of(@accesses + count) else panic("no run lasts for 2^58 accesses")
+  }
 }
 
 internal fn Region.holds(self, address: Int, size: Size) -> Bool { 0 <= address <= @size - size }
