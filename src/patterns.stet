@@ -13,6 +13,9 @@ type Row = [u8; row_size]
 pub inline fn fill(edit bytes: [u8], start: Size, size: Size, pattern: u64) {
   require start + max(size, row_size) <= bytes.size
 
+  // A row reaches into the neighbors, but leaves them as they were.
+  claim keeps_the_rest(old bytes, bytes, start, size)
+
   last = max(size - row_size, 0)
   count = u8(min(size, row_size))
 
@@ -21,19 +24,44 @@ pub inline fn fill(edit bytes: [u8], start: Size, size: Size, pattern: u64) {
   kept = if size < row_size { start } else { bytes.size - row_size }
   var head = row_at(0, pattern), tail = row_at(last, pattern)
   for k in 0..row_size {
+    invariant every lane in Int(count)..k {
+      head[lane] == bytes[start + lane] and tail[lane] == head[lane]
+    }
+
     neighbor = bytes[kept + k]
     head[k] = if u8(k) < count { head[k] } else { neighbor }
     tail[k] = if u8(k) < count { tail[k] } else { neighbor }
   }
 
-  for k in 0..row_size { bytes[start + k] = head[k] }
-  for k in 0..row_size { bytes[start + last + k] = tail[k] }
+  for k in 0..row_size {
+    invariant keeps_the_rest(old bytes, bytes, start, size)
+
+    bytes[start + k] = head[k]
+  }
+
+  for k in 0..row_size {
+    invariant keeps_the_rest(old bytes, bytes, start, size)
+
+    bytes[start + last + k] = tail[k]
+  }
 
   var at = row_size
   while at < last {
-    for k in 0..row_size { bytes[start + at + k] = head[k] }
+    invariant at >= 0 and keeps_the_rest(old bytes, bytes, start, size)
+
+    for k in 0..row_size {
+      invariant keeps_the_rest(old bytes, bytes, start, size)
+
+      bytes[start + at + k] = head[k]
+    }
+
     at += row_size
   }
+}
+
+pub spec fn keeps_the_rest(before: [u8], after: [u8], start: Int, size: Int) -> Bool {
+  after.size == before.size
+    and every at in 0..before.size { start <= at < start + size or after[at] == before[at] }
 }
 
 pub inline fn matches(bytes: [u8], start: Size, size: Size, pattern: u64) -> Bool {

@@ -226,6 +226,8 @@ internal inline fn Region.occupy(edit self, address: Size, size: Size, pattern: 
     @is_live(byte) == (address <= byte < address + size or (old self).is_live(byte))
   }
 
+  claim patterns.keeps_the_rest(old @bytes, @bytes, address, size)
+
   @live.assign(address, address + size, true)
   first_page = address / page_size
   last_page = (address + size - 1) / page_size
