@@ -107,3 +107,112 @@ test "a block at the very end of the region is filled and checked" {
   expect region.has_pattern(size - block_size, block_size, pattern)
   expect region.load8(size) fails Stopped { .. }
 }
+
+// The region, written plainly: a value and a flag for each byte, and a set of pages.
+data Model {
+  bytes: Map<Int, u8> = Map(),
+  live: Set<Int> = Set(),
+  pages: Set<Int> = Set(),
+  accesses: Int = 0,
+  bytes_touched: Int = 0,
+  accesses_left: Int = 100,
+  misstep: Misstep? = none,
+}
+
+fn Model.put(edit self, address: Int, value: u8) {
+  @bytes[address] = value
+  @pages.add(address / page_size)
+}
+
+// Writes zeros or reads, and returns none if that's refused.
+fn Model.touch(edit self, access: Access) -> u64? {
+  end = access.address + access.width
+  if @misstep is none {
+    if access.address < 0 or end > size {
+      @misstep = :outside(access)
+    } else if access.is_write and any at in access.address..end { @live.has(at) } {
+      @misstep = :on_live_block(access)
+    } else if @accesses_left == 0 {
+      @misstep = :too_many_accesses
+    }
+  }
+
+  if @misstep is not none { return none }
+  @accesses_left -= 1
+  @accesses += 1
+  @bytes_touched += access.width
+  var value: u64 = 0
+  for at in reverse access.address..end {
+    if access.is_write { @put(at, 0) }
+    value = (value << 8) | u64(@bytes.get(at) else 0)
+  }
+
+  value
+}
+
+// Everything happens near one edge, of the region or of a page, so that things often collide.
+type Offset = Int where -12 <= it <= 12
+type BlockSize = Int where 1 <= it <= 140
+type Shift = Int where 0 <= it <= 3
+type Edge = start | page | end
+type Action = touch(Bool, Offset, Shift) | place(Offset, BlockSize, u64) | free_last | allow(Shift)
+
+test "it agrees with a plain region" (edge: Edge, actions: List<Action>) {
+  origin = match edge {
+    :start => 10
+    :page => page_size
+    :end => size - 14
+  }
+
+  var region = open_region(), plain = Model {}, blocks = List<(Int, Int)>()
+  for action in actions {
+    match action {
+      :touch(is_write, offset, shift) => {
+        access = Access { is_write, address: origin + offset, width: 1 << shift }
+        value: u64? = {
+          if is_write {
+            store(edit region, access.address, access.width)
+            u64(0)
+          } else {
+            load(edit region, access.address, access.width)
+          }
+        } catch _ {
+          none
+        }
+
+        expect value == plain.touch(access)
+      }
+      :place(offset, length, word) => {
+        // It's on one side of the offset or the other.
+        start = origin + offset - length * Int(word % 2)
+        if start < 0 or start + length > size { continue }
+        is_taken = any at in start..start + length { plain.live.has(at) }
+        expect region.has_live_byte(start, length) == is_taken
+        if is_taken { continue }
+
+        region.occupy(start, length, word)
+        blocks.push((start, length))
+        for at in 0..length {
+          plain.put(start + at, word.le_bytes()[at % 8])
+          plain.live.add(start + at)
+        }
+      }
+      :free_last => {
+        (start, length) = blocks.pop() else continue
+        region.vacate(start, length)
+        plain.live.retain(at => not (start <= at < start + length))
+      }
+      :allow(count) => {
+        region.allow_accesses(count)
+        plain.accesses_left = count
+      }
+    }
+
+    expect region.misstep == plain.misstep and region.footprint() == plain.pages.size * page_size
+    expect region.accesses == plain.accesses and region.bytes_touched() == plain.bytes_touched
+  }
+
+  for at in max(origin - 250, 0)..min(origin + 250, size) {
+    expect region.bytes[at] == (plain.bytes.get(at) else 0)
+  }
+}
