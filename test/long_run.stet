@@ -1,10 +1,11 @@
 // Grades long runs and the largest region, and checks that a request's cost doesn't grow with the
-// length of the run.
+// length of the run. The counts are those that the plain code gave before it was tuned, so this
+// also checks the vector instructions, which tests only imitate.
 
 import allocgrade { Options }
 import ../demo/free_lists
 
-fn time_to_grade(options: Options) -> Duration {
+fn time_to_grade(options: Options, accesses: List<Int>) -> Duration {
   start = Clock.monotonic()
   grade = allocgrade.grade(free_lists.submission(), options)
   time = Clock.monotonic() - start
@@ -16,16 +17,20 @@ fn time_to_grade(options: Options) -> Duration {
     panic("a technique is missed")
   }
 
+  counted = results.runs.map(run => Int(run.counts.accesses))
+  if counted != accesses { panic("the accesses were counted differently") }
   time
 }
 
 fn main() {
-  short = time_to_grade(Options { requests: 100_000 })
-  long = time_to_grade(Options { requests: 2_000_000 })
+  short = time_to_grade(Options { requests: 100_000 }, [2_120_783, 3_365_504, 3_265_132])
+  long = time_to_grade(Options { requests: 2_000_000 }, [41_305_740, 67_262_265, 65_308_024])
 
   // That's 20 times the work. The margin is for a busy machine, and a square would be 400.
   if long > short * 100 { panic("checking slows down as a run goes on") }
 
   // The grader's own memory mustn't eat into the submission's limit.
-  _ = time_to_grade(Options { region_size: 1 << 30, requests: 1_000_000, memory_limit: 1 << 20 })
+  _ = time_to_grade(Options { region_size: 1 << 30, requests: 1_000_000, memory_limit: 1 << 20 }, [
+    31_664_686, 33_481_843, 33_500_019,
+  ])
 }
