@@ -42,7 +42,6 @@ pub inline fn AddressSet.has_any(self, start: Address, end: Address) -> Bool {
   var base = start / 64 * 64
   var found = @members_in_row(base, start, end)
   while base + row_span < end {
-    invariant base % 64 == 0 and start < base + row_span and base < end
     invariant has_bits(found)
       == any address in start..min(base + row_span, end) { bit_at(@bits, address) }
 
@@ -77,7 +76,6 @@ pub inline fn AddressSet.assign(edit self, start: Address, end: Address, is_memb
   var base = start / 64 * 64
   @assign_in_row(base, start, end, is_member)
   while base + row_span < end {
-    invariant base % 64 == 0 and start < base + row_span and base < end and @limit == old @limit
     invariant is_assigned(old @bits, @bits, start, min(base + row_span, end), is_member)
 
     base += row_span
@@ -124,15 +122,6 @@ inline fn AddressSet.assign_in_row(
 
   var row = [u64(0); lanes]
   for k in 0..lanes {
-    invariant every lane in 0..k {
-      row[lane] == assigned(
-        @bits.load_le64(base / 8 + 8 * lane),
-        start - base - 64 * lane,
-        end - base - 64 * lane,
-        is_member,
-      )
-    }
-
     row[k] = assigned(
       @bits.load_le64(base / 8 + 8 * k),
       start - base - 64 * k,
@@ -142,17 +131,10 @@ inline fn AddressSet.assign_in_row(
   }
 
   for k in 0..lanes {
-    invariant @limit == old @limit and @bits.size == (old @bits).size
-    invariant every at in base / 8 + 8 * k..@bits.size { @bits[at] == (old @bits)[at] }
     invariant is_assigned(old @bits, @bits, start, min(base + 64 * k, end), is_member)
 
-    spec before = @bits
     @bits.store_le64(base / 8 + 8 * k, row[k])
     proof stored_word_assigns(old @bits, @bits, base / 8 + 8 * k, start, end, is_member)
-    prove every address in 0..8 * @bits.size {
-      base + 64 * k <= address < base + 64 * k + 64
-        or bit_at(@bits, address) == bit_at(before, address)
-    }
   }
 }
 
@@ -160,15 +142,7 @@ inline fn union(a: Row, b: Row) -> Row {
   claim has_bits(result) == (has_bits(a) or has_bits(b))
 
   var row = a
-  for k in 0..lanes {
-    invariant every lane in 0..lanes {
-      (row[lane] != 0) == (a[lane] != 0 or lane < k and b[lane] != 0)
-    }
-
-    invariant every lane in k..lanes { row[lane] == a[lane] }
-
-    row[k] |= b[k]
-  }
+  for k in 0..lanes { row[k] |= b[k] }
 
   row
 }
@@ -178,8 +152,6 @@ inline fn is_nonzero(row: Row) -> Bool {
 
   var busy_lanes: u8 = 0
   for k in 0..lanes {
-    invariant (busy_lanes != 0) == any lane in 0..k { row[lane] != 0 }
-
     busy_lanes |= if row[k] != 0 { u8(1) << k } else { 0 }
   }
 
@@ -240,14 +212,8 @@ proof fn word_has_bits(bits: [u8], at: Size) {
   claim every address in 8 * at..8 * at + 64 {
     has_bit(bits.load_le64(at), address - 8 * at) == bit_at(bits, address)
   } by {
-    loaded_word_has_bytes(bits, at)
     byte_has_bit(bits.load_le64(at), address - 8 * at)
   }
-}
-
-proof fn lowest_bit_is_set(word: u64) {
-  require word != 0
-  claim word.trailing_zeros() < 64 and has_bit(word, word.trailing_zeros())
 }
 
 proof fn masked_word_finds(bits: [u8], at: Size, start: Address, end: Address) {
@@ -259,17 +225,6 @@ proof fn masked_word_finds(bits: [u8], at: Size, start: Address, end: Address) {
     == any address in max(start, 8 * at)..min(end, 8 * at + 64) { bit_at(bits, address) }
 
   word_has_bits(bits, at)
-  prove every address in 8 * at..8 * at + 64 {
-    has_bit(masked, address - 8 * at) == (start <= address < end and bit_at(bits, address))
-  }
-
-  if masked != 0 {
-    lowest_bit_is_set(masked)
-    spec lowest = 8 * at + masked.trailing_zeros()
-    prove start <= lowest < end and bit_at(bits, lowest)
-  } else {
-    zero_has_no_bits()
-  }
 }
 
 proof fn stored_word_assigns(

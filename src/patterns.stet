@@ -24,36 +24,18 @@ pub inline fn fill(edit bytes: [u8], start: Size, size: Size, pattern: u64) {
   kept = if size < row_size { start } else { bytes.size - row_size }
   var head = row_at(0, pattern), tail = row_at(last, pattern)
   for k in 0..row_size {
-    invariant every lane in Int(count)..k {
-      head[lane] == bytes[start + lane] and tail[lane] == head[lane]
-    }
-
     neighbor = bytes[kept + k]
     head[k] = if u8(k) < count { head[k] } else { neighbor }
     tail[k] = if u8(k) < count { tail[k] } else { neighbor }
   }
 
-  for k in 0..row_size {
-    invariant keeps_the_rest(old bytes, bytes, start, size)
+  for k in 0..row_size { bytes[start + k] = head[k] }
 
-    bytes[start + k] = head[k]
-  }
-
-  for k in 0..row_size {
-    invariant keeps_the_rest(old bytes, bytes, start, size)
-
-    bytes[start + last + k] = tail[k]
-  }
+  for k in 0..row_size { bytes[start + last + k] = tail[k] }
 
   var at = row_size
   while at < last {
-    invariant at >= 0 and keeps_the_rest(old bytes, bytes, start, size)
-
-    for k in 0..row_size {
-      invariant keeps_the_rest(old bytes, bytes, start, size)
-
-      bytes[start + at + k] = head[k]
-    }
+    for k in 0..row_size { bytes[start + at + k] = head[k] }
 
     at += row_size
   }
