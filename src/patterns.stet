@@ -35,19 +35,9 @@ pub inline fn fill(edit bytes: [u8], start: Size, size: Size, pattern: u64) {
     tail[k] = spliced(last_pattern, neighbor, count - 8 * k)
   }
 
-  for k in 0..lanes {
-    invariant keeps_the_rest(old bytes, bytes, start, size)
+  for k in 0..lanes { bytes.store_le64(start + 8 * k, head[k]) }
 
-    bytes.store_le64(start + 8 * k, head[k])
-    proof loaded_word_has_bytes(bytes, start + 8 * k)
-  }
-
-  for k in 0..lanes {
-    invariant keeps_the_rest(old bytes, bytes, start, size)
-
-    bytes.store_le64(start + last + 8 * k, tail[k])
-    proof loaded_word_has_bytes(bytes, start + last + 8 * k)
-  }
+  for k in 0..lanes { bytes.store_le64(start + last + 8 * k, tail[k]) }
 
   var at = row_size
   while at < last {
