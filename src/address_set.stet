@@ -5,8 +5,6 @@
 
 must only panic explicitly
 
-import arrays
-
 // A range is handled a row of words at a time, as one vector, starting from its first word. Most
 // blocks fit in one row, so there's no branch on their size for the processor to guess.
 const lanes = 8
@@ -63,7 +61,13 @@ pub inline fn AddressSet.has_any_short(self, start: Address, count: Size) -> Boo
 
 // The bits of a short range, by its size and where it starts in its byte. A student's code is built
 // for any processor, and so can't use the quick shifts by a variable.
-const short_masks: [u16; 64] = arrays.filled_by(at => u16(((2 << (at / 8)) - 1) << (at % 8)))
+const short_masks: [u16; 64] = make_short_masks()
+
+fn make_short_masks() -> [u16; 64] {
+  var masks = [u16(0); 64]
+  for at in 0..64 { masks[at] = u16(((2 << (at / 8)) - 1) << (at % 8)) }
+  masks
+}
 
 // Adds all of start..end to the set if is_member is true, and otherwise removes it.
 pub inline fn AddressSet.assign(edit self, start: Address, end: Address, is_member: Bool) {

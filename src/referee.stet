@@ -1,7 +1,5 @@
 // Makes calls to one allocator on one region, and checks each of them.
 
-import hint
-import cpu/simd512
 import ./breach { Breach, Violation }
 import ./ranking { Start }
 import ./region { Misstep, Region, RegionSize }
@@ -53,10 +51,7 @@ pub fn Referee.region_size(self) -> RegionSize { @region.size }
 pub fn Referee.is_empty(self, slot: Size) -> Bool { slot >= @slots.size or @slots[slot].size == 0 }
 
 // Makes room for this many slots at once. Otherwise they're added as they're used.
-pub fn Referee.make_slots(edit self, count: Size) {
-  hint.no_inline()
-  @slots.grow_to(count, Slot {})
-}
+pub fn Referee.make_slots(edit self, count: Size) { @slots.grow_to(count, Slot {}) }
 
 // Requests a block for an empty slot. Returns none if the allocator refuses.
 pub inline fn Referee.allocate(edit self, slot: Size, request: Request) -> Block? {
@@ -174,28 +169,17 @@ pub simd fn Referee.finish(edit self) -> Counts {
 inline fn Referee.make_call(edit self, call: Call) -> Int? {
   claim if succeeds { @region.misstep is none }
 
-  // This is inlined into each loop that makes calls, and gives that loop a version for AVX-512.
-  simd512.enable()
   @region.allow_accesses(@max_accesses_per_call)
   if @is_traced {
-    hint.cold_path()
-    trace_call(RunningCall { call_number: @call_number, call })
+    Trace.set_running(RunningCall { call_number: @call_number, call })
   }
 
   // The region has the reason for a failure, and has it even if the student's code caught it.
   address = dispatch(@submission, edit @region, call) catch _ { none }
-  if @is_traced {
-    hint.cold_path()
-    trace_call(none)
-  }
+  if @is_traced { Trace.set_running(none) }
 
   if @region.misstep is some(misstep) { @reject_call(call, misstep) }
   address
-}
-
-fn trace_call(running: RunningCall?) {
-  hint.no_inline()
-  Trace.set_running(running)
 }
 
 inline fn dispatch(submission: Submission, edit region: Region, call: Call) -> Int? {
@@ -226,7 +210,6 @@ inline fn find_flaw(region: Region, request: Request, address: Int) -> Flaw? {
 }
 
 fn Referee.reject_block(self, flaw: Flaw, request: Request, address: Int) -> never fails Breach {
-  hint.no_inline()
   violation: Violation = match flaw {
     :outside => :block_outside(address)
     :misaligned => :misaligned(address)
@@ -237,7 +220,6 @@ fn Referee.reject_block(self, flaw: Flaw, request: Request, address: Int) -> nev
 }
 
 fn Referee.reject_call(self, call: Call, misstep: Misstep) -> never fails Breach {
-  hint.no_inline()
   violation: Violation = match misstep {
     :outside(access) => :access_outside(access)
     :on_live_block(access) => :damage(access, @lowest_block_in(access.address, access.width))

@@ -4,7 +4,6 @@
 
 must only panic explicitly
 
-import hint
 import ./address_set { AddressSet }
 import ./patterns { row_size }
 
@@ -152,10 +151,7 @@ inline fn Region.admit(edit self, is_write: Bool, address: Int, width: Width) ->
     @is_page_used[at / page_size] = true
 
     // Only an access that isn't aligned can reach into a second page.
-    if at % width != 0 {
-      hint.cold_path()
-      @is_page_used[(at + width - 1) / page_size] = true
-    }
+    if at % width != 0 { @is_page_used[(at + width - 1) / page_size] = true }
   } else {
     @bytes.prefetch(at + read_ahead)
   }
@@ -165,7 +161,6 @@ inline fn Region.admit(edit self, is_write: Bool, address: Int, width: Width) ->
 
 // Works out why an access was refused. It leaves no accesses, so every later one comes here too.
 fn Region.refuse(edit self, is_write: Bool, address: Int, width: Width) -> never fails Stopped {
-  hint.no_inline()
   if @misstep is none {
     access = Access { is_write, address, width }
     @misstep = if not @holds(address, width) {
