@@ -260,7 +260,11 @@ internal inline fn Region.prefetch(self, address: u32, size: u32) {
   // A small region stays in the cache, and there this loop's branch costs more than it saves.
   if @size > cached_size {
     @live.prefetch(start + size)
-    for at in 2 * cache_line - 8..Int(size) by cache_line { @bytes.prefetch(start + at) }
+
+    // The processor follows a longer block by itself.
+    for at in 2 * cache_line - 8..min(Int(size), page_size) by cache_line {
+      @bytes.prefetch(start + at)
+    }
   }
 }
 
