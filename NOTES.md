@@ -4,7 +4,7 @@
 - **Is it damage to write a live byte with the value that it already has?** The spec doesn't say. Here it is, since that write would damage any other data.
 - **Is refusing a request a failure?** Here it never is, since running out of room follows from placement. It costs marks instead.
 - **How are the counts turned into a score?** The spec gives no formula. README.md has the one that was chosen.
-- **What should an allocator that never returns get?** The spec sets no limit. Here a call that passes `max_accesses_per_call` fails, since that count is the same on every run. One that runs out of time gets no grade, and the course has to decide.
+- **What should an allocator that never returns get?** The spec sets no limit. Here a call that passes `max_accesses_per_call` fails, since that count is the same on every run. One that runs out of time before it has broken a promise gets no grade, and the course has to decide.
 
 ## Rules that must always hold
 1. If my allocator returns a block that overlaps a live one, is misaligned or leaves the region, I fail.
@@ -20,7 +20,8 @@
 - Each trial has a new region, calls `set_up` as its call 0, and ends by freeing every block. The accesses of `set_up` count.
 - The workloads run before the probes, in the order of README.md, and grading stops at the first breach.
 - If a call breaks several promises, a refused access comes first, and then a block that's outside the region, misaligned or overlapping, in that order. Of the blocks that it hits, the lowest is named.
-- If a call catches the failure of a refused access and then panics or hangs, the panic or the hang is what's reported, since the region is lost with it.
-- A submission that panics has that trial run twice, to find the call, so its panic is logged twice.
+- If a call catches the failure of a refused access and then panics, hangs or runs out of memory, it fails for that access, as `:hidden(kind)`. The feedback names the promise and the call, but not the address, which is lost with the region.
+- A trial that's stopped is run again, to find the call and any refusal in it. That's once more for a panic or a hang, so a hang takes twice `time_limit`, and otherwise up to five times more. Each stop is logged, and those that say "Memory" may be the grader's own.
+- The run that finds the call is slow, so it has no time limit. It's only made once a panic has shown that the trial ends.
 - A technique counts as shown if at least half of its probe's holes are used. Without reuse, the feedback doesn't mention splitting or merging.
 - "Fast search" is named as missing if a workload's mark for accesses is under 20.

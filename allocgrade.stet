@@ -49,6 +49,7 @@ pub type Call = submission.Call
 pub type Request = submission.Request
 pub type Block = submission.Block
 pub type Access = region.Access
+pub type MisstepKind = region.MisstepKind
 
 // Stops at the first broken promise. It fails only if a trial is cut off, and gives no grade then.
 pub fn grade(allocator: Submission, options: Options = Options {}) -> Grade fails Ungraded

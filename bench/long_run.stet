@@ -2,7 +2,7 @@
 // length of the run. The counts are those that the plain code gave before it was tuned, so this
 // also checks the vector instructions, which tests only imitate.
 
-import allocgrade { Options }
+import allocgrade { Breach, Failure, Options, Region, Submission }
 import ../demo/free_lists
 
 fn time_to_grade(options: Options, accesses: List<Int>) -> Duration {
@@ -22,7 +22,31 @@ fn time_to_grade(options: Options, accesses: List<Int>) -> Duration {
   time
 }
 
+// It counts its calls, and refuses every request until it panics.
+fn panics_late(edit region: Region, _size: Int, _alignment: Int) -> Int? {
+  calls = region.load32(0) + 1
+  region.store32(0, calls)
+  if calls == 3_000_000 { panic("this is meant to happen") }
+  none
+}
+
+fn skip_set_up(edit _region: Region) {}
+
+// The trial takes a tenth of this limit, and tracing it to find the call takes more than all of it.
+fn check_late_panic() {
+  late = Submission { ..free_lists.submission(), set_up: skip_set_up, allocate: panics_late }
+  if allocgrade.grade(late, Options { requests: 3_000_000, time_limit: 600ms })
+      is not :failed(Failure {
+        breach: Breach { call_number: 3_000_000, violation: :panicked, .. },
+        ..,
+      }) {
+    panic("a late panic wasn't found")
+  }
+}
+
 fn main() {
+  check_late_panic()
+
   short = time_to_grade(Options { requests: 100_000 }, [2_120_783, 3_365_504, 3_265_132])
   long = time_to_grade(Options { requests: 2_000_000 }, [41_305_740, 67_262_265, 65_308_024])
 

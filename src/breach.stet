@@ -1,6 +1,6 @@
 // The promises that an allocator can break, and how each is explained to its author.
 
-import ./region { Access }
+import ./region { Access, MisstepKind }
 import ./submission { Block, Call }
 
 // An Int here is the address that allocate returned, and a Block is the live one that was hit.
@@ -13,15 +13,18 @@ pub type Violation =
   | too_many_accesses(Size)
   | panicked
 
+  // The call caught a refusal and then never returned, so the access's details were lost.
+  | hidden(MisstepKind)
+
 // The name of the promise that was broken.
 pub fn Violation.promise(self) -> Str uses nothing {
   match self {
     :block_outside(_) => "Blocks lie inside the region"
     :misaligned(_) => "Blocks are aligned as requested"
     :overlap(_, _) => "Live blocks never overlap"
-    :damage(_, _) => "Live blocks are left alone"
-    :access_outside(_) => "Accesses stay inside the region"
-    :too_many_accesses(_) | :panicked => "Every call returns"
+    :damage(_, _) | :hidden(:on_live_block) => "Live blocks are left alone"
+    :access_outside(_) | :hidden(:outside) => "Accesses stay inside the region"
+    :too_many_accesses(_) | :hidden(:too_many_accesses) | :panicked => "Every call returns"
   }
 }
 
@@ -36,6 +39,8 @@ Violation is Shown {
       :too_many_accesses(limit) => "was still running after {limit} accesses"
         + " (max_accesses_per_call), as it would if a list led back to itself"
       :panicked => "panicked"
+      :hidden(kind) => "{describe_kind(kind)}, caught the refusal, and never returned."
+        + " Pass the refusal on to see the details"
     }
   }
 }
@@ -43,6 +48,14 @@ Violation is Shown {
 fn describe(access: Access) -> Text {
   verb = if access.is_write { "wrote" } else { "read" }
   "{verb} {access.width.with_noun("byte", "bytes")} at {access.address}"
+}
+
+fn describe_kind(kind: MisstepKind) -> Str {
+  match kind {
+    :outside => "read or wrote outside the region"
+    :on_live_block => "wrote to a live block"
+    :too_many_accesses => "made too many accesses (max_accesses_per_call)"
+  }
 }
 
 // A violation, and the call that made it. Calls are numbered from set_up, which is 0.

@@ -101,6 +101,9 @@ test "each violation has its own promise and details" {
       "call returns",
       "after 500 accesses (max_accesses_per_call)",
     ),
+    (Violation.hidden(:on_live_block), "left alone", "wrote to a live block, caught the refusal"),
+    (Violation.hidden(:outside), "stay inside", "outside the region, caught the refusal"),
+    (Violation.hidden(:too_many_accesses), "call returns", "made too many accesses"),
   )
 
   text = explained(violation)

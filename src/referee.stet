@@ -2,7 +2,7 @@
 
 import ./breach { Breach, Violation }
 import ./ranking { Start }
-import ./region { Misstep, Region, RegionSize }
+import ./region { Misstep, Region, RegionSize, Replay }
 import ./score { Counts }
 import ./submission { Block, Call, Request, Submission }
 import ./tracing { RunningCall, Trace }
@@ -34,14 +34,20 @@ pub type Referee {
   peak_live_bytes: Int = 0,
 }
 
-// Makes a new region, and has the allocator set it up. Tracing its calls is slow.
+// Makes a new region, and has the allocator set it up.
 pub fn Referee.start(
   submission: Submission,
   size: RegionSize,
   max_accesses_per_call: Size,
-  is_traced: Bool = false,
+  replay: Replay? = none,
 ) -> Referee {
-  var referee = Referee { submission, region: Region.new(size), max_accesses_per_call, is_traced }
+  var referee = Referee {
+    submission,
+    region: Region.new(size, replay),
+    max_accesses_per_call,
+    is_traced: replay?.is_traced else false,
+  }
+
   _ = referee.make_call(:set_up)
   referee
 }

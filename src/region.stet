@@ -37,6 +37,28 @@ pub data Access { is_write: Bool, address: Int, width: Width }
 // Why the region refused an access.
 pub type Misstep = outside(Access) | on_live_block(Access) | too_many_accesses
 
+pub type MisstepKind = outside | on_live_block | too_many_accesses
+
+fn Misstep.kind(self) -> MisstepKind {
+  match self {
+    :outside(_) => :outside
+    :on_live_block(_) => :on_live_block
+    :too_many_accesses => :too_many_accesses
+  }
+}
+
+// A trial that's run again, to learn whether a misstep came before a call that never returned.
+//
+// The region is lost with such a call, and nothing inside a call can use a port. All that gets out
+// is the reason that the trial stopped, so a replay answers one question by that.
+pub data Replay { suspect: MisstepKind?, is_traced: Bool }
+
+// The allocator can't catch either of these.
+fn Replay.stop_at(self, misstep: Misstep) -> never {
+  if @suspect == misstep.kind() { panic("the replay has found the access that was refused") }
+  out_of_memory()
+}
+
 // The failure of a refused access. An allocator should just pass it on. The region keeps the
 // reason, so catching this hides nothing, and its private field keeps anyone else from making one.
 pub type Stopped { is_refused: Bool = true }
@@ -57,6 +79,7 @@ pub unique type Region {
   access_limit: AccessCount = 0,
   extra_bytes: Int = 0,
   internal readonly misstep: Misstep? = none,
+  replay: Replay?,
 }
   where bytes.size == size + row_size
     and live.limit == size
@@ -163,13 +186,16 @@ inline fn Region.admit(edit self, is_write: Bool, address: Int, width: Width) ->
 fn Region.refuse(edit self, is_write: Bool, address: Int, width: Width) -> never fails Stopped {
   if @misstep is none {
     access = Access { is_write, address, width }
-    @misstep = if not @holds(address, width) {
+    misstep: Misstep = if not @holds(address, width) {
       :outside(access)
     } else if is_write and @live.has_any_short(address, width) {
       :on_live_block(access)
     } else {
       :too_many_accesses
     }
+
+    if @replay is some(replay) { replay.stop_at(misstep) }
+    @misstep = misstep
   }
 
   @access_limit = @accesses
@@ -179,7 +205,7 @@ fn Region.refuse(edit self, is_write: Bool, address: Int, width: Width) -> never
 internal fn Region.bytes_touched(self) -> Int { usual_width * @accesses + @extra_bytes }
 
 // Returns a region of zeros, which allows no accesses yet.
-internal fn Region.new(size: RegionSize) -> Region {
+internal fn Region.new(size: RegionSize, replay: Replay? = none) -> Region {
   claim result.size == size and result.misstep is none
   claim every address in 0..size { not result.is_live(address) }
 
@@ -188,6 +214,7 @@ internal fn Region.new(size: RegionSize) -> Region {
     bytes: List.filled(size + row_size, u8(0)),
     live: AddressSet.new(size),
     is_page_used: List.filled(size / page_size + 1, false),
+    replay,
   }
 }
 

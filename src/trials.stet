@@ -1,10 +1,10 @@
 // Runs a submission through each workload and probe, with a new region for each.
 
-import tasks
-import ./breach { Breach }
+import tasks { StopReason }
+import ./breach { Breach, Violation }
 import ./probes { Finding, Technique }
 import ./referee { Referee }
-import ./region { RegionSize }
+import ./region { MisstepKind, RegionSize, Replay }
 import ./score { Counts, Percent }
 import ./submission { Submission }
 import ./tracing { Recorder, Trace }
@@ -43,7 +43,7 @@ pub data Failure { trial: Trial, breach: Breach }
 
 // A trial was cut off, as by a limit on time or memory. That depends on the machine, so it's never
 // turned into a grade.
-pub data Ungraded { trial: Trial, reason: tasks.StopReason }
+pub data Ungraded { trial: Trial, reason: StopReason }
 
 Ungraded is Shown {
   fn text(self) -> Text {
@@ -91,31 +91,79 @@ type Outcome = run(Run) | finding(Finding)
 
 // Runs a trial so that the submission can't crash or hang the grader.
 fn run_contained(trial: Trial, submission: Submission, options: Options) -> Outcome {
-  // The region and the records of its blocks take less than twice the region's size.
-  memory = 2 * options.region_size + options.memory_limit
-  limits = tasks.Limits { cpu: :total(options.time_limit), memory }
-
   with Trace = Recorder {} {
-    // A panic loses the referee. Tracing every call would be slow, so the call that panicked is
-    // found by running the trial again, which goes the same way since a submission keeps no state.
-    for is_traced in [false, true] {
-      return tasks.isolated(
-        limits,
-        f: () => run_trial(trial, submission, options, is_traced),
-      ) catch tasks.StopReport(report) {
-        if report.reason is :panic { continue }
-        fail Ungraded { trial, reason: report.reason }
-      }
+    run_isolated(trial, submission, options, none) catch tasks.StopReport(report) {
+      explain_stop(trial, submission, options, report.reason)
     }
-
-    running = Trace.running() else panic("the grader itself panicked, and not the submission")
-    fail Breach { call_number: running.call_number, call: running.call, violation: :panicked }
   }
 }
 
-fn run_trial(trial: Trial, submission: Submission, options: Options, is_traced: Bool) -> Outcome {
+// A stop loses the referee. So the call that never returned, and any misstep that it made first,
+// are found by replays, which go the same way since a submission keeps no state.
+//
+// At a misstep, a replay panics if that's of the suspected kind, and otherwise stops as if memory
+// had run out. The first suspects nothing, so a panic there is the submission's own. Only a panic
+// is taken as an answer, since real limits depend on the machine.
+fn explain_stop(
+  trial: Trial,
+  submission: Submission,
+  options: Options,
+  first_stop: StopReason,
+) -> never {
+  if first_stop is :canceled | :shutdown { fail Ungraded { trial, reason: first_stop } }
+
+  suspects: List<MisstepKind?> = [none] + MisstepKind.all.map(kind => some(kind))
+  for suspect in suspects {
+    // Tracing is too slow for the time limit, so it's left until a panic shows that the trial ends.
+    var stop = first_stop
+    if stop is not :panic {
+      stop =
+        stop_of(trial, submission, options, Replay { suspect, is_traced: false }) else first_stop
+    }
+
+    if stop is :panic {
+      stop = stop_of(
+        trial,
+        submission,
+        Options { ..options, time_limit: forever },
+        Replay { suspect, is_traced: true },
+      ) else first_stop
+    }
+
+    if stop is :memory { continue }
+    if stop is not :panic { fail Ungraded { trial, reason: stop } }
+
+    running = Trace.running() else panic("the grader itself panicked, and not the submission")
+    violation: Violation = if suspect is some(kind) { :hidden(kind) } else { :panicked }
+    fail Breach { call_number: running.call_number, call: running.call, violation }
+  }
+
+  fail Ungraded { trial, reason: :memory }
+}
+
+fn stop_of(trial: Trial, submission: Submission, options: Options, replay: Replay) -> StopReason? {
+  _ = run_isolated(trial, submission, options, replay) catch tasks.StopReport(report) {
+    return report.reason
+  }
+
+  none
+}
+
+fn run_isolated(
+  trial: Trial,
+  submission: Submission,
+  options: Options,
+  replay: Replay?,
+) -> Outcome {
+  // The region and the records of its blocks take less than twice the region's size.
+  memory = 2 * options.region_size + options.memory_limit
+  limits = tasks.Limits { cpu: :total(options.time_limit), memory }
+  tasks.isolated(limits, f: () => run_trial(trial, submission, options, replay))
+}
+
+fn run_trial(trial: Trial, submission: Submission, options: Options, replay: Replay?) -> Outcome {
   max_accesses = options.max_accesses_per_call else (16 * options.region_size)
-  var referee = Referee.start(submission, options.region_size, max_accesses, is_traced)
+  var referee = Referee.start(submission, options.region_size, max_accesses, replay)
   match trial {
     :workload(workload) => {
       counts = workloads.run(workload, edit referee, options.seed, options.requests)

@@ -11,6 +11,16 @@ fn spin(edit region: Region, address: Int) {
   region.store64(8, odd)
 }
 
+// A bump allocator's last block ends where its next may begin.
+fn damage_and_spin(edit region: Region, size: Int, alignment: Int) -> Int? {
+  end = Int(region.load32(0))
+  if end > 4 {
+    region.store8(end - 1, 0) catch _ { spin(edit region, end) }
+  }
+
+  bump.allocate(edit region, size, alignment)
+}
+
 // allow(may-not-terminate): the script needs a recursion that never ends
 fn descend(depth: Int) -> Int {
   if depth == 0 { 0 } else { descend(depth + 1) ^ descend(depth + 2) }
@@ -27,6 +37,14 @@ fn main() {
   if feedback
       != "NOT GRADED: the workload of small blocks was cut off, because it reached the time_limit." {
     panic("an endless loop wasn't cut off")
+  }
+
+  vandal = Submission { ..bump.submission(), allocate: damage_and_spin }
+  if allocgrade.grade(vandal, Options { time_limit: 200ms }) is not :failed(Failure {
+    breach: Breach { call_number: 2, violation: :hidden(:on_live_block), .. },
+    ..,
+  }) {
+    panic("an endless loop hid the damage before it")
   }
 
   grade = allocgrade.grade(Submission { ..bump.submission(), free: recurse })
