@@ -3,6 +3,7 @@
 
 pub module
 
+import ./src/blocks
 import ./src/breach
 import ./src/feedback
 import ./src/probes
@@ -47,7 +48,7 @@ pub type Breach = breach.Breach
 pub type Violation = breach.Violation
 pub type Call = submission.Call
 pub type Request = submission.Request
-pub type Block = submission.Block
+pub type Block = blocks.Block
 pub type Access = region.Access
 pub type MisstepKind = region.MisstepKind
 

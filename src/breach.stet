@@ -1,7 +1,8 @@
 // The promises that an allocator can break, and how each is explained to its author.
 
+import ./blocks { Block }
 import ./region { Access, MisstepKind }
-import ./submission { Block, Call }
+import ./submission { Call }
 
 // An Int here is the address that allocate returned, and a Block is the live one that was hit.
 pub type Violation =

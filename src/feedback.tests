@@ -1,8 +1,9 @@
+import ./blocks { Block }
 import ./breach { Breach, Violation }
 import ./region { Access }
 import ./samples { Skills }
 import ./score { Counts }
-import ./submission { Block, Request, Submission }
+import ./submission { Request, Submission }
 import ./trials { Options }
 
 fn advice_for(submission: Submission) -> List<Text> {

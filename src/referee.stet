@@ -1,30 +1,18 @@
 // Makes calls to one allocator on one region, and checks each of them.
 
+import ./blocks { Block, Slot }
 import ./breach { Breach, Violation }
-import ./ranking { Start }
 import ./region { Misstep, Region, RegionSize, Replay }
 import ./score { Counts }
-import ./submission { Block, Call, Request, Submission }
+import ./submission { Call, Request, Submission }
 import ./tracing { RunningCall, Trace }
 
-// A block in half the space, since a large region has a quarter of a million. A size of 0 means
-// that the slot is empty.
-data Slot { address: u32 = 0, size: u32 = 0, call_number: Int = 0 }
-
-fn Slot.block(self) -> Block {
-  require @size > 0
-
-  Block { address: @address, size: @size, call_number: @call_number }
-}
-
-// The caller keeps each live block in a numbered slot of its choice, so nothing is searched for
-// until a promise has been broken.
+// The caller keeps each live block in a numbered slot of its choice.
 pub type Referee {
   submission: Submission,
   region: Region,
   max_accesses_per_call: Size,
   is_traced: Bool,
-  slots: List<Slot> = [],
   call_number: Int = 0,
   requests: Int = 0,
   requested_bytes: Int = 0,
@@ -54,10 +42,10 @@ pub fn Referee.start(
 
 pub fn Referee.region_size(self) -> RegionSize { @region.size }
 
-pub fn Referee.is_empty(self, slot: Size) -> Bool { slot >= @slots.size or @slots[slot].size == 0 }
+pub fn Referee.is_empty(self, slot: Size) -> Bool { @region.live.is_empty(slot) }
 
 // Makes room for this many slots at once. Otherwise they're added as they're used.
-pub fn Referee.make_slots(edit self, count: Size) { @slots.grow_to(count, Slot {}) }
+pub fn Referee.make_slots(edit self, count: Size) { @region.make_slots(count) }
 
 // Requests a block for an empty slot. Returns none if the allocator refuses.
 pub inline fn Referee.allocate(edit self, slot: Size, request: Request) -> Block? {
@@ -83,9 +71,7 @@ pub inline fn Referee.allocate(edit self, slot: Size, request: Request) -> Block
   if find_flaw(@region, request, address) is some(flaw) { @reject_block(flaw, request, address) }
 
   filled = Slot { address: u32(address), size: u32(request.size), call_number: @call_number }
-  @region.occupy(address, request.size, pattern_for(filled))
-  if slot >= @slots.size { @make_slots(slot + 1) }
-  @slots[slot] = filled
+  @region.occupy(slot, filled)
 
   @live_bytes += request.size
   @peak_live_bytes = max(@peak_live_bytes, @live_bytes)
@@ -97,27 +83,19 @@ pub inline fn Referee.free(edit self, slot: Size) {
   claim if succeeds and not (old self).is_empty(slot) { @region.misstep is none }
 
   if @is_empty(slot) { return }
-  freed = @slots[slot]
-  @slots[slot].size = 0
-
-  // A second line of defense, which doesn't rely on the region's record of live bytes.
-  if not @region.has_pattern(freed.address, freed.size, pattern_for(freed)) {
-    panic("a live block changed without the region seeing it")
-  }
-
-  @region.vacate(freed.address, freed.size)
+  freed = @region.vacate(slot)
   @live_bytes -= freed.size
   @call_number += 1
-  _ = @make_call(:free(freed.block()))
+  _ = @make_call(:free(freed))
 }
 
 // A caller that knows which slots it will free can have their memory fetched in two stages, since
 // the slot has to arrive before it can say where its block is. Neither changes anything.
 
-pub inline fn Referee.prefetch_slot(self, slot: Size) { @slots.prefetch(slot) }
+pub inline fn Referee.prefetch_slot(self, slot: Size) { @region.live.slots.prefetch(slot) }
 
 pub inline fn Referee.prefetch_block(self, slot: Size) {
-  if @slots.get(slot) is some(held) { @region.prefetch(held.address, held.size) }
+  if @region.live.slots.get(slot) is some(held) { @region.prefetch(held.address, held.size) }
 }
 
 // A live block, and the slot that holds it.
@@ -125,36 +103,18 @@ pub data Held { slot: Size, block: Block }
 
 // Returns the live blocks in the order of their addresses.
 pub fn Referee.layout(self) -> List<Held> {
-  @slots_by_address().map(slot => Held { slot, block: @slots[slot].block() })
+  @slots_by_address().map(slot => Held { slot, block: @region.live.slots[slot].block() })
 }
 
 // Returns the slots of the live blocks, in the order of their addresses.
-pub simd fn Referee.slots_by_address(self) -> List<u32> {
-  var starts = List.filled(@slots.size, Start {}), count = 0, least_size = u32(@region.size)
-  for slot, held in @slots {
-    starts[count] = Start { address: held.address, slot: u32(slot) }
-    count += Int(held.size > 0)
-    least_size = min(least_size, if held.size > 0 { held.size } else { u32.max_value() })
-  }
-
-  ranking.in_order(starts[..count], u32(@region.size), spacing: least_size)
-}
+pub fn Referee.slots_by_address(self) -> List<u32> { @region.live.slots_by_address() }
 
 // Returns the empty slots in order, out of those that have been made.
-pub fn Referee.empty_slots(self) -> List<u32> {
-  var empty = List.filled(@slots.size, u32(0)), count = 0
-  for slot, held in @slots {
-    empty[count] = u32(slot)
-    count += Int(held.size == 0)
-  }
-
-  empty.truncate(count)
-  empty
-}
+pub fn Referee.empty_slots(self) -> List<u32> { @region.live.empty_slots() }
 
 // Frees all the blocks that are left, and returns the run's counts.
 pub simd fn Referee.finish(edit self) -> Counts {
-  for slot in 0..@slots.size {
+  for slot in 0..@region.live.slots.size {
     @prefetch_block(slot + 4)
     @free(slot)
   }
@@ -219,7 +179,7 @@ fn Referee.reject_block(self, flaw: Flaw, request: Request, address: Int) -> nev
   violation: Violation = match flaw {
     :outside => :block_outside(address)
     :misaligned => :misaligned(address)
-    :overlapping => :overlap(address, @lowest_block_in(address, request.size))
+    :overlapping => :overlap(address, @region.live.lowest_in(address, request.size))
   }
 
   fail Breach { call_number: @call_number, call: :allocate(request), violation }
@@ -228,21 +188,9 @@ fn Referee.reject_block(self, flaw: Flaw, request: Request, address: Int) -> nev
 fn Referee.reject_call(self, call: Call, misstep: Misstep) -> never fails Breach {
   violation: Violation = match misstep {
     :outside(access) => :access_outside(access)
-    :on_live_block(access) => :damage(access, @lowest_block_in(access.address, access.width))
+    :on_live_block(access, block) => :damage(access, block)
     :too_many_accesses => :too_many_accesses(@max_accesses_per_call)
   }
 
   fail Breach { call_number: @call_number, call, violation }
-}
-
-fn Referee.lowest_block_in(self, address: Int, size: Size) -> Block {
-  hit = @slots.filter(held => held.size > 0 and held.block().overlaps(address, address + size))
-  lowest = hit.min_by(held => held.address) else panic("every live byte is in a slot's block")
-  lowest.block()
-}
-
-// Each block gets its own pattern. No byte of it is zero, so an allocator that mistakes a freed
-// block's contents for its own bookkeeping doesn't get away with it.
-fn pattern_for(slot: Slot) -> u64 {
-  (u64(slot.call_number) *% 0x9e37_79b9_7f4a_7c15) | 0x0101_0101_0101_0101
 }

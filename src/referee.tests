@@ -1,5 +1,3 @@
-import sim
-import tasks
 import ./region { Access, Stopped }
 
 const region_size = 1 << 16
@@ -202,15 +200,4 @@ test "it agrees with a plain list of blocks on the first breach and the counts" 
 
   referee.submission = scripted(Move {})
   expect referee.finish() == counts
-}
-
-test "the pattern catches damage that the region's marks miss" {
-  sim.allow_panics(1)
-  expect tasks.isolated(() => {
-    var referee = new_referee()
-    _ = referee.place(0, 200, 10)
-    referee.region.vacate(200, 10)
-    referee.region.store8(209, 0)
-    referee.free(0)
-  }) fails tasks.StopReport { reason: :panic, .. }
 }

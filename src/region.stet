@@ -4,7 +4,7 @@
 
 must only panic explicitly
 
-import ./address_set { AddressSet }
+import ./blocks { Block, LiveBlocks, Slot, max_slots }
 import ./patterns { row_size }
 
 // Space is counted in whole pages, as an operating system would count it.
@@ -34,15 +34,15 @@ pub type Width = Int where 1 <= it <= 8
 
 pub data Access { is_write: Bool, address: Int, width: Width }
 
-// Why the region refused an access.
-pub type Misstep = outside(Access) | on_live_block(Access) | too_many_accesses
+// Why the region refused an access. The Block is the lowest one that it would have damaged.
+pub type Misstep = outside(Access) | on_live_block(Access, Block) | too_many_accesses
 
 pub type MisstepKind = outside | on_live_block | too_many_accesses
 
 fn Misstep.kind(self) -> MisstepKind {
   match self {
     :outside(_) => :outside
-    :on_live_block(_) => :on_live_block
+    :on_live_block(_, _) => :on_live_block
     :too_many_accesses => :too_many_accesses
   }
 }
@@ -73,7 +73,9 @@ pub unique type Region {
 
   // It has a spare row after the region's end, which no access can reach.
   bytes: List<u8>,
-  live: AddressSet,
+
+  // They're kept here so that the region's claims can cover them, whatever an allocator does.
+  internal readonly live: LiveBlocks,
   is_page_used: List<Bool>,
   internal readonly accesses: AccessCount = 0,
   access_limit: AccessCount = 0,
@@ -82,7 +84,7 @@ pub unique type Region {
   replay: Replay?,
 }
   where bytes.size == size + row_size
-    and live.limit == size
+    and live.marks.limit == size
     and is_page_used.size == size / page_size + 1
   // An access only has to test the limit, since a misstep leaves none to be made.
   claim @misstep is none or @access_limit == @accesses
@@ -164,7 +166,7 @@ inline fn Region.admit(edit self, is_write: Bool, address: Int, width: Width) ->
   // Without its sign, a negative address is a huge one, so one test covers both ends.
   if u64.wrap(address) > u64(@size - width) { @refuse(is_write, address, width) }
   at = Int(u64.wrap(address))
-  if @accesses >= @access_limit or (is_write and @live.has_any_short(at, width)) {
+  if @accesses >= @access_limit or (is_write and @live.marks.has_any_short(at, width)) {
     @refuse(is_write, address, width)
   }
 
@@ -188,8 +190,8 @@ fn Region.refuse(edit self, is_write: Bool, address: Int, width: Width) -> never
     access = Access { is_write, address, width }
     misstep: Misstep = if not @holds(address, width) {
       :outside(access)
-    } else if is_write and @live.has_any_short(address, width) {
-      :on_live_block(access)
+    } else if is_write and @live.marks.has_any_short(address, width) {
+      :on_live_block(access, @live.lowest_in(address, width))
     } else {
       :too_many_accesses
     }
@@ -212,7 +214,7 @@ internal fn Region.new(size: RegionSize, replay: Replay? = none) -> Region {
   Region {
     size,
     bytes: List.filled(size + row_size, u8(0)),
-    live: AddressSet.new(size),
+    live: LiveBlocks.new(size),
     is_page_used: List.filled(size / page_size + 1, false),
     replay,
   }
@@ -230,63 +232,72 @@ internal fn Region.holds(self, address: Int, size: Size) -> Bool { 0 <= address 
 internal fn Region.is_live(self, address: Int) -> Bool {
   require 0 <= address < @size
 
-  @live.has(address)
+  @live.marks.has(address)
 }
 
 internal inline fn Region.has_live_byte(self, address: Size, size: Size) -> Bool {
   require size > 0, address + size <= @size
   claim result == any byte in address..address + size { @is_live(byte) }
 
-  @live.has_any(address, address + size)
+  @live.marks.has_any(address, address + size)
 }
 
-// Makes a block live, and fills it by repeating the pattern.
-internal inline fn Region.occupy(edit self, address: Size, size: Size, pattern: u64) {
-  require size > 0, address + size <= @size
+internal fn Region.make_slots(edit self, count: Size) {
+  require count <= max_slots
+
+  @live.make_slots(count)
+}
+
+// Makes a block live, and fills it with its pattern.
+internal inline fn Region.occupy(edit self, slot: Size, filled: Slot) {
+  require slot < max_slots, filled.size > 0, filled.end() <= @size
   claim @size == old @size
   claim every byte in 0..@size {
-    @is_live(byte) == (address <= byte < address + size or (old self).is_live(byte))
+    @is_live(byte) == (filled.address <= byte < filled.end() or (old self).is_live(byte))
   }
 
-  claim patterns.keeps_the_rest(old @bytes, @bytes, address, size)
+  claim patterns.keeps_the_rest(old @bytes, @bytes, filled.address, filled.size)
 
-  @live.assign(address, address + size, true)
-  first_page = address / page_size
-  last_page = (address + size - 1) / page_size
+  @live.add(slot, filled)
+  first_page = filled.address / page_size
+  last_page = (filled.end() - 1) / page_size
   @is_page_used[first_page] = true
   @is_page_used[last_page] = true
-  if size > page_size { @is_page_used[first_page..last_page].fill(true) }
-  patterns.fill(edit @bytes, address, size, pattern)
+  if filled.size > page_size { @is_page_used[first_page..last_page].fill(true) }
+  patterns.fill(edit @bytes, filled.address, filled.size, filled.pattern())
 }
 
 // Gives a block's bytes back to the allocator.
-internal inline fn Region.vacate(edit self, address: Size, size: Size) {
-  require size > 0, address + size <= @size
+internal inline fn Region.vacate(edit self, slot: Size) -> Block {
+  require not @live.is_empty(slot)
   claim @size == old @size
   claim every byte in 0..@size {
-    @is_live(byte) == (not (address <= byte < address + size) and (old self).is_live(byte))
+    @is_live(byte) == (not (result.address <= byte < result.end()) and (old self).is_live(byte))
   }
 
-  @live.assign(address, address + size, false)
-}
+  freed = @live.slots[slot]
+  if freed.end() > @size { panic("a live block is inside the region") }
 
-internal inline fn Region.has_pattern(self, address: Size, size: Size, pattern: u64) -> Bool {
-  require address + size <= @size
+  // A second line of defense, which doesn't rely on the marks.
+  if not patterns.matches(@bytes, freed.address, freed.size, freed.pattern()) {
+    panic("a live block changed without the region seeing it")
+  }
 
-  patterns.matches(@bytes, address, size, pattern)
+  @live.remove(slot)
+  freed.block()
 }
 
 // Starts to fetch what freeing a block will read. Its bookkeeping is usually just outside it.
 internal inline fn Region.prefetch(self, address: u32, size: u32) {
   start = Int(address)
-  @live.prefetch(start)
+  @live.marks.prefetch(start)
   @bytes.prefetch(start - 8)
   @bytes.prefetch(start - 8 + cache_line)
   @bytes.prefetch(start + size)
 
   // A small region stays in the cache, and there this loop's branch costs more than it saves.
   if @size > cached_size {
-    @live.prefetch(start + size)
+    @live.marks.prefetch(start + size)
 
     // The processor follows a longer block by itself.
     for at in 2 * cache_line - 8..min(Int(size), page_size) by cache_line {

@@ -1,3 +1,6 @@
+import sim
+import tasks
+
 const size = 1 << 16
 const pattern: u64 = 0x0807_0605_0403_0201
 
@@ -5,6 +8,14 @@ fn open_region() -> Region {
   var region = Region.new(size)
   region.allow_accesses(100)
   region
+}
+
+fn block_at(address: Int, length: Int, call_number: Int = 1) -> Slot {
+  Slot { address: u32(address), size: u32(length), call_number }
+}
+
+fn Region.has_pattern(self, slot: Slot) -> Bool {
+  patterns.matches(@bytes, slot.address, slot.size, slot.pattern())
 }
 
 fn store(edit region: Region, address: Int, width: Int) {
@@ -57,18 +68,18 @@ test "a write is refused just when it reaches a live byte, and a read never is" 
   width = each(1, 2, 4, 8)
   address = each(50..72)
   var region = open_region()
-  region.occupy(60, 10, pattern)
+  region.occupy(0, block_at(60, 10))
   expect load(edit region, address, width) succeeds
 
   store(edit region, address, width) catch _ {}
-  expect (region.misstep is some(:on_live_block(_))) == (address < 70 and address + width > 60)
-  expect region.has_pattern(60, 10, pattern)
+  expect (region.misstep is some(:on_live_block(_, _))) == (address < 70 and address + width > 60)
+  expect region.has_pattern(block_at(60, 10))
 }
 
 test "a vacated block can be written to again" {
   var region = open_region()
-  region.occupy(60, 10, pattern)
-  region.vacate(60, 10)
+  region.occupy(0, block_at(60, 10))
+  expect region.vacate(0) == Block { address: 60, size: 10, call_number: 1 }
   expect region.store64(61, 0) succeeds
 }
 
@@ -94,24 +105,34 @@ test "the footprint has the pages that were written to or held a block" {
   expect region.footprint() == 0
   region.store16(page_size - 1, 1)
   expect region.footprint() == 2 * page_size
-  region.occupy(size - 2 * page_size - 1, 2 * page_size + 1, pattern)
-  region.vacate(size - 2 * page_size - 1, 2 * page_size + 1)
+  region.occupy(0, block_at(size - 2 * page_size - 1, 2 * page_size + 1))
+  _ = region.vacate(0)
   expect region.footprint() == 5 * page_size
 }
 
 test "a block at the very end of the region is filled and checked" {
   block_size = each(1, 63, 64, 65)
   var region = open_region()
-  region.occupy(size - block_size, block_size, pattern)
-  expect region.load8(size - block_size) == 1 and region.load8(size - block_size - 1) == 0
-  expect region.has_pattern(size - block_size, block_size, pattern)
+  region.occupy(0, block_at(size - block_size, block_size))
+  expect region.load8(size - block_size) == 0x15 and region.load8(size - block_size - 1) == 0
+  expect region.has_pattern(block_at(size - block_size, block_size))
   expect region.load8(size) fails Stopped { .. }
 }
 
-// The region, written plainly: a value and a flag for each byte, and a set of pages.
+test "the pattern catches damage that the marks miss" {
+  sim.allow_panics(1)
+  expect tasks.isolated(() => {
+    var region = open_region()
+    region.occupy(0, block_at(200, 10))
+    region.bytes[209] = 0
+    _ = region.vacate(0)
+  }) fails tasks.StopReport { reason: :panic, .. }
+}
+
+// The region, written plainly: a value and an owner for each byte, and a set of pages.
 data Model {
   bytes: Map<Int, u8> = Map(),
-  live: Set<Int> = Set(),
+  live: Map<Int, Block> = Map(),
   pages: Set<Int> = Set(),
   accesses: Int = 0,
   bytes_touched: Int = 0,
@@ -124,14 +145,22 @@ fn Model.put(edit self, address: Int, value: u8) {
   @pages.add(address / page_size)
 }
 
+fn Model.first_owner(self, start: Int, end: Int) -> Block? {
+  for at in start..end {
+    if @live.get(at) is some(block) { return block }
+  }
+
+  none
+}
+
 // Writes zeros or reads, and returns none if that's refused.
 fn Model.touch(edit self, access: Access) -> u64? {
   end = access.address + access.width
   if @misstep is none {
     if access.address < 0 or end > size {
       @misstep = :outside(access)
-    } else if access.is_write and any at in access.address..end { @live.has(at) } {
-      @misstep = :on_live_block(access)
+    } else if access.is_write and @first_owner(access.address, end) is some(block) {
+      @misstep = :on_live_block(access, block)
     } else if @accesses_left == 0 {
       @misstep = :too_many_accesses
     }
@@ -164,7 +193,7 @@ test "it agrees with a plain region" (edge: Edge, actions: List<Action>) {
     :end => size - 14
   }
 
-  var region = open_region(), plain = Model {}, blocks = List<(Int, Int)>()
+  var region = open_region(), plain = Model {}, placed = List<Block>()
   for action in actions {
     match action {
       :touch(is_write, offset, shift) => {
@@ -190,17 +219,18 @@ test "it agrees with a plain region" (edge: Edge, actions: List<Action>) {
         expect region.has_live_byte(start, length) == is_taken
         if is_taken { continue }
 
-        region.occupy(start, length, word)
-        blocks.push((start, length))
+        filled = block_at(start, length, Int.wrap(word))
+        region.occupy(placed.size, filled)
+        placed.push(filled.block())
         for at in 0..length {
-          plain.put(start + at, word.le_bytes()[at % 8])
-          plain.live.add(start + at)
+          plain.put(start + at, filled.pattern().le_bytes()[at % 8])
+          plain.live[start + at] = filled.block()
         }
       }
       :free_last => {
-        (start, length) = blocks.pop() else continue
-        region.vacate(start, length)
-        plain.live.retain(at => not (start <= at < start + length))
+        block = placed.pop() else continue
+        expect region.vacate(placed.size) == block
+        plain.live.retain((_, owner) => owner != block)
       }
       :allow(count) => {
         region.allow_accesses(count)

@@ -1,5 +1,6 @@
 // What a student hands in, and the calls that the grader makes to it.
 
+import ./blocks { Block }
 import ./region { Region, Stopped }
 
 // An allocator is three named functions. They can't reach files or the clock, or keep anything
@@ -17,20 +18,6 @@ pub data Submission {
 }
 
 pub data Request { size: Size, alignment: Size } where size > 0 and alignment.is_power_of_two()
-
-// A block that an allocator returned, and the number of the call that returned it.
-pub data Block { address: Size, size: Size, call_number: Int } where size > 0
-
-pub fn Block.end(self) -> Int uses nothing { @address + @size }
-
-// Whether the block has any of the bytes in start..end.
-pub fn Block.overlaps(self, start: Int, end: Int) -> Bool uses nothing {
-  @address < end and start < @end()
-}
-
-Block is Shown {
-  fn text(self) -> Text { "the block at {@address}..{@end()} from call {@call_number}" }
-}
 
 pub type Call = set_up | allocate(Request) | free(Block)
 

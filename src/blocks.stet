@@ -1,0 +1,111 @@
+// The blocks that are live, each in a numbered slot, and a mark on each of their bytes.
+//
+// The caller chooses the slots, and the marks answer the usual questions, so nothing is searched
+// for until a promise has been broken.
+
+import ./address_set { Address, AddressSet }
+import ./ranking { Start }
+
+// A block that an allocator returned, and the number of the call that returned it.
+pub data Block { address: Size, size: Size, call_number: Int } where size > 0
+
+pub fn Block.end(self) -> Int uses nothing { @address + @size }
+
+// Whether the block has any of the bytes in start..end.
+pub fn Block.overlaps(self, start: Int, end: Int) -> Bool uses nothing {
+  @address < end and start < @end()
+}
+
+Block is Shown {
+  fn text(self) -> Text { "the block at {@address}..{@end()} from call {@call_number}" }
+}
+
+// A block in half the space, since a large region has a quarter of a million. A size of 0 means
+// that the slot is empty.
+pub data Slot { address: u32 = 0, size: u32 = 0, call_number: Int = 0 }
+
+pub fn Slot.block(self) -> Block {
+  require @size > 0
+
+  Block { address: @address, size: @size, call_number: @call_number }
+}
+
+pub fn Slot.end(self) -> Int { Int(@address) + @size }
+
+// Each block gets its own pattern. No byte of it is zero, so an allocator that mistakes a freed
+// block's contents for its own bookkeeping doesn't get away with it.
+pub fn Slot.pattern(self) -> u64 {
+  (u64.wrap(@call_number) *% 0x9e37_79b9_7f4a_7c15) | 0x0101_0101_0101_0101
+}
+
+// A slot's number fits in a u32.
+pub const max_slots = 1 << 32
+
+pub type LiveBlocks { pub readonly marks: AddressSet, pub readonly slots: List<Slot> = [] }
+  where slots.size <= max_slots
+
+pub fn LiveBlocks.new(limit: Address) -> LiveBlocks {
+  claim result.marks.limit == limit
+  claim every address in 0..limit { not result.marks.has(address) }
+
+  LiveBlocks { marks: AddressSet.new(limit) }
+}
+
+pub fn LiveBlocks.is_empty(self, slot: Size) -> Bool {
+  slot >= @slots.size or @slots[slot].size == 0
+}
+
+// Makes room for this many slots at once. Otherwise they're added as they're used.
+pub fn LiveBlocks.make_slots(edit self, count: Size) {
+  require count <= max_slots
+
+  @slots.grow_to(count, Slot {})
+}
+
+pub inline fn LiveBlocks.add(edit self, slot: Size, filled: Slot) {
+  require slot < max_slots, filled.size > 0, filled.end() <= @marks.limit
+  claim @marks.limit == old @marks.limit
+
+  if slot >= @slots.size { @make_slots(slot + 1) }
+  @slots[slot] = filled
+  @marks.assign(filled.address, filled.end(), true)
+}
+
+pub inline fn LiveBlocks.remove(edit self, slot: Size) {
+  require not @is_empty(slot)
+  claim @marks.limit == old @marks.limit
+
+  freed = @slots[slot]
+  @slots[slot].size = 0
+  @marks.assign(freed.address, freed.end(), false)
+}
+
+pub fn LiveBlocks.lowest_in(self, address: Size, size: Size) -> Block {
+  hit = @slots.filter(held => held.size > 0 and held.block().overlaps(address, address + size))
+  lowest = hit.min_by(held => held.address) else panic("every live byte is in a slot's block")
+  lowest.block()
+}
+
+// Returns the slots of the live blocks, in the order of their addresses.
+pub simd fn LiveBlocks.slots_by_address(self) -> List<u32> {
+  var starts = List.filled(@slots.size, Start {}), count = 0, least_size = u32(@marks.limit)
+  for slot, held in @slots {
+    starts[count] = Start { address: held.address, slot: u32(slot) }
+    count += Int(held.size > 0)
+    least_size = min(least_size, if held.size > 0 { held.size } else { u32.max_value() })
+  }
+
+  ranking.in_order(starts[..count], u32(@marks.limit), spacing: least_size)
+}
+
+// Returns the empty slots in order, out of those that have been made.
+pub fn LiveBlocks.empty_slots(self) -> List<u32> {
+  var empty = List.filled(@slots.size, u32(0)), count = 0
+  for slot, held in @slots {
+    empty[count] = u32(slot)
+    count += Int(held.size == 0)
+  }
+
+  empty.truncate(count)
+  empty
+}
