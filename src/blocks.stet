@@ -32,6 +32,11 @@ pub fn Slot.block(self) -> Block {
 
 pub fn Slot.end(self) -> Int { Int(@address) + @size }
 
+// Whether the slot holds a block that has any of the bytes in start..end.
+pub spec fn Slot.hits(self, start: Int, end: Int) -> Bool {
+  @size > 0 and @address < end and start < @address + @size
+}
+
 // Each block gets its own pattern. No byte of it is zero, so an allocator that mistakes a freed
 // block's contents for its own bookkeeping doesn't get away with it.
 pub fn Slot.pattern(self) -> u64 {
@@ -43,10 +48,37 @@ pub const max_slots = 1 << 32
 
 pub type LiveBlocks { pub readonly marks: AddressSet, pub readonly slots: List<Slot> = [] }
   where slots.size <= max_slots
+  // Every block is inside the region, and no two of them overlap.
+  claim every held in @slots { held.size == 0 or held.address + held.size <= @marks.limit }
+  claim every i, held in @slots {
+    every j, other in @slots {
+      i == j or held.size == 0 or not other.hits(held.address, held.address + held.size)
+    }
+  }
+
+  // The bytes that are marked are just those of the blocks.
+  claim every address in 0..@marks.limit {
+    @marks.has(address) == any held in @slots { held.hits(address, address + 1) }
+  }
+
+// Whether any block has a byte in start..end.
+pub spec fn LiveBlocks.is_hit(self, start: Int, end: Int) -> Bool {
+  any held in @slots { held.hits(start, end) }
+}
+
+// What's in a slot. One that hasn't been made yet is empty.
+pub spec fn LiveBlocks.at(self, slot: Int) -> Slot { @slots.get(slot) else Slot {} }
+
+// Whether every slot but this one is as it was before.
+pub spec fn LiveBlocks.keeps_others(self, before: LiveBlocks, slot: Int) -> Bool {
+  every other in 0..max(@slots.size, before.slots.size) {
+    other == slot or @at(other) == before.at(other)
+  }
+}
 
 pub fn LiveBlocks.new(limit: Address) -> LiveBlocks {
   claim result.marks.limit == limit
-  claim every address in 0..limit { not result.marks.has(address) }
+  claim result.slots.is_empty()
 
   LiveBlocks { marks: AddressSet.new(limit) }
 }
@@ -58,13 +90,17 @@ pub fn LiveBlocks.is_empty(self, slot: Size) -> Bool {
 // Makes room for this many slots at once. Otherwise they're added as they're used.
 pub fn LiveBlocks.make_slots(edit self, count: Size) {
   require count <= max_slots
+  claim @keeps_others(old self, -1) and @slots.size >= count
+  claim identical(@marks, old @marks)
 
   @slots.grow_to(count, Slot {})
 }
 
 pub inline fn LiveBlocks.add(edit self, slot: Size, filled: Slot) {
   require slot < max_slots, filled.size > 0, filled.end() <= @marks.limit
+  proved require @is_empty(slot), not @is_hit(filled.address, filled.end())
   claim @marks.limit == old @marks.limit
+  claim @at(slot) == filled and @keeps_others(old self, slot)
 
   if slot >= @slots.size { @make_slots(slot + 1) }
   @slots[slot] = filled
@@ -74,13 +110,50 @@ pub inline fn LiveBlocks.add(edit self, slot: Size, filled: Slot) {
 pub inline fn LiveBlocks.remove(edit self, slot: Size) {
   require not @is_empty(slot)
   claim @marks.limit == old @marks.limit
+  claim @is_empty(slot) and @keeps_others(old self, slot)
 
   freed = @slots[slot]
   @slots[slot].size = 0
   @marks.assign(freed.address, freed.end(), false)
 }
 
+pub inline fn LiveBlocks.has_any(self, start: Address, end: Address) -> Bool {
+  require start < end <= @marks.limit
+  claim result == @is_hit(start, end)
+
+  proof marks_find_blocks(self, start, end)
+  @marks.has_any(start, end)
+}
+
+// The same for a range of at most 8 bytes.
+pub inline fn LiveBlocks.has_any_short(self, start: Address, count: Size) -> Bool {
+  require 1 <= count <= 8, start + count <= @marks.limit
+  claim result == @is_hit(start, start + count)
+
+  proof marks_find_blocks(self, start, start + count)
+  @marks.has_any_short(start, count)
+}
+
+proof fn marks_find_blocks(live: LiveBlocks, start: Int, end: Int) {
+  require 0 <= start < end <= live.marks.limit
+  claim live.is_hit(start, end) == any address in start..end { live.marks.has(address) }
+
+  if live.slots.first_where(held => held.hits(start, end)) is some(held) {
+    prove live.marks.has(max(start, Int(held.address)))
+  }
+}
+
+// Whether a block is live, and is the lowest of those with a byte in start..end.
+pub spec fn LiveBlocks.is_lowest_in(self, block: Block, start: Int, end: Int) -> Bool {
+  (any held in @slots { held.hits(start, end) and held.block() == block })
+    and every held in @slots { not held.hits(start, end) or block.address <= held.address }
+}
+
 pub fn LiveBlocks.lowest_in(self, address: Size, size: Size) -> Block {
+  proved require @is_hit(address, address + size)
+  claim never panics
+  claim @is_lowest_in(result, address, address + size)
+
   hit = @slots.filter(held => held.size > 0 and held.block().overlaps(address, address + size))
   lowest = hit.min_by(held => held.address) else panic("every live byte is in a slot's block")
   lowest.block()

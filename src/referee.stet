@@ -71,6 +71,9 @@ pub inline fn Referee.allocate(edit self, slot: Size, request: Request) -> Block
   if find_flaw(@region, request, address) is some(flaw) { @reject_block(flaw, request, address) }
 
   filled = Slot { address: u32(address), size: u32(request.size), call_number: @call_number }
+
+  // No method that an allocator can call fills a slot, but a proof can't follow its code.
+  if not @is_empty(slot) { panic("a slot was filled during an allocator's call") }
   @region.occupy(slot, filled)
 
   @live_bytes += request.size
@@ -167,15 +170,17 @@ inline fn find_flaw(region: Region, request: Request, address: Int) -> Flaw? {
     == (0 <= address
       and address + request.size <= region.size
       and address % request.alignment == 0
-      and every byte in address..address + request.size { not region.is_live(byte) })
+      and not region.live.is_hit(address, address + request.size))
 
   if not region.holds(address, request.size) { return :outside }
   if (address & (request.alignment - 1)) != 0 { return :misaligned }
-  if region.has_live_byte(address, request.size) { return :overlapping }
+  if region.live.has_any(address, address + request.size) { return :overlapping }
   none
 }
 
 fn Referee.reject_block(self, flaw: Flaw, request: Request, address: Int) -> never fails Breach {
+  proved require find_flaw(@region, request, address) == flaw
+
   violation: Violation = match flaw {
     :outside => :block_outside(address)
     :misaligned => :misaligned(address)

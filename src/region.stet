@@ -86,17 +86,21 @@ pub unique type Region {
   where bytes.size == size + row_size
     and live.marks.limit == size
     and is_page_used.size == size / page_size + 1
+  // Every live block still holds the pattern that it was filled with.
+  claim every held in @live.slots {
+    patterns.is_filled(@bytes, held.address, held.size, held.pattern())
+  }
+
   // An access only has to test the limit, since a misstep leaves none to be made.
   claim @misstep is none or @access_limit == @accesses
 
   // Each access touches from 1 to 8 bytes.
   claim (1 - usual_width) * @accesses <= @extra_bytes <= (8 - usual_width) * @accesses
 
-  claim every pub method except [allow_accesses, occupy, vacate] {
-    // Nothing that an allocator can call changes a live byte, or which bytes are live.
-    @size == old @size and every address in 0..@size {
-      @is_live(address) == (old self).is_live(address)
-        and (not @is_live(address) or @bytes[address] == old @bytes[address])
+  claim every pub method except [make_slots, occupy, vacate] {
+    // Nothing that an allocator can call changes a live byte, or which blocks are live.
+    @size == old @size and identical(@live, old @live) and every address in 0..@size {
+      not @live.is_hit(address, address + 1) or @bytes[address] == old @bytes[address]
     }
   }
 
@@ -157,7 +161,7 @@ inline fn Region.admit(edit self, is_write: Bool, address: Int, width: Width) ->
       and old @accesses < old @access_limit
       and 0 <= address
       and address + width <= @size
-      and not (is_write and any byte in address..address + width { (old self).is_live(byte) }))
+      and not (is_write and @live.is_hit(address, address + width)))
   claim fails == (@misstep is not none)
   claim if succeeds {
     @accesses == old @accesses + 1 and @bytes_touched() == (old self).bytes_touched() + width
@@ -166,7 +170,7 @@ inline fn Region.admit(edit self, is_write: Bool, address: Int, width: Width) ->
   // Without its sign, a negative address is a huge one, so one test covers both ends.
   if u64.wrap(address) > u64(@size - width) { @refuse(is_write, address, width) }
   at = Int(u64.wrap(address))
-  if @accesses >= @access_limit or (is_write and @live.marks.has_any_short(at, width)) {
+  if @accesses >= @access_limit or (is_write and @live.has_any_short(at, width)) {
     @refuse(is_write, address, width)
   }
 
@@ -190,7 +194,7 @@ fn Region.refuse(edit self, is_write: Bool, address: Int, width: Width) -> never
     access = Access { is_write, address, width }
     misstep: Misstep = if not @holds(address, width) {
       :outside(access)
-    } else if is_write and @live.marks.has_any_short(address, width) {
+    } else if is_write and @live.has_any_short(address, width) {
       :on_live_block(access, @live.lowest_in(address, width))
     } else {
       :too_many_accesses
@@ -209,7 +213,7 @@ internal fn Region.bytes_touched(self) -> Int { usual_width * @accesses + @extra
 // Returns a region of zeros, which allows no accesses yet.
 internal fn Region.new(size: RegionSize, replay: Replay? = none) -> Region {
   claim result.size == size and result.misstep is none
-  claim every address in 0..size { not result.is_live(address) }
+  claim result.live.slots.is_empty()
 
   Region {
     size,
@@ -229,19 +233,6 @@ internal inline fn Region.allow_accesses(edit self, count: Size) {
 
 internal fn Region.holds(self, address: Int, size: Size) -> Bool { 0 <= address <= @size - size }
 
-internal fn Region.is_live(self, address: Int) -> Bool {
-  require 0 <= address < @size
-
-  @live.marks.has(address)
-}
-
-internal inline fn Region.has_live_byte(self, address: Size, size: Size) -> Bool {
-  require size > 0, address + size <= @size
-  claim result == any byte in address..address + size { @is_live(byte) }
-
-  @live.marks.has_any(address, address + size)
-}
-
 internal fn Region.make_slots(edit self, count: Size) {
   require count <= max_slots
 
@@ -251,11 +242,10 @@ internal fn Region.make_slots(edit self, count: Size) {
 // Makes a block live, and fills it with its pattern.
 internal inline fn Region.occupy(edit self, slot: Size, filled: Slot) {
   require slot < max_slots, filled.size > 0, filled.end() <= @size
+  proved require @live.is_empty(slot), not @live.is_hit(filled.address, filled.end())
+  claim never panics
   claim @size == old @size
-  claim every byte in 0..@size {
-    @is_live(byte) == (filled.address <= byte < filled.end() or (old self).is_live(byte))
-  }
-
+  claim @live.at(slot) == filled and @live.keeps_others(old @live, slot)
   claim patterns.keeps_the_rest(old @bytes, @bytes, filled.address, filled.size)
 
   @live.add(slot, filled)
@@ -270,13 +260,12 @@ internal inline fn Region.occupy(edit self, slot: Size, filled: Slot) {
 // Gives a block's bytes back to the allocator.
 internal inline fn Region.vacate(edit self, slot: Size) -> Block {
   require not @live.is_empty(slot)
-  claim @size == old @size
-  claim every byte in 0..@size {
-    @is_live(byte) == (not (result.address <= byte < result.end()) and (old self).is_live(byte))
-  }
+  claim never panics
+  claim @size == old @size and @bytes == old @bytes
+  claim result == (old @live).at(slot).block()
+  claim @live.is_empty(slot) and @live.keeps_others(old @live, slot)
 
   freed = @live.slots[slot]
-  if freed.end() > @size { panic("a live block is inside the region") }
 
   // A second line of defense, which doesn't rely on the marks.
   if not patterns.matches(@bytes, freed.address, freed.size, freed.pattern()) {

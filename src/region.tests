@@ -216,7 +216,7 @@ test "it agrees with a plain region" (edge: Edge, actions: List<Action>) {
         start = origin + offset - length * Int(word % 2)
         if start < 0 or start + length > size { continue }
         is_taken = any at in start..start + length { plain.live.has(at) }
-        expect region.has_live_byte(start, length) == is_taken
+        expect region.live.has_any(start, start + length) == is_taken
         if is_taken { continue }
 
         filled = block_at(start, length, Int.wrap(word))
