@@ -3,6 +3,8 @@
 // The caller chooses the slots, and the marks answer the usual questions, so nothing is searched
 // for until a promise has been broken.
 
+must only panic explicitly
+
 import ./address_set { Address, AddressSet }
 import ./ranking { Start }
 
@@ -47,7 +49,7 @@ pub fn Slot.pattern(self) -> u64 {
 pub const max_slots = 1 << 32
 
 pub type LiveBlocks { pub readonly marks: AddressSet, pub readonly slots: List<Slot> = [] }
-  where slots.size <= max_slots
+  where marks.limit > 0 and slots.size <= max_slots
   // Every block is inside the region, and no two of them overlap.
   claim every held in @slots { held.size == 0 or held.address + held.size <= @marks.limit }
   claim every i, held in @slots {
@@ -77,6 +79,7 @@ pub spec fn LiveBlocks.keeps_others(self, before: LiveBlocks, slot: Int) -> Bool
 }
 
 pub fn LiveBlocks.new(limit: Address) -> LiveBlocks {
+  require limit > 0
   claim result.marks.limit == limit
   claim result.slots.is_empty()
 
@@ -134,15 +137,6 @@ pub inline fn LiveBlocks.has_any_short(self, start: Address, count: Size) -> Boo
   @marks.has_any_short(start, count)
 }
 
-proof fn marks_find_blocks(live: LiveBlocks, start: Int, end: Int) {
-  require 0 <= start < end <= live.marks.limit
-  claim live.is_hit(start, end) == any address in start..end { live.marks.has(address) }
-
-  if live.slots.first_where(held => held.hits(start, end)) is some(held) {
-    prove live.marks.has(max(start, Int(held.address)))
-  }
-}
-
 // Whether a block is live, and is the lowest of those with a byte in start..end.
 pub spec fn LiveBlocks.is_lowest_in(self, block: Block, start: Int, end: Int) -> Bool {
   (any held in @slots { held.hits(start, end) and held.block() == block })
@@ -159,26 +153,102 @@ pub fn LiveBlocks.lowest_in(self, address: Size, size: Size) -> Block {
   lowest.block()
 }
 
-// Returns the slots of the live blocks, in the order of their addresses.
+// Whether a list has the slot of each live block and no other, with each block below the next.
+pub spec fn LiveBlocks.is_address_order(self, order: [u32]) -> Bool {
+  (every slot in order { @at(slot).size > 0 })
+    and (every slot, held in @slots {
+      held.size == 0 or any listed in order { listed == slot }
+    })
+    and every k in 1..order.size { @at(order[k - 1]).end() <= @at(order[k]).address }
+}
+
 pub simd fn LiveBlocks.slots_by_address(self) -> List<u32> {
+  claim never panics
+  claim @is_address_order(result)
+
   var starts = List.filled(@slots.size, Start {}), count = 0, least_size = u32(@marks.limit)
   for slot, held in @slots {
+    invariant 0 <= count <= slot and least_size > 0
+    invariant @has_starts(starts[..count], slot, least_size)
+
+    spec before = starts[..count]
     starts[count] = Start { address: held.address, slot: u32(slot) }
     count += Int(held.size > 0)
     least_size = min(least_size, if held.size > 0 { held.size } else { u32.max_value() })
+    prove starts[..count]
+      == if held.size > 0 {
+        before + [Start { address: held.address, slot: u32(slot) }]
+      } else {
+        before
+      }
   }
 
-  ranking.in_order(starts[..count], u32(@marks.limit), spacing: least_size)
+  proof starts_are_spaced(self, starts[..count], least_size)
+  order = ranking.in_order(starts[..count], u32(@marks.limit), spacing: least_size)
+  proof ranks_give_order(self, starts[..count], least_size, order)
+  order
 }
 
 // Returns the empty slots in order, out of those that have been made.
 pub fn LiveBlocks.empty_slots(self) -> List<u32> {
+  claim never panics
+  claim every slot in result { slot < @slots.size and @is_empty(slot) }
+
   var empty = List.filled(@slots.size, u32(0)), count = 0
   for slot, held in @slots {
+    invariant every listed in empty[..count] { listed < slot and @is_empty(listed) }
+
     empty[count] = u32(slot)
     count += Int(held.size == 0)
   }
 
   empty.truncate(count)
   empty
+}
+
+// The rest is for proofs.
+
+proof fn marks_find_blocks(live: LiveBlocks, start: Int, end: Int) {
+  require 0 <= start < end <= live.marks.limit
+  claim live.is_hit(start, end) == any address in start..end { live.marks.has(address) }
+
+  if live.slots.first_where(held => held.hits(start, end)) is some(held) {
+    prove live.marks.has(max(start, Int(held.address)))
+  }
+}
+
+// Whether starts lists the blocks in the slots below end, and none is smaller than least_size.
+spec fn LiveBlocks.has_starts(self, starts: [Start], end: Int, least_size: Int) -> Bool {
+  (every start in starts {
+    start.slot < end
+      and @at(start.slot).address == start.address
+      and @at(start.slot).size >= least_size
+  })
+    and (every i, start in starts {
+      every j, other in starts { i >= j or start.slot < other.slot }
+    })
+    and every slot in 0..end {
+      @at(slot).size == 0 or any start in starts { start.slot == slot }
+    }
+}
+
+proof fn starts_are_spaced(live: LiveBlocks, starts: [Start], least_size: Int) {
+  require least_size > 0, live.has_starts(starts, live.slots.size, least_size)
+  claim ranking.are_spaced(starts, live.marks.limit, least_size)
+}
+
+proof fn ranks_give_order(live: LiveBlocks, starts: [Start], least_size: Int, order: [u32]) {
+  require least_size > 0,
+    live.has_starts(starts, live.slots.size, least_size),
+    order.size == starts.size
+  require every start in starts { order.get(ranking.rank(starts, start.address)) == start.slot }
+  claim live.is_address_order(order)
+
+  starts_are_spaced(live, starts, least_size)
+  ranking.ranks_are_places(starts, live.marks.limit, least_size)
+  prove every k in 0..order.size {
+    live.at(order[k]).size > 0 and ranking.rank(starts, live.at(order[k]).address) == k
+  }
+
+  prove every k in 1..order.size { live.at(order[k - 1]).address < live.at(order[k]).address }
 }

@@ -106,6 +106,13 @@ pub data Held { slot: Size, block: Block }
 
 // Returns the live blocks in the order of their addresses.
 pub fn Referee.layout(self) -> List<Held> {
+  claim never panics
+  claim every k in 1..result.size { result[k - 1].block.end() <= result[k].block.address }
+  claim every held in result { held.block == @region.live.at(held.slot).block() }
+  claim every slot in 0..@region.live.slots.size {
+    @is_empty(slot) or any held in result { held.slot == slot }
+  }
+
   @slots_by_address().map(slot => Held { slot, block: @region.live.slots[slot].block() })
 }
 
