@@ -1,6 +1,6 @@
 // Makes calls to one allocator on one region, and checks each of them.
 
-import ./blocks { Block, Slot }
+import ./blocks { Block, Slot, max_slots }
 import ./breach { Breach, Violation }
 import ./region { Misstep, Region, RegionSize, Replay }
 import ./score { Counts }
@@ -51,12 +51,34 @@ pub fn Referee.make_slots(edit self, count: Size) { @region.make_slots(count) }
 pub inline fn Referee.allocate(edit self, slot: Size, request: Request) -> Block? {
   require @is_empty(slot)
 
-  // However the allocator behaves, a misaligned block or a refused access never goes unnoticed.
+  // A block is accepted only if it's what was asked for, and misses every other live block.
   claim if succeeds { @region.misstep is none }
   claim if succeeds and result is some(block) {
     block.size == request.size
       and block.address % request.alignment == 0
       and block.address + block.size <= @region.size
+      and block == @region.live.at(slot).block()
+      and every other, held in @region.live.slots {
+        other == slot or not held.hits(block.address, block.end())
+      }
+  }
+
+  // The allocator is asked once, and what it returned is what's judged.
+  claim dispatch.calls.size == 1
+  claim before dispatch(_, _, call) { call == :allocate(request) }
+  claim if succeeds {
+    not last dispatch returned _ or last dispatch returned answer and answer == result?.address
+  }
+
+  // It's failed only for a promise that it broke, and a refused access comes first.
+  claim if fails breach {
+    @is_current(breach, :allocate(request))
+      and if @region.misstep is some(misstep) {
+        @names(breach.violation, misstep)
+      } else {
+        last dispatch returned some(address)
+          and is_flaw_of(breach.violation, @region, request, address)
+      }
   }
 
   @call_number += 1
@@ -68,22 +90,49 @@ pub inline fn Referee.allocate(edit self, slot: Size, request: Request) -> Block
     return none
   }
 
-  if find_flaw(@region, request, address) is some(flaw) { @reject_block(flaw, request, address) }
-
-  filled = Slot { address: u32(address), size: u32(request.size), call_number: @call_number }
-
   // No method that an allocator can call fills a slot, but a proof can't follow its code.
   if not @is_empty(slot) { panic("a slot was filled during an allocator's call") }
-  @region.occupy(slot, filled)
+  block = @accept(slot, request, address)
 
   @live_bytes += request.size
   @peak_live_bytes = max(@peak_live_bytes, @live_bytes)
+  block
+}
+
+// Makes a block live at the address that the allocator returned, unless that breaks a promise.
+inline fn Referee.accept(edit self, slot: Size, request: Request, address: Int) -> Block {
+  require slot < max_slots
+  proved require @is_empty(slot)
+  claim never panics
+  claim succeeds == is_valid_place(old @region, request, address)
+  claim if succeeds {
+    @region.live.at(slot).block() == result and @region.live.keeps_others(old @region.live, slot)
+  }
+
+  if find_flaw(@region, request, address) is some(flaw) { @reject_block(flaw, request, address) }
+
+  filled = Slot { address: u32(address), size: u32(request.size), call_number: @call_number }
+  @region.occupy(slot, filled)
   filled.block()
 }
 
 // Frees the block in a slot. A slot whose request was refused has none, and then nothing happens.
 pub inline fn Referee.free(edit self, slot: Size) {
   claim if succeeds and not (old self).is_empty(slot) { @region.misstep is none }
+
+  // The allocator is given just that block back, and is failed only for a refused access.
+  claim before dispatch(_, region, call) {
+    call == :free((old @region).live.at(slot).block())
+      and region.live.is_empty(slot)
+      and region.live.keeps_others(old @region.live, slot)
+  }
+
+  claim dispatch.calls.size == Int(not (old self).is_empty(slot))
+  claim if fails breach {
+    @is_current(breach, :free((old @region).live.at(slot).block()))
+      and @region.misstep is some(misstep)
+      and @names(breach.violation, misstep)
+  }
 
   if @is_empty(slot) { return }
   freed = @region.vacate(slot)
@@ -143,7 +192,16 @@ pub simd fn Referee.finish(edit self) -> Counts {
 
 // Runs the student's code, and returns the address if it gave one.
 inline fn Referee.make_call(edit self, call: Call) -> Int? {
-  claim if succeeds { @region.misstep is none }
+  claim before dispatch(_, region, _) {
+    region.misstep is not none or region.accesses_left() == old @max_accesses_per_call
+  }
+
+  claim fails == (@region.misstep is not none)
+  claim if fails breach {
+    @is_current(breach, call)
+      and @region.misstep is some(misstep)
+      and @names(breach.violation, misstep)
+  }
 
   @region.allow_accesses(@max_accesses_per_call)
   if @is_traced {
@@ -168,16 +226,46 @@ inline fn dispatch(submission: Submission, edit region: Region, call: Call) -> I
   none
 }
 
+// Any aligned place that's free is valid, and no other.
+spec fn is_valid_place(region: Region, request: Request, address: Int) -> Bool {
+  0 <= address
+    and address + request.size <= region.size
+    and address % request.alignment == 0
+    and not region.live.is_hit(address, address + request.size)
+}
+
+// Whether a violation is true of the address that was returned, and is the first that is.
+spec fn is_flaw_of(violation: Violation, region: Region, request: Request, address: Int) -> Bool {
+  if address < 0 or address + request.size > region.size {
+    violation == :block_outside(address)
+  } else if address % request.alignment != 0 {
+    violation == :misaligned(address)
+  } else {
+    violation is :overlap(at, block)
+      and at == address
+      and region.live.is_lowest_in(block, address, address + request.size)
+  }
+}
+
+// Whether a violation reports this misstep.
+spec fn Referee.names(self, violation: Violation, misstep: Misstep) -> Bool {
+  match violation {
+    :access_outside(access) => misstep == :outside(access)
+    :damage(access, block) => misstep == :on_live_block(access, block)
+    :too_many_accesses(limit) => misstep is :too_many_accesses and limit == @max_accesses_per_call
+    else => false
+  }
+}
+
+spec fn Referee.is_current(self, breach: Breach, call: Call) -> Bool {
+  breach.call == call and breach.call_number == @call_number
+}
+
 type Flaw = outside | misaligned | overlapping
 
 // Says what's wrong with the address that was returned for a request, if anything is.
 inline fn find_flaw(region: Region, request: Request, address: Int) -> Flaw? {
-  // Any aligned place that's free is accepted, and no other.
-  claim (result is none)
-    == (0 <= address
-      and address + request.size <= region.size
-      and address % request.alignment == 0
-      and not region.live.is_hit(address, address + request.size))
+  claim (result is none) == is_valid_place(region, request, address)
 
   if not region.holds(address, request.size) { return :outside }
   if (address & (request.alignment - 1)) != 0 { return :misaligned }

@@ -114,58 +114,97 @@ pub unique type Region {
 // Numbers are little-endian, and their addresses needn't be aligned.
 
 pub fn Region.load8(edit self, address: Int) -> u8 fails Stopped uses nothing {
+  claim @follows_access(old self, fails, false, address, 1)
+
   at = @admit(false, address, 1)
   @bytes[at]
 }
 
 pub fn Region.load16(edit self, address: Int) -> u16 fails Stopped uses nothing {
+  claim @follows_access(old self, fails, false, address, 2)
+
   at = @admit(false, address, 2)
   @bytes.load_le16(at)
 }
 
 pub fn Region.load32(edit self, address: Int) -> u32 fails Stopped uses nothing {
+  claim @follows_access(old self, fails, false, address, 4)
+
   at = @admit(false, address, 4)
   @bytes.load_le32(at)
 }
 
 pub fn Region.load64(edit self, address: Int) -> u64 fails Stopped uses nothing {
+  claim @follows_access(old self, fails, false, address, 8)
+
   at = @admit(false, address, 8)
   @bytes.load_le64(at)
 }
 
 pub fn Region.store8(edit self, address: Int, value: u8) fails Stopped uses nothing {
+  claim @follows_access(old self, fails, true, address, 1)
+
   at = @admit(true, address, 1)
   @bytes[at] = value
 }
 
 pub fn Region.store16(edit self, address: Int, value: u16) fails Stopped uses nothing {
+  claim @follows_access(old self, fails, true, address, 2)
+
   at = @admit(true, address, 2)
   @bytes.store_le16(at, value)
 }
 
 pub fn Region.store32(edit self, address: Int, value: u32) fails Stopped uses nothing {
+  claim @follows_access(old self, fails, true, address, 4)
+
   at = @admit(true, address, 4)
   @bytes.store_le32(at, value)
 }
 
 pub fn Region.store64(edit self, address: Int, value: u64) fails Stopped uses nothing {
+  claim @follows_access(old self, fails, true, address, 8)
+
   at = @admit(true, address, 8)
   @bytes.store_le64(at, value)
+}
+
+// What a load or a store does to the region that it found. It's counted if it keeps every promise,
+// and is otherwise refused, for the first promise that it breaks.
+spec fn Region.follows_access(
+  self,
+  before: Region,
+  is_refused: Bool,
+  is_write: Bool,
+  address: Int,
+  width: Width,
+) -> Bool {
+  access = Access { is_write, address, width }
+  if before.misstep is not none {
+    is_refused and @misstep == before.misstep
+  } else if address < 0 or address + width > before.size {
+    is_refused and @misstep == :outside(access)
+  } else if is_write and before.live.is_hit(address, address + width) {
+    is_refused
+      and @misstep is some(:on_live_block(made, block))
+      and made == access
+      and before.live.is_lowest_in(block, address, address + width)
+  } else if before.accesses_left() <= 0 {
+    is_refused and @misstep == :too_many_accesses
+  } else {
+    not is_refused
+      and @misstep is none
+      and @accesses == before.accesses + 1
+      and @accesses_left() == before.accesses_left() - 1
+      and @bytes_touched() == before.bytes_touched() + width
+  }
 }
 
 // Counts an access and returns its address, or refuses it.
 inline fn Region.admit(edit self, is_write: Bool, address: Int, width: Width) -> Size
     fails Stopped {
-  claim succeeds
-    == (old @misstep is none
-      and old @accesses < old @access_limit
-      and 0 <= address
-      and address + width <= @size
-      and not (is_write and @live.is_hit(address, address + width)))
-  claim fails == (@misstep is not none)
-  claim if succeeds {
-    @accesses == old @accesses + 1 and @bytes_touched() == (old self).bytes_touched() + width
-  }
+  claim @follows_access(old self, fails, is_write, address, width)
+  claim never panics except [Replay.stop_at]
 
   // Without its sign, a negative address is a huge one, so one test covers both ends.
   if u64.wrap(address) > u64(@size - width) { @refuse(is_write, address, width) }
@@ -224,8 +263,12 @@ internal fn Region.new(size: RegionSize, replay: Replay? = none) -> Region {
   }
 }
 
+internal spec fn Region.accesses_left(self) -> Int { @access_limit - @accesses }
+
 // Sets how many accesses the allocator's next call may make. After a misstep, it's always none.
 internal inline fn Region.allow_accesses(edit self, count: Size) {
+  claim if @misstep is none { @accesses_left() == count }
+
   if @misstep is none {
     @access_limit = AccessCount.of(@accesses + count) else panic("no run lasts for 2^58 accesses")
   }
