@@ -55,6 +55,9 @@ pub type MisstepKind = region.MisstepKind
 // Stops at the first broken promise. It fails only if a trial is cut off, and gives no grade then.
 pub fn grade(allocator: Submission, options: Options = Options {}) -> Grade fails Ungraded
     uses tasks {
+  // A submission that broke a promise in any trial never passes.
+  claim if succeeds and result is :passed(_) { trials.run_trial never failed _ }
+
   results = trials.run_all(allocator, options) catch trials.Failure(failure) {
     return :failed(failure)
   }
@@ -66,6 +69,9 @@ pub fn grade(allocator: Submission, options: Options = Options {}) -> Grade fail
 pub fn Grade.score(self) -> Int uses nothing {
   claim 0 <= result <= 100
   claim if self is :failed(_) { result == 0 }
+  claim if self is :passed(results) {
+    result == results.runs.sum(run => Int(run.counts.marks().score())) / results.runs.size
+  }
 
   match self {
     :passed(results) => results.score()

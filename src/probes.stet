@@ -4,7 +4,7 @@
 // technique can fit into those holes. The region is full so that an allocator that prefers fresh
 // memory has to use the holes too, and isn't mistaken for one that can't.
 
-import ./referee { Held, Referee }
+import ./referee { Held, Referee, has_found_breach }
 import ./submission { Request }
 
 // Each hole is made from run_length neighbors, and counts as used once it has needed_blocks in it.
@@ -30,6 +30,8 @@ data Hole { start: Int, end: Int, landed: Size = 0 }
 
 // Needs a referee with no live blocks, and leaves it with none.
 pub simd fn probe(technique: Technique, edit referee: Referee) -> Finding {
+  claim fails == has_found_breach()
+
   // This gives at most about a thousand blocks, so even a linear search is quick to probe.
   block_size = 1000 * referee.region_size().ceil_div(1 << 20)
 
@@ -56,6 +58,8 @@ pub simd fn probe(technique: Technique, edit referee: Referee) -> Finding {
 
 // Frees runs of neighbors, and leaves a live block on both sides of each.
 simd fn make_holes(technique: Technique, edit referee: Referee, layout: [Held]) -> List<Hole> {
+  claim fails == has_found_breach()
+
   var holes = List<Hole>(), first = 1
   while first + technique.run_length < layout.size {
     run = layout[first..first + technique.run_length]

@@ -22,6 +22,11 @@ pub type Referee {
   peak_live_bytes: Int = 0,
 }
 
+// Whether a referee has failed any call so far.
+pub spec fn has_found_breach() -> Bool {
+  Referee.start failed _ or Referee.allocate failed _ or Referee.free failed _
+}
+
 // Makes a new region, and has the allocator set it up.
 pub fn Referee.start(
   submission: Submission,
@@ -173,6 +178,8 @@ pub fn Referee.empty_slots(self) -> List<u32> { @region.live.empty_slots() }
 
 // Frees all the blocks that are left, and returns the run's counts.
 pub simd fn Referee.finish(edit self) -> Counts {
+  claim fails == has_found_breach()
+
   for slot in 0..@region.live.slots.size {
     @prefetch_block(slot + 4)
     @free(slot)

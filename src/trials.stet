@@ -3,7 +3,7 @@
 import tasks { StopReason }
 import ./breach { Breach, Violation }
 import ./probes { Finding, Technique }
-import ./referee { Referee }
+import ./referee { Referee, has_found_breach }
 import ./region { MisstepKind, RegionSize, Replay }
 import ./score { Counts, Percent }
 import ./submission { Submission }
@@ -162,6 +162,9 @@ fn run_isolated(
 }
 
 fn run_trial(trial: Trial, submission: Submission, options: Options, replay: Replay?) -> Outcome {
+  // No workload or probe hides a breach, or makes one up.
+  claim fails == has_found_breach()
+
   max_accesses = options.max_accesses_per_call else (16 * options.region_size)
   var referee = Referee.start(submission, options.region_size, max_accesses, replay)
   match trial {

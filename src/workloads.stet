@@ -2,7 +2,7 @@
 // allocator that reuses its memory has room to spare.
 
 import random { Rng }
-import ./referee { Referee }
+import ./referee { Referee, has_found_breach }
 import ./score { Counts }
 import ./submission { Request }
 
@@ -14,6 +14,8 @@ pub table Workload | title: Str {
 
 // Makes exactly this many requests, and frees every block that it gets.
 pub fn run(workload: Workload, edit referee: Referee, seed: Int, requests: Size) -> Counts {
+  claim fails == has_found_breach()
+
   var rng = random.stream(seed, Int(workload))
   size = referee.region_size()
   match workload {
@@ -49,6 +51,8 @@ fn churn(
   slots: Size,
   next_request: fn(edit Rng) -> Request,
 ) {
+  claim fails == has_found_breach()
+
   referee.make_slots(slots)
   var batch = [Step {}; batch_size + 2 * lead]
   for done in 0..requests by batch_size {
@@ -65,6 +69,8 @@ fn churn(
 
 // The last few steps are only there to be fetched for, so they can be any at all.
 simd fn replace_blocks(edit referee: Referee, steps: [Step]) {
+  claim fails == has_found_breach()
+
   for at in 0..steps.size - 2 * lead {
     referee.prefetch_slot(steps[at + 2 * lead].slot)
     referee.prefetch_block(steps[at + lead].slot)
@@ -78,6 +84,8 @@ simd fn replace_blocks(edit referee: Referee, steps: [Step]) {
 // where the allocator put them. Freeing alternate blocks leaves holes that only reuse can fill, and
 // freeing runs of neighbors leaves holes that larger blocks fit only after merging.
 fn shift_sizes(edit referee: Referee, edit rng: Rng, requests: Size, slots: Size) {
+  claim fails == has_found_breach()
+
   least_sizes: [u16; 4] = [32, 64, 128, 256]
   run_lengths = [1, 8, 3]
 
@@ -97,6 +105,7 @@ fn shift_sizes(edit referee: Referee, edit rng: Rng, requests: Size, slots: Size
 
 simd fn refill(edit referee: Referee, edit rng: Rng, slots: [u32], least_size: u16) {
   require least_size >= 2
+  claim fails == has_found_breach()
 
   for slot in slots {
     _ = referee.allocate(slot, Request {
@@ -121,6 +130,8 @@ fn free_alternate_runs(edit referee: Referee, run_length: Size, offset: Size) {
 }
 
 simd fn free_each(edit referee: Referee, slots: [u32]) {
+  claim fails == has_found_breach()
+
   for at, slot in slots {
     if at + 2 * lead < slots.size {
       referee.prefetch_slot(slots[at + 2 * lead])
