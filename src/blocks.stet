@@ -42,6 +42,8 @@ pub spec fn Slot.hits(self, start: Int, end: Int) -> Bool {
 // Each block gets its own pattern. No byte of it is zero, so an allocator that mistakes a freed
 // block's contents for its own bookkeeping doesn't get away with it.
 pub fn Slot.pattern(self) -> u64 {
+  claim every k in 0..8 { byte_of(result, k) != 0 }
+
   (u64.wrap(@call_number) *% 0x9e37_79b9_7f4a_7c15) | 0x0101_0101_0101_0101
 }
 

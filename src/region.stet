@@ -203,7 +203,9 @@ spec fn Region.follows_access(
 // Counts an access and returns its address, or refuses it.
 inline fn Region.admit(edit self, is_write: Bool, address: Int, width: Width) -> Size
     fails Stopped {
+  proved require width is 1 | 2 | 4 | 8
   claim @follows_access(old self, fails, is_write, address, width)
+  claim @adds_pages(old self, address, if succeeds and is_write { width } else { 0 })
   claim never panics except [Replay.stop_at]
 
   // Without its sign, a negative address is a huge one, so one test covers both ends.
@@ -290,6 +292,7 @@ internal inline fn Region.occupy(edit self, slot: Size, filled: Slot) {
   claim @size == old @size
   claim @live.at(slot) == filled and @live.keeps_others(old @live, slot)
   claim patterns.keeps_the_rest(old @bytes, @bytes, filled.address, filled.size)
+  claim @adds_pages(old self, filled.address, filled.size)
 
   @live.add(slot, filled)
   first_page = filled.address / page_size
@@ -335,6 +338,15 @@ internal inline fn Region.prefetch(self, address: u32, size: u32) {
     for at in 2 * cache_line - 8..min(Int(size), page_size) by cache_line {
       @bytes.prefetch(start + at)
     }
+  }
+}
+
+// Whether the pages in use are those from before, and those that have any of these bytes.
+spec fn Region.adds_pages(self, before: Region, address: Int, size: Int) -> Bool {
+  @is_page_used.size == before.is_page_used.size and every page, is_used in @is_page_used {
+    is_used
+      == (before.is_page_used[page]
+        or size > 0 and address < (page + 1) * page_size and page * page_size < address + size)
   }
 }
 

@@ -18,12 +18,12 @@ fn Region.has_pattern(self, slot: Slot) -> Bool {
   patterns.matches(@bytes, slot.address, slot.size, slot.pattern())
 }
 
-fn store(edit region: Region, address: Int, width: Int) {
+fn store(edit region: Region, address: Int, width: Int, value: u64 = 0) {
   match width {
-    1 => region.store8(address, 0)
-    2 => region.store16(address, 0)
-    4 => region.store32(address, 0)
-    else => region.store64(address, 0)
+    1 => region.store8(address, u8.wrap(value))
+    2 => region.store16(address, u16.wrap(value))
+    4 => region.store32(address, u32.wrap(value))
+    else => region.store64(address, value)
   }
 }
 
@@ -44,6 +44,13 @@ test "numbers read back in little-endian order, at any address" {
   region.store8(17, 0x0f)
   expect region.load8(2) == 0 and region.load16(3) == 0x0201 and region.load32(5) == 0x0605_0403
   expect region.load64(10) == 0x0f0e_0d0c_0b0a_0908
+}
+
+test "a store keeps every bit of its value" {
+  width = each(1, 2, 4, 8)
+  var region = open_region()
+  store(edit region, 3, width, u64.max_value())
+  expect load(edit region, 3, width) == u64.max_value() >> (64 - 8 * width)
 }
 
 test "each access is counted, with its bytes" {
@@ -153,8 +160,8 @@ fn Model.first_owner(self, start: Int, end: Int) -> Block? {
   none
 }
 
-// Writes zeros or reads, and returns none if that's refused.
-fn Model.touch(edit self, access: Access) -> u64? {
+// Writes a word's low bytes or reads, and returns none if that's refused.
+fn Model.touch(edit self, access: Access, word: u64) -> u64? {
   end = access.address + access.width
   if @misstep is none {
     if access.address < 0 or end > size {
@@ -172,7 +179,7 @@ fn Model.touch(edit self, access: Access) -> u64? {
   @bytes_touched += access.width
   var value: u64 = 0
   for at in reverse access.address..end {
-    if access.is_write { @put(at, 0) }
+    if access.is_write { @put(at, word.le_bytes()[at - access.address]) }
     value = (value << 8) | u64(@bytes.get(at) else 0)
   }
 
@@ -184,7 +191,12 @@ type Offset = Int where -12 <= it <= 12
 type BlockSize = Int where 1 <= it <= 140
 type Shift = Int where 0 <= it <= 3
 type Edge = start | page | end
-type Action = touch(Bool, Offset, Shift) | place(Offset, BlockSize, u64) | free_last | allow(Shift)
+
+type Action =
+  | touch(Bool, Offset, Shift, u64)
+  | place(Offset, BlockSize, u64)
+  | free_last
+  | allow(Shift)
 
 test "it agrees with a plain region" (edge: Edge, actions: List<Action>) {
   origin = match edge {
@@ -196,12 +208,12 @@ test "it agrees with a plain region" (edge: Edge, actions: List<Action>) {
   var region = open_region(), plain = Model {}, placed = List<Block>()
   for action in actions {
     match action {
-      :touch(is_write, offset, shift) => {
+      :touch(is_write, offset, shift, word) => {
         access = Access { is_write, address: origin + offset, width: 1 << shift }
         value: u64? = {
           if is_write {
-            store(edit region, access.address, access.width)
-            u64(0)
+            store(edit region, access.address, access.width, word)
+            word & (u64.max_value() >> (64 - 8 * access.width))
           } else {
             load(edit region, access.address, access.width)
           }
@@ -209,7 +221,7 @@ test "it agrees with a plain region" (edge: Edge, actions: List<Action>) {
           none
         }
 
-        expect value == plain.touch(access)
+        expect value == plain.touch(access, word)
       }
       :place(offset, length, word) => {
         // It's on one side of the offset or the other.
