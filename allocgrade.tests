@@ -25,6 +25,10 @@ test "grading again gives the same grade" {
   expect grade(allocator, quick) == grade(allocator, quick)
 }
 
+test "another seed gives other requests" {
+  expect grade(samples.bump(), quick) != grade(samples.bump(), Options { ..quick, seed: 1 })
+}
+
 test "better allocators score higher, and refusing everything scores nothing" {
   long = Options { ..quick, requests: 3000 }
   expect grade(samples.refuser(), long).score() == 0

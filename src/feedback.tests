@@ -71,6 +71,22 @@ test "a search of every block is named" {
   expect line.starts_with("Missing technique: fast search. On small blocks, it made 1")
 }
 
+fn advice_on(counts: Counts) -> List<Text> {
+  advice(Results { runs: [Run { workload: :small_blocks, counts }], findings: [] })
+}
+
+test "fast search is missing just when it takes more than five times par" {
+  expect advice_on(Counts { requests: 100, served: 100, accesses: 10_000 })
+    == ["No technique is missing."]
+  expect advice_on(Counts { requests: 100, served: 100, accesses: 10_001 })[0]
+    .contains("fast search")
+}
+
+test "even one refusal is mentioned" {
+  expect advice_on(Counts { requests: 100, served: 99 })
+    == ["It refused 1 request, which lowers the score."]
+}
+
 const block = Block { address: 64, size: 16, call_number: 2 }
 const write = Access { is_write: true, address: 79, width: 1 }
 

@@ -1,3 +1,5 @@
+import ./blocks { Block }
+import ./breach { Breach }
 import ./region { Region }
 import ./samples { Skills }
 import ./submission { Submission }
@@ -53,6 +55,65 @@ test "padding isn't mistaken for merging" {
   inner = samples.first_fit(Skills { merges_lower: false, merges_higher: false })
   expect evidence(Submission { ..inner, allocate: padded(_, _, _, inner) })
     == [:shown, :missing, :missing, :missing]
+}
+
+// Forty cells that touch each other, each of which holds one block of up to 1000 bytes. The bytes
+// before them say which are taken.
+const cell_count = 40
+
+fn take_cell(edit region: Region, size: Int, _alignment: Int) -> Int? {
+  if size > 1000 { return none }
+  for cell in 0..cell_count {
+    if region.load8(cell) == 0 {
+      region.store8(cell, 1)
+      return 1000 * (cell + 1)
+    }
+  }
+
+  none
+}
+
+fn free_cell(edit region: Region, address: Int) { region.store8(address / 1000 - 1, 0) }
+
+fn cells() -> Submission {
+  Submission { ..samples.refuser(), allocate: take_cell, free: free_cell }
+}
+
+test "a block that fits exactly in one hole isn't mistaken for merging" {
+  expect evidence(cells()) == [:shown, :missing, :missing, :missing]
+}
+
+// No hole includes the first block, so only the frees at the probe's end reach this mistake.
+fn strays_at_first_cell(edit region: Region, address: Int) {
+  free_cell(edit region, if address == 1000 { -1000 } else { address })
+}
+
+test "a probe ends by freeing every block, and checks those calls too" {
+  var referee = Referee.start(Submission { ..cells(), free: strays_at_first_cell }, 1 << 16, 100)
+  expect probe(each(Technique.all), edit referee) fails Breach { violation: :access_outside(_), .. }
+}
+
+// It never reuses anything, but keeps the first page for small blocks.
+fn bump_by_size(edit region: Region, size: Int, _alignment: Int) -> Int? {
+  (counter, start, end) = if size < 1000 { (0, 8, 4096) } else { (4, 4096, region.size) }
+  used = region.load32(counter)
+  if start + used + size > end { return none }
+  region.store32(counter, used + u32(size.round_up(8)))
+  start + used
+}
+
+test "blocks that land outside the holes don't count" {
+  expect findings(Submission { ..samples.refuser(), allocate: bump_by_size })
+    .all(finding => finding.holes > 0 and finding.holes_used == 0)
+}
+
+test "the usual spacing ignores a few blocks that are close together or far apart" {
+  layout = [0, 9000, 9010, 9110, 9210, 9310].map(address => Held {
+    slot: 0,
+    block: Block { address, size: 10, call_number: 1 },
+  })
+
+  expect usual_spacing(layout) == 100
 }
 
 test "nothing is said of an allocator that serves nothing" {
