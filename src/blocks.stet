@@ -126,7 +126,6 @@ pub inline fn LiveBlocks.has_any(self, start: Address, end: Address) -> Bool {
   require start < end <= @marks.limit
   claim result == @is_hit(start, end)
 
-  proof marks_find_blocks(self, start, end)
   @marks.has_any(start, end)
 }
 
@@ -135,7 +134,6 @@ pub inline fn LiveBlocks.has_any_short(self, start: Address, count: Size) -> Boo
   require 1 <= count <= 8, start + count <= @marks.limit
   claim result == @is_hit(start, start + count)
 
-  proof marks_find_blocks(self, start, start + count)
   @marks.has_any_short(start, count)
 }
 
@@ -170,22 +168,13 @@ pub simd fn LiveBlocks.slots_by_address(self) -> List<u32> {
 
   var starts = List.filled(@slots.size, Start {}), count = 0, least_size = u32(@marks.limit)
   for slot, held in @slots {
-    invariant 0 <= count <= slot and least_size > 0
     invariant @has_starts(starts[..count], slot, least_size)
 
-    spec before = starts[..count]
     starts[count] = Start { address: held.address, slot: u32(slot) }
     count += Int(held.size > 0)
     least_size = min(least_size, if held.size > 0 { held.size } else { u32.max_value() })
-    prove starts[..count]
-      == if held.size > 0 {
-        before + [Start { address: held.address, slot: u32(slot) }]
-      } else {
-        before
-      }
   }
 
-  proof starts_are_spaced(self, starts[..count], least_size)
   order = ranking.in_order(starts[..count], u32(@marks.limit), spacing: least_size)
   proof ranks_give_order(self, starts[..count], least_size, order)
   order
@@ -198,8 +187,6 @@ pub fn LiveBlocks.empty_slots(self) -> List<u32> {
 
   var empty = List.filled(@slots.size, u32(0)), count = 0
   for slot, held in @slots {
-    invariant every listed in empty[..count] { listed < slot and @is_empty(listed) }
-
     empty[count] = u32(slot)
     count += Int(held.size == 0)
   }
@@ -209,15 +196,6 @@ pub fn LiveBlocks.empty_slots(self) -> List<u32> {
 }
 
 // The rest is for proofs.
-
-proof fn marks_find_blocks(live: LiveBlocks, start: Int, end: Int) {
-  require 0 <= start < end <= live.marks.limit
-  claim live.is_hit(start, end) == any address in start..end { live.marks.has(address) }
-
-  if live.slots.first_where(held => held.hits(start, end)) is some(held) {
-    prove live.marks.has(max(start, Int(held.address)))
-  }
-}
 
 // Whether starts lists the blocks in the slots below end, and none is smaller than least_size.
 spec fn LiveBlocks.has_starts(self, starts: [Start], end: Int, least_size: Int) -> Bool {
@@ -234,11 +212,6 @@ spec fn LiveBlocks.has_starts(self, starts: [Start], end: Int, least_size: Int) 
     }
 }
 
-proof fn starts_are_spaced(live: LiveBlocks, starts: [Start], least_size: Int) {
-  require least_size > 0, live.has_starts(starts, live.slots.size, least_size)
-  claim ranking.are_spaced(starts, live.marks.limit, least_size)
-}
-
 proof fn ranks_give_order(live: LiveBlocks, starts: [Start], least_size: Int, order: [u32]) {
   require least_size > 0,
     live.has_starts(starts, live.slots.size, least_size),
@@ -246,11 +219,8 @@ proof fn ranks_give_order(live: LiveBlocks, starts: [Start], least_size: Int, or
   require every start in starts { order.get(ranking.rank(starts, start.address)) == start.slot }
   claim live.is_address_order(order)
 
-  starts_are_spaced(live, starts, least_size)
   ranking.ranks_are_places(starts, live.marks.limit, least_size)
   prove every k in 0..order.size {
     live.at(order[k]).size > 0 and ranking.rank(starts, live.at(order[k]).address) == k
   }
-
-  prove every k in 1..order.size { live.at(order[k - 1]).address < live.at(order[k]).address }
 }

@@ -69,11 +69,9 @@ pub inline fn fill(edit bytes: [u8], start: Size, size: Size, pattern: u64) {
     invariant agrees_at_ends(bytes, start, size, pattern, at, last)
 
     for k in 0..lanes {
-      invariant keeps_the_rest(old bytes, bytes, start, size)
       invariant agrees_at_ends(bytes, start, size, pattern, at + 8 * k, last)
 
       bytes.store_le64(start + at + 8 * k, pattern)
-      proof loaded_word_has_bytes(bytes, start + at + 8 * k)
     }
 
     at += row_size
@@ -85,13 +83,7 @@ inline fn store_row(edit bytes: [u8], start: Size, row: Row) {
   claim keeps_the_rest(old bytes, bytes, start, row_size)
   claim every at in start..start + row_size { bytes[at] == row_byte(row, at - start) }
 
-  for k in 0..lanes {
-    invariant keeps_the_rest(old bytes, bytes, start, 8 * k)
-    invariant every at in start..start + 8 * k { bytes[at] == row_byte(row, at - start) }
-
-    bytes.store_le64(start + 8 * k, row[k])
-    proof loaded_word_has_bytes(bytes, start + 8 * k)
-  }
+  for k in 0..lanes { bytes.store_le64(start + 8 * k, row[k]) }
 }
 
 pub inline fn matches(bytes: [u8], start: Size, size: Size, pattern: u64) -> Bool {
@@ -123,7 +115,6 @@ pub inline fn matches(bytes: [u8], start: Size, size: Size, pattern: u64) -> Boo
 
   var at = row_size
   while at < last {
-    invariant at % 8 == 0
     invariant is_clear(changes) == agrees_at_ends(bytes, start, size, pattern, at, last)
 
     changes = with_changes(changes, bytes, start, at, pattern)

@@ -33,10 +33,10 @@ pub simd fn in_order(starts: [Start], limit: u32, spacing: u32) -> List<u32> {
   proof spaced_starts_have_own_cells(starts, limit, spacing, shift)
   var cells = List.filled(Int(limit >> shift) / 64 + 1, u64(0))
   for done, start in starts {
+    // The counts below rest on this.
     invariant marks(cells, starts[..done], shift)
 
     cell = Int(start.address >> shift)
-    proof set_bit_if(cells[cell / 64], cell % 64, true)
     cells[cell / 64] |= u64(1) << (cell % 64)
   }
 
@@ -72,16 +72,12 @@ pub simd fn in_order(starts: [Start], limit: u32, spacing: u32) -> List<u32> {
 // Each block has a place of its own, and each place has a block.
 pub proof fn ranks_are_places(starts: [Start], limit: Int, spacing: Int) {
   require spacing > 0, are_spaced(starts, limit, spacing)
-  claim every start in starts { rank(starts, start.address) < starts.size } by {
-    rank_rises(starts, start, limit)
-  }
+  claim every start in starts { rank(starts, start.address) < starts.size }
 
   claim every start in starts {
     every other in starts {
       if start.address < other.address { rank(starts, start.address) < rank(starts, other.address) }
     }
-  } by {
-    rank_rises(starts, start, other.address)
   }
 
   claim every place in 0..starts.size {
@@ -89,11 +85,6 @@ pub proof fn ranks_are_places(starts: [Start], limit: Int, spacing: Int) {
   } by {
     pigeonhole_in_range(starts, start => rank(starts, start.address), 0, starts.size)
   }
-}
-
-proof fn rank_rises(starts: [Start], start: Start, address: Int) {
-  require starts.has(start)
-  claim if start.address < address { rank(starts, start.address) < rank(starts, address) }
 }
 
 spec fn cell_of(start: Start, shift: Int) -> Int {
@@ -137,44 +128,13 @@ proof fn spaced_starts_have_own_cells(starts: [Start], limit: u32, spacing: u32,
   claim every start in starts { cell_of(start, shift) <= limit >> shift }
   claim starts.size <= limit
 
-  prove every i, start in starts {
-    every j, other in starts { i == j or cell_of(start, shift) != cell_of(other, shift) }
-  } by {
-    far_apart(start.address, other.address, spacing)
-    far_apart(other.address, start.address, spacing)
-  }
-
   pigeonhole_in_range(starts, start => start.address, 0, limit)
-}
-
-proof fn far_apart(low: u32, high: u32, spacing: u32) {
-  require spacing > 0
-
-  spec shift = spacing.bit_width() - 1
-  claim if low + spacing <= high { low >> shift < high >> shift } by bits
 }
 
 proof fn one_more_bit(word: u64, place: Int) {
   require 0 <= place < 64
   claim low_bits(word, place + 1).count_ones()
-      == low_bits(word, place).count_ones() + Int(has_bit(word, place)) by {
-    cases place
-  }
-}
-
-proof fn one_more_cell(starts: [Start], shift: Int, cell: Int) {
-  require 0 <= shift < 32, have_own_cells(starts, shift)
-  claim cells_below(starts, shift, cell + 1)
-    == cells_below(starts, shift, cell) + Int(any start in starts { cell_of(start, shift) == cell })
-
-  if starts.find_where(start => cell_of(start, shift) == cell) is some(at) {
-    count_differs_at(
-      starts,
-      at,
-      start => cell_of(start, shift) < cell,
-      start => cell_of(start, shift) < cell + 1,
-    )
-  }
+    == low_bits(word, place).count_ones() + Int(has_bit(word, place))
 }
 
 proof fn word_counts_cells(cells: [u64], starts: [Start], shift: Int, at: Int, count: Int) {
@@ -187,7 +147,6 @@ proof fn word_counts_cells(cells: [u64], starts: [Start], shift: Int, at: Int, c
   if count > 0 {
     word_counts_cells(cells, starts, shift, at, count - 1)
     one_more_bit(cells[at], count - 1)
-    one_more_cell(starts, shift, 64 * at + count - 1)
   }
 }
 
@@ -197,13 +156,5 @@ proof fn cells_give_rank(starts: [Start], shift: Int, at: Int) {
 
   prove every start in starts {
     (cell_of(start, shift) < cell_of(starts[at], shift)) == (start.address < starts[at].address)
-  } by {
-    shifting_keeps_order(start.address, starts[at].address, shift)
-    shifting_keeps_order(starts[at].address, start.address, shift)
   }
-}
-
-proof fn shifting_keeps_order(low: u32, high: u32, shift: Int) {
-  require 0 <= shift < 32
-  claim if low <= high { low >> shift <= high >> shift } by bits
 }
