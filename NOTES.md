@@ -21,7 +21,7 @@
 - The workloads run before the probes, in the order of README.md, and grading stops at the first breach.
 - If a call breaks several promises, a refused access comes first, and then a block that's outside the region, misaligned or overlapping, in that order. Of the blocks that it hits, the lowest is named.
 - If a call catches the failure of a refused access and then panics, hangs or runs out of memory, it fails for that access, as `:hidden(kind)`. The feedback names the promise and the call, but not the address, which is lost with the region.
-- A trial that's stopped is run again, to find the call and any refusal in it. That's once more for a panic or a hang, so a hang takes twice `time_limit`, and otherwise up to five times more. Each stop is logged, and those that say "Memory" may be the grader's own.
+- A trial that's stopped is run again, to find the call and any refusal in it. A plain panic or hang is run once more, so a hang takes twice `time_limit`. After a hidden refusal or a lack of memory, it's up to five times more. Each stop is logged, and those that say "Memory" may be the grader's own.
 - The run that finds the call is slow, so it has no time limit. It's only made once a panic has shown that the trial ends.
 - A technique counts as shown if at least half of its probe's holes are used. Without reuse, the feedback doesn't mention splitting or merging.
 - "Fast search" is named as missing if a workload's mark for accesses is under 20.
