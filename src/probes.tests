@@ -1,7 +1,7 @@
 import ./blocks { Block }
 import ./breach { Breach }
 import ./region { Region }
-import ./samples { Skills }
+import ./samples { Habits, Skills }
 import ./submission { Submission }
 
 fn findings(submission: Submission, region_size: Int = 1 << 16) -> List<Finding> {
@@ -32,6 +32,14 @@ test "each technique is found missing just when it's switched off" {
     shown_if(skills.merges_lower),
     shown_if(skills.merges_higher),
   ]
+}
+
+test "an allocator that won't take an exact fit still shows reuse" {
+  expect evidence(samples.first_fit(habits: Habits { spare_percent: 1 }))[0] is :shown
+}
+
+test "an allocator that keeps small blocks in slabs still shows splitting" {
+  expect evidence(samples.first_fit(habits: Habits { slab_limit: 256 }))[1] is :shown
 }
 
 test "a bump allocator uses no holes" {

@@ -27,12 +27,22 @@ fn bump_allocate(edit region: Region, size: Int, alignment: Int) -> Int? {
 
 pub data Skills { splits: Bool = true, merges_lower: Bool = true, merges_higher: Bool = true }
 
+// Choices of placement, which don't depend on which techniques an allocator has.
+pub data Habits {
+  // It passes over a free chunk unless that's this much larger than it needs, as an allocator does
+  // if it leaves room for alignment, or only looks in the lists whose chunks all fit.
+  spare_percent: Int = 0,
+
+  // It leaves requests up to this size to slabs, and has none of those left.
+  slab_limit: Int = 0,
+}
+
 // Searches all chunks from the start. A chunk begins and ends with its size, plus 1 if it's in use,
 // and the word before a block is its chunk's address. Beyond the last chunk, the region is zeros.
-pub fn first_fit(skills: Skills = Skills {}) -> Submission {
+pub fn first_fit(skills: Skills = Skills {}, habits: Habits = Habits {}) -> Submission {
   Submission {
     set_up: skip_set_up,
-    allocate: first_fit_allocate(_, _, _, skills),
+    allocate: first_fit_allocate(_, _, _, skills, habits),
     free: first_fit_free(_, _, skills),
   }
 }
@@ -42,7 +52,9 @@ fn tag(edit region: Region, chunk: Int, size: Int, is_used: Bool) {
   store(edit region, chunk + size - 4, size + Int(is_used))
 }
 
-fn first_fit_allocate(edit region: Region, size: Int, alignment: Int, skills: Skills) -> Int? {
+fn first_fit_allocate(edit region: Region, size: Int, alignment: Int, skills: Skills, habits: Habits) -> Int? {
+  if size <= habits.slab_limit { return none }
+
   var chunk = 0
   loop {
     address = (chunk + 8).round_up(alignment)
@@ -51,7 +63,8 @@ fn first_fit_allocate(edit region: Region, size: Int, alignment: Int, skills: Sk
 
     header = load(edit region, chunk)
     room = if header == 0 { needed } else { header & ~1 }
-    if header % 2 == 0 and room >= needed {
+    wanted = needed + needed * habits.spare_percent / 100
+    if header == 0 or (header % 2 == 0 and room >= wanted) {
       taken = if skills.splits and room - needed >= 16 { needed } else { room }
       tag(edit region, chunk, taken, true)
       if taken < room { tag(edit region, chunk + taken, room - taken, false) }
