@@ -19,6 +19,10 @@ fn shown_if(has_it: Bool) -> Evidence {
   if has_it { :shown } else { :missing }
 }
 
+fn evidence_of(skills: Skills) -> List<Evidence> {
+  [:shown, shown_if(skills.splits), shown_if(skills.merges_lower), shown_if(skills.merges_higher)]
+}
+
 test "each technique is found missing just when it's switched off" {
   skills = Skills {
     splits: each(false, true),
@@ -26,12 +30,26 @@ test "each technique is found missing just when it's switched off" {
     merges_higher: each(false, true),
   }
 
-  expect evidence(samples.first_fit(skills)) == [
-    :shown,
-    shown_if(skills.splits),
-    shown_if(skills.merges_lower),
-    shown_if(skills.merges_higher),
-  ]
+  expect evidence(samples.first_fit(skills)) == evidence_of(skills)
+}
+
+type SparePercent = Int where 0 <= it <= 100
+
+// Much above this, two blocks wouldn't fit in a hole.
+type SlabLimit = Int where 0 <= it <= 384
+
+type Habit = wants_spare(SparePercent) | has_slabs(SlabLimit)
+
+test "the findings follow an allocator's techniques, and not its choices of placement" (
+  skills: Skills,
+  habit: Habit,
+) {
+  habits = match habit {
+    :wants_spare(spare_percent) => Habits { spare_percent }
+    :has_slabs(slab_limit) => Habits { slab_limit }
+  }
+
+  expect evidence(samples.first_fit(skills, habits)) == evidence_of(skills)
 }
 
 test "an allocator that won't take an exact fit still shows reuse" {
