@@ -41,12 +41,13 @@ pub simd fn probe(technique: Technique, edit referee: Referee) -> Finding {
   var holes = make_holes(technique, edit referee, layout)
 
   if not holes.is_empty() {
-    request = Request { size: refill_size(technique, block_size, layout), alignment: 8 }
-    while referee.allocate(slot, request) is some(block) {
-      slot += 1
-      nearest = holes.partition_point(hole => hole.end <= block.address)
-      if edit holes.get(nearest) is some(hole) and block.overlaps(hole.start, hole.end) {
-        hole.landed += 1
+    for size in refill_sizes(technique, block_size, layout) {
+      while referee.allocate(slot, Request { size, alignment: 8 }) is some(block) {
+        slot += 1
+        nearest = holes.partition_point(hole => hole.end <= block.address)
+        if edit holes.get(nearest) is some(hole) and block.overlaps(hole.start, hole.end) {
+          hole.landed += 1
+        }
       }
     }
   }
@@ -78,13 +79,15 @@ simd fn make_holes(technique: Technique, edit referee: Referee, layout: [Held]) 
   holes
 }
 
-fn refill_size(technique: Technique, block_size: Size, layout: [Held]) -> Size {
+// Each of these is asked for until it's refused. One size isn't enough, since an allocator may want
+// more room than it takes, or keep its small blocks somewhere else.
+fn refill_sizes(technique: Technique, block_size: Size, layout: [Held]) -> List<Size> {
   match technique {
-    :reuse => block_size
-    :splitting => block_size / 4
+    :reuse => [block_size, block_size * 3 / 4, block_size / 2, block_size / 4]
+    :splitting => [block_size / 4, block_size * 2 / 5]
 
     // However much the allocator pads its blocks, this doesn't fit in the place of just one.
-    :merging_lower | :merging_higher => usual_spacing(layout) + 1
+    :merging_lower | :merging_higher => [usual_spacing(layout) + 1]
   }
 }
 

@@ -52,7 +52,13 @@ fn tag(edit region: Region, chunk: Int, size: Int, is_used: Bool) {
   store(edit region, chunk + size - 4, size + Int(is_used))
 }
 
-fn first_fit_allocate(edit region: Region, size: Int, alignment: Int, skills: Skills, habits: Habits) -> Int? {
+fn first_fit_allocate(
+  edit region: Region,
+  size: Int,
+  alignment: Int,
+  skills: Skills,
+  habits: Habits,
+) -> Int? {
   if size <= habits.slab_limit { return none }
 
   var chunk = 0
