@@ -71,6 +71,15 @@ test "a search of every block is named" {
   expect line.starts_with("Missing technique: fast search. On small blocks, it made 1")
 }
 
+fn is_told_to_search_faster(submission: Submission, requests: Int) -> Bool {
+  results = trials.run_all(submission, Options { region_size: 1 << 16, requests })
+  advice(results).any(line => line.contains("fast search"))
+}
+
+test "a bump allocator, which never searches, isn't told to search faster" {
+  expect not is_told_to_search_faster(samples.bump(), 10_000)
+}
+
 fn advice_on(counts: Counts) -> List<Text> {
   advice(Results { runs: [Run { workload: :small_blocks, counts }], findings: [] })
 }
