@@ -1,6 +1,6 @@
 import ./blocks { Block }
 import ./breach { Breach, Violation }
-import ./region { Access }
+import ./region { Access, Region }
 import ./samples { Skills }
 import ./score { Counts }
 import ./submission { Request, Submission }
@@ -78,6 +78,52 @@ fn is_told_to_search_faster(submission: Submission, requests: Int) -> Bool {
 
 test "a bump allocator, which never searches, isn't told to search faster" {
   expect not is_told_to_search_faster(samples.bump(), 10_000)
+}
+
+// The work that an allocator does. Only its loads for a request could be a search.
+data Effort {
+  set_up_accesses: u16,
+  allocate_loads: FewAccesses,
+  free_loads: FewAccesses,
+  stores: u8,
+  serves_once: Bool,
+}
+
+type FewAccesses = Int where 0 <= it <= 120
+
+fn busy_set_up(edit region: Region, effort: Effort) {
+  for _ in 0..effort.set_up_accesses / 2 { region.store8(0, region.load8(0)) }
+}
+
+// After that work, it's a bump allocator, which takes one more load.
+fn busy_allocate(edit region: Region, size: Int, alignment: Int, effort: Effort) -> Int? {
+  for _ in 0..effort.allocate_loads { _ = region.load8(0) }
+  for _ in 0..effort.stores { region.store8(4, 0) }
+  used = Int(region.load32(0))
+  address = (8 + used).round_up(alignment)
+  if address + size > region.size or (effort.serves_once and used > 0) { return none }
+  region.store32(0, u32(address + size))
+  address
+}
+
+fn busy_free(edit region: Region, _address: Int, effort: Effort) {
+  for _ in 0..effort.free_loads { _ = region.load8(0) }
+  for _ in 0..effort.stores { region.store8(4, 0) }
+}
+
+test "fast search is named just when requests take many loads, whatever else is done" (
+  effort: Effort,
+) {
+  submission = Submission {
+    set_up: busy_set_up(_, effort),
+    allocate: busy_allocate(_, _, _, effort),
+    free: busy_free(_, _, effort),
+  }
+
+  requests = 10
+  frees = if effort.serves_once { 1 } else { requests }
+  loads = requests * (effort.allocate_loads + 1) + frees * effort.free_loads
+  expect is_told_to_search_faster(submission, requests) == (loads > 100 * requests)
 }
 
 fn advice_on(counts: Counts) -> List<Text> {
