@@ -25,4 +25,4 @@
 - The run that finds the call is slow, so it has no time limit. It's only made once a panic has shown that the trial ends.
 - A probe fills the region with blocks of 1,000 bytes for each MiB of it, rounded up. It looks for reuse with that size and with 3/4, 1/2 and 1/4 of it, and for splitting with 1/4 and 2/5.
 - A technique counts as shown if at least half of its probe's holes are used. Without reuse, the feedback doesn't mention splitting or merging.
-- "Fast search" is named as missing if a workload's mark for accesses is under 20.
+- "Fast search" is named as missing if `allocate` and `free` make more than 100 loads for each of a workload's requests. Stores and `set_up` don't count toward that.

@@ -50,8 +50,8 @@ fn advice(results: Results) -> List<Text> {
   if results.runs.first_where(searches_slowly) is some(run) {
     lines.push(
       "Missing technique: fast search. On {run.workload.title}, it made"
-        + " {run.counts.accesses / run.counts.served} accesses for each block, where par is"
-        + " {par_accesses}. Keep the free blocks in lists, by size."
+        + " {run.counts.request_loads / run.counts.requests} loads for each request, where par is"
+        + " {par_accesses} accesses. Keep the free blocks in lists, by size."
     )
   }
 
@@ -59,8 +59,11 @@ fn advice(results: Results) -> List<Text> {
   lines
 }
 
-// Walking over blocks costs far more than five times par, and no tuning of free lists does.
-fn searches_slowly(run: Run) -> Bool { run.counts.served > 0 and run.counts.marks().accesses < 20 }
+// Walking over blocks costs far more than five times par, and no tuning of free lists does. The
+// mark for accesses is no guide, since stores, set_up and refusals lower it too.
+fn searches_slowly(run: Run) -> Bool {
+  run.counts.served > 0 and run.counts.request_loads > 5 * par_accesses * run.counts.requests
+}
 
 fn describe(finding: Finding) -> Text {
   title = finding.technique.title

@@ -131,9 +131,9 @@ fn advice_on(counts: Counts) -> List<Text> {
 }
 
 test "fast search is missing just when it takes more than five times par" {
-  expect advice_on(Counts { requests: 100, served: 100, accesses: 10_000 })
+  expect advice_on(Counts { requests: 100, served: 100, request_loads: 10_000 })
     == ["No technique is missing."]
-  expect advice_on(Counts { requests: 100, served: 100, accesses: 10_001 })[0]
+  expect advice_on(Counts { requests: 100, served: 100, request_loads: 10_001 })[0]
     .contains("fast search")
 }
 

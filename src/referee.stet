@@ -14,6 +14,7 @@ pub type Referee {
   max_accesses_per_call: Size,
   is_traced: Bool,
   call_number: Int = 0,
+  set_up_loads: Int = 0,
   requests: Int = 0,
   requested_bytes: Int = 0,
   refusals: Int = 0,
@@ -42,6 +43,7 @@ pub fn Referee.start(
   }
 
   _ = referee.make_call(:set_up)
+  referee.set_up_loads = referee.region.loads()
   referee
 }
 
@@ -194,6 +196,7 @@ pub simd fn Referee.finish(edit self) -> Counts {
     footprint: @region.footprint(),
     accesses: @region.accesses,
     bytes_touched: @region.bytes_touched(),
+    request_loads: @region.loads() - @set_up_loads,
   }
 }
 

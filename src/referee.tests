@@ -189,7 +189,7 @@ test "it agrees with a plain list of blocks on the first breach and the counts" 
     if access is some(made) {
       counts.accesses += 1
       counts.bytes_touched += made.width
-      if made.is_write { counts.footprint = 4096 }
+      if made.is_write { counts.footprint = 4096 } else { counts.request_loads += 1 }
     }
 
     expect referee.layout().map(held => held.block)

@@ -78,6 +78,7 @@ pub unique type Region {
   internal readonly live: LiveBlocks,
   is_page_used: List<Bool>,
   internal readonly accesses: AccessCount = 0,
+  stores: AccessCount = 0,
   access_limit: AccessCount = 0,
   extra_bytes: Int = 0,
   internal readonly misstep: Misstep? = none,
@@ -93,6 +94,8 @@ pub unique type Region {
 
   // An access only has to test the limit, since a misstep leaves none to be made.
   claim @misstep is none or @access_limit == @accesses
+
+  claim @stores <= @accesses
 
   // Each access touches from 1 to 8 bytes.
   claim (1 - usual_width) * @accesses <= @extra_bytes <= (8 - usual_width) * @accesses
@@ -195,6 +198,7 @@ spec fn Region.follows_access(
     not is_refused
       and @misstep is none
       and @accesses == before.accesses + 1
+      and @loads() == before.loads() + Int(not is_write)
       and @accesses_left() == before.accesses_left() - 1
       and @bytes_touched() == before.bytes_touched() + width
   }
@@ -218,6 +222,7 @@ inline fn Region.admit(edit self, is_write: Bool, address: Int, width: Width) ->
   @accesses += 1
   @extra_bytes += width - usual_width
   if is_write {
+    @stores += 1
     @is_page_used[at / page_size] = true
 
     // Only an access that isn't aligned can reach into a second page.
@@ -248,6 +253,8 @@ fn Region.refuse(edit self, is_write: Bool, address: Int, width: Width) -> never
   @access_limit = @accesses
   fail Stopped {}
 }
+
+internal fn Region.loads(self) -> Int { @accesses - @stores }
 
 internal fn Region.bytes_touched(self) -> Int { usual_width * @accesses + @extra_bytes }
 

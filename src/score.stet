@@ -14,6 +14,10 @@ pub data Counts {
   footprint: Size = 0,
   accesses: Size = 0,
   bytes_touched: Size = 0,
+
+  // The loads that allocate and free made. They're among the accesses, and are only used for
+  // advice.
+  request_loads: Size = 0,
 }
 
 // What a good allocator needs to allocate one block and free it. Using no more earns full marks.
