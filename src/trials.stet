@@ -1,6 +1,6 @@
 // Runs a submission through each workload and probe, with a new region for each.
 
-import tasks { StopReason }
+import tasks { StopReason, StopReport }
 import ./breach { Breach, Violation }
 import ./probes { Finding, Technique }
 import ./referee { Referee, has_found_breach }
@@ -89,12 +89,24 @@ pub fn run_all(submission: Submission, options: Options) -> Results {
 
 type Outcome = run(Run) | finding(Finding)
 
+// One run of a trial.
+data Attempt { time_limit: Duration, replay: Replay? = none }
+
 // Runs a trial so that the submission can't crash or hang the grader.
 fn run_contained(trial: Trial, submission: Submission, options: Options) -> Outcome {
   with Trace = Recorder {} {
-    run_isolated(trial, submission, options, none) catch tasks.StopReport(report) {
-      explain_stop(trial, submission, options, report.reason)
-    }
+    settle(trial, options.time_limit, attempt => run_isolated(trial, submission, options, attempt))
+  }
+}
+
+// Makes as many attempts as it takes to say how a trial ends.
+fn settle(
+  trial: Trial,
+  time_limit: Duration,
+  run: fn(Attempt) -> Outcome fails Breach | StopReport,
+) -> Outcome {
+  run(Attempt { time_limit }) catch StopReport(report) {
+    explain_stop(trial, time_limit, report.reason, run)
   }
 }
 
@@ -106,9 +118,9 @@ fn run_contained(trial: Trial, submission: Submission, options: Options) -> Outc
 // is taken as an answer, since real limits depend on the machine.
 fn explain_stop(
   trial: Trial,
-  submission: Submission,
-  options: Options,
+  time_limit: Duration,
   first_stop: StopReason,
+  run: fn(Attempt) -> Outcome fails Breach | StopReport,
 ) -> never {
   if first_stop is :canceled | :shutdown { fail Ungraded { trial, reason: first_stop } }
 
@@ -117,17 +129,13 @@ fn explain_stop(
     // Tracing is too slow for the time limit, so it's left until a panic shows that the trial ends.
     var stop = first_stop
     if stop is not :panic {
-      stop =
-        stop_of(trial, submission, options, Replay { suspect, is_traced: false }) else first_stop
+      untraced = Attempt { time_limit, replay: Replay { suspect, is_traced: false } }
+      stop = stop_of(untraced, run) else first_stop
     }
 
     if stop is :panic {
-      stop = stop_of(
-        trial,
-        submission,
-        Options { ..options, time_limit: forever },
-        Replay { suspect, is_traced: true },
-      ) else first_stop
+      traced = Attempt { time_limit: forever, replay: Replay { suspect, is_traced: true } }
+      stop = stop_of(traced, run) else first_stop
     }
 
     if stop is :memory { continue }
@@ -141,11 +149,8 @@ fn explain_stop(
   fail Ungraded { trial, reason: :memory }
 }
 
-fn stop_of(trial: Trial, submission: Submission, options: Options, replay: Replay) -> StopReason? {
-  _ = run_isolated(trial, submission, options, replay) catch tasks.StopReport(report) {
-    return report.reason
-  }
-
+fn stop_of(attempt: Attempt, run: fn(Attempt) -> Outcome fails Breach | StopReport) -> StopReason? {
+  _ = run(attempt) catch StopReport(report) { return report.reason }
   none
 }
 
@@ -153,12 +158,12 @@ fn run_isolated(
   trial: Trial,
   submission: Submission,
   options: Options,
-  replay: Replay?,
+  attempt: Attempt,
 ) -> Outcome {
   // The region and the records of its blocks take less than twice the region's size.
   memory = 2 * options.region_size + options.memory_limit
-  limits = tasks.Limits { cpu: :total(options.time_limit), memory }
-  tasks.isolated(limits, f: () => run_trial(trial, submission, options, replay))
+  limits = tasks.Limits { cpu: :total(attempt.time_limit), memory }
+  tasks.isolated(limits, f: () => run_trial(trial, submission, options, attempt.replay))
 }
 
 fn run_trial(trial: Trial, submission: Submission, options: Options, replay: Replay?) -> Outcome {
