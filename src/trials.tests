@@ -1,0 +1,89 @@
+import sim
+import ./region { Region }
+import ./samples
+import ./tracing { RunningCall }
+
+// How a faulty call ends, once it has made its misstep, if it makes one.
+type Ending = returns | panics | runs_out_of_memory
+
+data Fault { misstep: MisstepKind?, ending: Ending }
+
+// It serves one block, at 8. The next call has the fault.
+fn faulty(edit region: Region, _size: Int, _alignment: Int, fault: Fault) -> Int? {
+  if region.load8(0) == 0 {
+    region.store8(0, 1)
+    return 8
+  }
+
+  {
+    match fault.misstep {
+      none => {}
+      some(:outside) => _ = region.load8(-1)
+      some(:on_live_block) => region.store8(8, 0)
+      some(:too_many_accesses) => loop { _ = region.load8(0) }
+    }
+  } catch refusal {
+    if fault.ending is :returns { fail refusal }
+  }
+
+  match fault.ending {
+    :returns => none
+    :panics => panic("this is meant to happen")
+    :runs_out_of_memory => out_of_memory()
+  }
+}
+
+// The machine stops an attempt before it reaches the fault.
+data Cut { limit: Limit, is_in_a_call: Bool = false }
+
+type Limit = time | memory
+
+type Verdict = passed | failed(Breach) | ungraded
+
+// The first cut is for the first attempt, and so on.
+fn verdict_on(fault: Fault, cuts: [Cut?]) -> Verdict {
+  sim.allow_panics(8)
+  trial = Trial.workload(:small_blocks)
+  submission = Submission { ..samples.refuser(), allocate: faulty(_, _, _, fault) }
+  options = Options { region_size: 1 << 16, requests: 2, max_accesses_per_call: 10 }
+  var attempts = 0
+  with Trace = Recorder {} {
+    _ = settle(trial, options.time_limit, attempt => {
+      attempts += 1
+      if attempts <= cuts.size and cuts[attempts - 1] is some(cut) {
+        if cut.is_in_a_call {
+          Trace.set_running(RunningCall { call_number: 0, call: :set_up })
+        }
+
+        fail report_of(cut.limit)
+      }
+
+      run_isolated(trial, submission, options, attempt)
+    }) catch e {
+      return if e is Breach(breach) { :failed(breach) } else { :ungraded }
+    }
+  }
+
+  :passed
+}
+
+fn report_of(limit: Limit) -> StopReport {
+  StopReport {
+    reason: if limit is :time { :cpu } else { :memory },
+    had_side_effect: false,
+    out_of_shared_memory: false,
+    code: none,
+    in_change: false,
+    progress: 0,
+  }
+}
+
+test "a trial that's cut off just short of a misstep isn't said to have hidden it" {
+  expect verdict_on(Fault { misstep: :outside, ending: :returns }, [Cut { limit: :time }])
+    is :failed(Breach { violation: :access_outside(_), .. })
+}
+
+test "a replay that's short of memory doesn't turn a panic into a misstep" {
+  expect verdict_on(Fault { misstep: none, ending: :panics }, [none, Cut { limit: :memory }])
+    is :ungraded
+}
