@@ -42,7 +42,7 @@ type Verdict = passed | failed(Breach) | ungraded
 
 // The first cut is for the first attempt, and so on.
 fn verdict_on(fault: Fault, cuts: [Cut?]) -> Verdict {
-  sim.allow_panics(8)
+  sim.allow_panics(16)
   trial = Trial.workload(:small_blocks)
   submission = Submission { ..samples.refuser(), allocate: faulty(_, _, _, fault) }
   options = Options { region_size: 1 << 16, requests: 2, max_accesses_per_call: 10 }
@@ -86,4 +86,21 @@ test "a trial that's cut off just short of a misstep isn't said to have hidden i
 test "a replay that's short of memory doesn't turn a panic into a misstep" {
   expect verdict_on(Fault { misstep: none, ending: :panics }, [none, Cut { limit: :memory }])
     is :ungraded
+}
+
+test "cutting off any one or two attempts leaves the verdict as it was, or gives none" {
+  set_time_limit(120s)
+  misstep = each([none] + MisstepKind.all.map(kind => some(kind)))
+  fault = Fault { misstep, ending: each(Ending.all) }
+  cut = Cut { limit: each(Limit.all), is_in_a_call: each(false, true) }
+  last = each(0..8)
+  first = each(0..=last)
+  cuts = List.filled_by(8, at => if at == first or at == last { some(cut) } else { none })
+  verdict = verdict_on(fault, cuts)
+  expect verdict is :ungraded or verdict == verdict_on(fault, [])
+}
+
+test "no mix of cuts changes a verdict into another" (fault: Fault, cuts: List<Cut?>) {
+  verdict = verdict_on(fault, cuts)
+  expect verdict is :ungraded or verdict == verdict_on(fault, [])
 }
