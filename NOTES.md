@@ -21,7 +21,8 @@
 - The workloads run before the probes, in the order of README.md, and grading stops at the first breach.
 - If a call breaks several promises, a refused access comes first, and then a block that's outside the region, misaligned or overlapping, in that order. Of the blocks that it hits, the lowest is named.
 - If a call catches the failure of a refused access and then panics, hangs or runs out of memory, it fails for that access, as `:hidden(kind)`. The feedback names the promise and the call, but not the address, which is lost with the region.
-- A trial that's stopped is run again, to find the call and any refusal in it. A plain panic or hang is run once more, so a hang takes twice `time_limit`. After a hidden refusal or a lack of memory, it's up to five times more. Each stop is logged, and those that say "Memory" may be the grader's own.
+- A trial that's stopped is run again, to find the call and any refusal in it. A plain panic or hang is run once more, so a hang takes twice `time_limit`. After a hidden refusal or a lack of memory, it's up to seven times more, and a hang that hid a refusal takes three times `time_limit`. Each stop is logged, and those that say "Memory" may be the grader's own.
+- If the machine's time or memory cuts off one of those runs before it reaches the call, the grade is the same or there's none.
 - The run that finds the call is slow, so it has no time limit. It's only made once a panic has shown that the trial ends.
 - A probe fills the region with blocks of 1,000 bytes for each MiB of it, rounded up. It looks for reuse with that size and with 3/4, 1/2 and 1/4 of it, and for splitting with 1/4 and 2/5.
 - A technique counts as shown if at least half of its probe's holes are used. Without reuse, the feedback doesn't mention splitting or merging.

@@ -142,7 +142,7 @@ test "a panic names the same call as any other breach there would" {
 }
 
 test "submissions that are graded at the same time don't affect each other" {
-  sim.allow_panics(16)
+  sim.allow_panics(18)
   tiny = Options { ..quick, requests: 100 }
   allocators = [
     with_free(overflows_later),
@@ -212,7 +212,7 @@ fn failure_after(kind: MisstepKind, sequel: Sequel) -> Failure {
 }
 
 test "a misstep is still the first broken promise if its call never returns" {
-  sim.allow_panics(6)
+  sim.allow_panics(8)
   kind = each(MisstepKind.all)
   plain = failure_after(kind, :gives_up)
   lost = failure_after(kind, each(Sequel.panics, :hoards, :missteps_again_and_panics))

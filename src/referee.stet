@@ -12,7 +12,7 @@ pub type Referee {
   submission: Submission,
   region: Region,
   max_accesses_per_call: Size,
-  is_traced: Bool,
+  first_traced_call: Int,
   call_number: Int = 0,
   set_up_loads: Int = 0,
   requests: Int = 0,
@@ -34,12 +34,13 @@ pub fn Referee.start(
   size: RegionSize,
   max_accesses_per_call: Size,
   replay: Replay? = none,
+  first_traced_call: Int? = none,
 ) -> Referee {
   var referee = Referee {
     submission,
     region: Region.new(size, replay),
     max_accesses_per_call,
-    is_traced: replay?.is_traced else false,
+    first_traced_call: first_traced_call else Int.max_value(),
   }
 
   _ = referee.make_call(:set_up)
@@ -214,13 +215,14 @@ inline fn Referee.make_call(edit self, call: Call) -> Int? {
   }
 
   @region.allow_accesses(@max_accesses_per_call)
-  if @is_traced {
+  is_traced = @call_number >= @first_traced_call
+  if is_traced {
     Trace.set_running(RunningCall { call_number: @call_number, call })
   }
 
   // The region has the reason for a failure, and has it even if the student's code caught it.
   address = dispatch(@submission, edit @region, call) catch _ { none }
-  if @is_traced { Trace.set_running(none) }
+  if is_traced { Trace.set_running(none) }
 
   if @region.misstep is some(misstep) { @reject_call(call, misstep) }
   address

@@ -51,7 +51,7 @@ fn Misstep.kind(self) -> MisstepKind {
 //
 // The region is lost with such a call, and nothing inside a call can use a port. All that gets out
 // is the reason that the trial stopped, so a replay answers one question by that.
-pub data Replay { suspect: MisstepKind?, is_traced: Bool }
+pub data Replay { suspect: MisstepKind? }
 
 // The allocator can't catch either of these.
 fn Replay.stop_at(self, misstep: Misstep) -> never {

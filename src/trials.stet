@@ -90,7 +90,7 @@ pub fn run_all(submission: Submission, options: Options) -> Results {
 type Outcome = run(Run) | finding(Finding)
 
 // One run of a trial.
-data Attempt { time_limit: Duration, replay: Replay? = none }
+data Attempt { time_limit: Duration, replay: Replay? = none, first_traced_call: Int? = none }
 
 // Runs a trial so that the submission can't crash or hang the grader.
 fn run_contained(trial: Trial, submission: Submission, options: Options) -> Outcome {
@@ -114,8 +114,7 @@ fn settle(
 // are found by replays, which go the same way since a submission keeps no state.
 //
 // At a misstep, a replay panics if that's of the suspected kind, and otherwise stops as if memory
-// had run out. The first suspects nothing, so a panic there is the submission's own. Only a panic
-// is taken as an answer, since real limits depend on the machine.
+// had run out. The first suspects nothing, so a panic there is the submission's own.
 fn explain_stop(
   trial: Trial,
   time_limit: Duration,
@@ -127,14 +126,14 @@ fn explain_stop(
   suspects: List<MisstepKind?> = [none] + MisstepKind.all.map(kind => some(kind))
   for suspect in suspects {
     // Tracing is too slow for the time limit, so it's left until a panic shows that the trial ends.
+    replay = Replay { suspect }
     var stop = first_stop
     if stop is not :panic {
-      untraced = Attempt { time_limit, replay: Replay { suspect, is_traced: false } }
-      stop = stop_of(untraced, run) else first_stop
+      stop = stop_of(Attempt { time_limit, replay }, run) else first_stop
     }
 
     if stop is :panic {
-      traced = Attempt { time_limit: forever, replay: Replay { suspect, is_traced: true } }
+      traced = Attempt { time_limit: forever, replay, first_traced_call: 0 }
       stop = stop_of(traced, run) else first_stop
     }
 
@@ -142,6 +141,10 @@ fn explain_stop(
     if stop is not :panic { fail Ungraded { trial, reason: stop } }
 
     running = Trace.running() else panic("the grader itself panicked, and not the submission")
+    if suspect is not none {
+      confirm_hidden(trial, time_limit, first_stop, running.call_number, run)
+    }
+
     violation: Violation = if suspect is some(kind) { :hidden(kind) } else { :panicked }
     fail Breach { call_number: running.call_number, call: running.call, violation }
   }
@@ -149,7 +152,38 @@ fn explain_stop(
   fail Ungraded { trial, reason: :memory }
 }
 
+// That a call hid a misstep also rests on stops that weren't panics, and those may have been the
+// machine's doing. So they have to come again, in that very call, or there's no grade.
+fn confirm_hidden(
+  trial: Trial,
+  time_limit: Duration,
+  first_stop: StopReason,
+  call_number: Int,
+  run: fn(Attempt) -> Outcome fails Breach | StopReport,
+) {
+  // The first stop may have come just before a call that does return. With time to spare, that
+  // call fails here with its own breach.
+  if first_stop is not :panic {
+    patient = Attempt { time_limit: time_limit * 2, first_traced_call: call_number }
+    stop = stop_of(patient, run) else first_stop
+    if Trace.running()?.call_number != call_number { fail Ungraded { trial, reason: stop } }
+  }
+
+  // If the first replay was really short of memory, the panic may be the submission's own.
+  unsuspecting = Attempt {
+    time_limit: forever,
+    replay: Replay { suspect: none },
+    first_traced_call: call_number,
+  }
+
+  if stop_of(unsuspecting, run) != :memory or Trace.running()?.call_number != call_number {
+    fail Ungraded { trial, reason: :memory }
+  }
+}
+
+// Afterward, Trace has the call that was stopped, if that was traced.
 fn stop_of(attempt: Attempt, run: fn(Attempt) -> Outcome fails Breach | StopReport) -> StopReason? {
+  Trace.set_running(none)
   _ = run(attempt) catch StopReport(report) { return report.reason }
   none
 }
@@ -163,15 +197,17 @@ fn run_isolated(
   // The region and the records of its blocks take less than twice the region's size.
   memory = 2 * options.region_size + options.memory_limit
   limits = tasks.Limits { cpu: :total(attempt.time_limit), memory }
-  tasks.isolated(limits, f: () => run_trial(trial, submission, options, attempt.replay))
+  tasks.isolated(limits, f: () => run_trial(trial, submission, options, attempt))
 }
 
-fn run_trial(trial: Trial, submission: Submission, options: Options, replay: Replay?) -> Outcome {
+fn run_trial(trial: Trial, submission: Submission, options: Options, attempt: Attempt) -> Outcome {
   // No workload or probe hides a breach, or makes one up.
   claim fails == has_found_breach()
 
   max_accesses = options.max_accesses_per_call else (16 * options.region_size)
-  var referee = Referee.start(submission, options.region_size, max_accesses, replay)
+  var referee = Referee.start(
+    submission, options.region_size, max_accesses, attempt.replay, attempt.first_traced_call,
+  )
   match trial {
     :workload(workload) => {
       counts = workloads.run(workload, edit referee, options.seed, options.requests)
