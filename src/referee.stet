@@ -36,6 +36,13 @@ pub fn Referee.start(
   replay: Replay? = none,
   first_traced_call: Int? = none,
 ) -> Referee {
+  // set_up is called once, and judged like any other call.
+  claim dispatch.calls.size == 1
+  claim before dispatch(_, _, call) { call == :set_up }
+  claim fails == Referee.make_call failed _
+  claim if succeeds { result.region.misstep is none }
+  claim if fails breach { breach.call == :set_up and breach.call_number == 0 }
+
   var referee = Referee {
     submission,
     region: Region.new(size, replay),

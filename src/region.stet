@@ -118,6 +118,7 @@ pub unique type Region {
 
 pub fn Region.load8(edit self, address: Int) -> u8 fails Stopped uses nothing {
   claim @follows_access(old self, fails, false, address, 1)
+  claim @bytes == old @bytes and if succeeds { result == @bytes[address] }
 
   at = @admit(false, address, 1)
   @bytes[at]
@@ -125,6 +126,7 @@ pub fn Region.load8(edit self, address: Int) -> u8 fails Stopped uses nothing {
 
 pub fn Region.load16(edit self, address: Int) -> u16 fails Stopped uses nothing {
   claim @follows_access(old self, fails, false, address, 2)
+  claim @bytes == old @bytes and if succeeds { result == @bytes.load_le16(address) }
 
   at = @admit(false, address, 2)
   @bytes.load_le16(at)
@@ -132,6 +134,7 @@ pub fn Region.load16(edit self, address: Int) -> u16 fails Stopped uses nothing 
 
 pub fn Region.load32(edit self, address: Int) -> u32 fails Stopped uses nothing {
   claim @follows_access(old self, fails, false, address, 4)
+  claim @bytes == old @bytes and if succeeds { result == @bytes.load_le32(address) }
 
   at = @admit(false, address, 4)
   @bytes.load_le32(at)
@@ -139,6 +142,7 @@ pub fn Region.load32(edit self, address: Int) -> u32 fails Stopped uses nothing 
 
 pub fn Region.load64(edit self, address: Int) -> u64 fails Stopped uses nothing {
   claim @follows_access(old self, fails, false, address, 8)
+  claim @bytes == old @bytes and if succeeds { result == @bytes.load_le64(address) }
 
   at = @admit(false, address, 8)
   @bytes.load_le64(at)
@@ -146,6 +150,8 @@ pub fn Region.load64(edit self, address: Int) -> u64 fails Stopped uses nothing 
 
 pub fn Region.store8(edit self, address: Int, value: u8) fails Stopped uses nothing {
   claim @follows_access(old self, fails, true, address, 1)
+  claim if succeeds { @bytes[address] == value }
+  claim patterns.keeps_the_rest(old @bytes, @bytes, address, 1)
 
   at = @admit(true, address, 1)
   @bytes[at] = value
@@ -153,6 +159,8 @@ pub fn Region.store8(edit self, address: Int, value: u8) fails Stopped uses noth
 
 pub fn Region.store16(edit self, address: Int, value: u16) fails Stopped uses nothing {
   claim @follows_access(old self, fails, true, address, 2)
+  claim if succeeds { @bytes.load_le16(address) == value }
+  claim patterns.keeps_the_rest(old @bytes, @bytes, address, 2)
 
   at = @admit(true, address, 2)
   @bytes.store_le16(at, value)
@@ -160,6 +168,8 @@ pub fn Region.store16(edit self, address: Int, value: u16) fails Stopped uses no
 
 pub fn Region.store32(edit self, address: Int, value: u32) fails Stopped uses nothing {
   claim @follows_access(old self, fails, true, address, 4)
+  claim if succeeds { @bytes.load_le32(address) == value }
+  claim patterns.keeps_the_rest(old @bytes, @bytes, address, 4)
 
   at = @admit(true, address, 4)
   @bytes.store_le32(at, value)
@@ -167,6 +177,8 @@ pub fn Region.store32(edit self, address: Int, value: u32) fails Stopped uses no
 
 pub fn Region.store64(edit self, address: Int, value: u64) fails Stopped uses nothing {
   claim @follows_access(old self, fails, true, address, 8)
+  claim if succeeds { @bytes.load_le64(address) == value }
+  claim patterns.keeps_the_rest(old @bytes, @bytes, address, 8)
 
   at = @admit(true, address, 8)
   @bytes.store_le64(at, value)
