@@ -58,6 +58,9 @@ pub fn grade(allocator: Submission, options: Options = Options {}) -> Grade fail
   // A submission that broke a promise in any trial never passes.
   claim if succeeds and result is :passed(_) { trials.run_trial never failed _ }
 
+  // One whose trials all ran to their ends never fails.
+  claim if succeeds and result is :failed(_) { trials.run_isolated failed _ }
+
   results = trials.run_all(allocator, options) catch trials.Failure(failure) {
     return :failed(failure)
   }
