@@ -3,6 +3,7 @@
 // also checks the vector instructions, which tests only imitate.
 
 import allocgrade { Breach, Failure, Options, Region, Submission }
+import ../demo/bump
 import ../demo/free_lists
 
 fn time_to_grade(options: Options, accesses: List<Int>) -> Duration {
@@ -44,8 +45,29 @@ fn check_late_panic() {
   }
 }
 
+fn check_score(submission: Submission, options: Options, requests: Int, score: Int) {
+  grade = allocgrade.grade(submission, options)
+  Console.print("{grade.score()} of 100, where {score} is right")
+
+  :passed(results) = grade else panic("a valid allocator failed")
+  if grade.score() != score { panic("the score is wrong") }
+  if results.runs.any(run => run.counts.requests != requests) { panic("the length is wrong") }
+}
+
+fn check_large_region() {
+  large = Options { region_size: 64 << 20 }
+  check_score(bump.submission(), large, requests: 3_200_000, score: 7)
+  check_score(free_lists.submission(), large, requests: 3_200_000, score: 73)
+
+  // A course's own number is used, even one that's too small to rank these two fairly.
+  brief = Options { ..large, requests: 50_000 }
+  check_score(bump.submission(), brief, requests: 50_000, score: 81)
+  check_score(free_lists.submission(), brief, requests: 50_000, score: 70)
+}
+
 fn main() {
   check_late_panic()
+  check_large_region()
 
   short = time_to_grade(Options { requests: 100_000 }, [2_120_783, 3_365_504, 3_265_132])
   long = time_to_grade(Options { requests: 2_000_000 }, [41_305_740, 67_262_265, 65_308_024])
