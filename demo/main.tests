@@ -26,3 +26,17 @@ test "free lists show every technique, with any seed and region size" (
   expect results.findings.all(finding => finding.evidence() is :shown)
   expect results.runs.all(run => run.counts.served == 300)
 }
+
+// Up to 4 MiB, in steps small enough to fall between whole MiBs.
+type ExtraSteps = Int where 0 <= it <= 63
+
+test "left to the defaults, never reusing memory scores badly in a region of any size" (
+  seed: Int,
+  steps: ExtraSteps,
+) {
+  set_time_limit(120s)
+  options = Options { region_size: (1 + steps) << 16, seed }
+  :passed(results) = allocgrade.grade(bump.submission(), options) else panic("it's valid")
+  expect results.runs.all(run => run.counts.requested_bytes > 2 * options.region_size)
+  expect results.score() < 10
+}
