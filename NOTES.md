@@ -5,7 +5,6 @@
 - **Is refusing a request a failure?** Here it never is, since running out of room follows from placement. It costs marks instead.
 - **How are the counts turned into a score?** The spec gives no formula. README.md has the one that was chosen.
 - **What should an allocator that never returns get?** The spec sets no limit. Here a call that passes `max_accesses_per_call` fails, since that count is the same on every run. One that runs out of time before it has broken a promise gets no grade, and the course has to decide. The limit also fails a call that's only slow: at the defaults, one that compares every pair of chunks. The alternative is to give that no grade.
-- **Should `requests` grow with `region_size`?** Here it doesn't, so in a large region a workload ends before much is freed. At 64 MiB with the default requests, demo/bump.stet scores 81 and demo/free_lists.stet 70. README.md says to raise it. A default that grew with the region would change the scores at those sizes.
 - **Is a technique missing if only larger blocks have it?** Here it is, since a probe has one size of hole. At the defaults, an allocator that keeps blocks of up to 512 bytes in slabs is told that it doesn't split, and with slabs up to 1 KiB, that it doesn't merge. The alternative is a second probe with larger holes, and then that allocator would get no advice.
 - **Is running out of stack a failure?** Here it is, as a panic, since the grader can't tell the two apart. So the build can decide a grade: a tail recursion four million deep passes when it's optimized, and fails in a development build.
 

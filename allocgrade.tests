@@ -36,6 +36,21 @@ test "better allocators score higher, and refusing everything scores nothing" {
   expect grade(samples.buddy(), long).score() < grade(samples.first_fit(), long).score()
 }
 
+fn requests_made(options: Options) -> List<Int> {
+  :passed(results) = grade(samples.refuser(), options) else panic("it's valid")
+  results.runs.map(run => Int(run.counts.requests))
+}
+
+test "by default, each workload makes 50,000 requests for each MiB, rounded up" {
+  (region_size, requests) = each((1 << 16, 50_000), (1 << 20, 50_000), ((1 << 20) + 1, 100_000))
+  expect requests_made(Options { region_size }) == List.filled(3, requests)
+}
+
+test "a course's own number of requests is used as it is" {
+  requests = each(1, 50_000)
+  expect requests_made(Options { region_size: 2 << 20, requests }) == List.filled(3, requests)
+}
+
 // Each of these is the first-fit allocator with one of the mistakes that students make.
 
 fn with_allocate(take allocate: fn(edit Region, Int, Int) -> Int? fails Stopped) -> Submission {

@@ -7,13 +7,14 @@ import ../demo/bump
 import ../demo/free_lists
 
 fn time_to_grade(options: Options, accesses: List<Int>) -> Duration {
+  requests = options.requests else panic("the expected counts are for a given number")
   start = Clock.monotonic()
   grade = allocgrade.grade(free_lists.submission(), options)
   time = Clock.monotonic() - start
-  Console.print("{options.requests} requests on {options.region_size} bytes took {time}")
+  Console.print("{requests} requests on {options.region_size} bytes took {time}")
 
   :passed(results) = grade else panic("a valid allocator failed")
-  if results.runs.any(run => run.counts.served != options.requests) { panic("it refused some") }
+  if results.runs.any(run => run.counts.served != requests) { panic("it refused some") }
   if results.findings.any(found => found.evidence() is not :shown) {
     panic("a technique is missed")
   }

@@ -15,8 +15,9 @@ pub type RequestCount = Size where it >= 1
 pub data Options {
   region_size: RegionSize = 1 << 20,
 
-  // The number of blocks that each workload asks for.
-  requests: RequestCount = 50_000,
+  // The number of blocks that each workload asks for. The default is 50,000 for each MiB of the
+  // region, rounded up, since a workload that ends sooner can be served without reusing anything.
+  requests: RequestCount? = none,
   seed: Int = 0,
 
   // A call that needs more is taken to be stuck. The default is 16 for each byte of the region.
@@ -204,13 +205,23 @@ fn run_trial(trial: Trial, submission: Submission, options: Options, attempt: At
   // No workload or probe hides a breach, or makes one up.
   claim fails == has_found_breach()
 
+  // A workload is as long as the course says, or else long enough for its region.
+  claim before workloads.run(_, _, _, requests) {
+    if options.requests is some(given) {
+      requests == given
+    } else {
+      requests % 50_000 == 0 and 0 <= requests / 50_000 * (1 << 20) - options.region_size < 1 << 20
+    }
+  }
+
   max_accesses = options.max_accesses_per_call else (16 * options.region_size)
   var referee = Referee.start(
     submission, options.region_size, max_accesses, attempt.replay, attempt.first_traced_call,
   )
   match trial {
     :workload(workload) => {
-      counts = workloads.run(workload, edit referee, options.seed, options.requests)
+      requests = options.requests else (50_000 * options.region_size.ceil_div(1 << 20))
+      counts = workloads.run(workload, edit referee, options.seed, requests)
       :run(Run { workload, counts })
     }
     :probe(technique) => :finding(probes.probe(technique, edit referee))
