@@ -51,6 +51,25 @@ test "each missing technique is named" {
   )
 }
 
+// The probes don't depend on the workloads, so those are kept short.
+fn named_as_missing(submission: Submission, region_size: Int) -> List<Technique> {
+  lines = advice(trials.run_all(submission, Options { region_size, requests: 20 }))
+  expect not lines.any(line => line.contains("too few blocks"))
+  Technique.all.filter(technique => {
+    lines.any(line => line.starts_with("Missing technique: {technique.title}."))
+  })
+}
+
+test "an allocator with slabs isn't told to add techniques that it has" {
+  slabs = samples.with_slabs(each(512, 1024, 2048))
+  expect named_as_missing(slabs, each(1 << 16, 1 << 20)) == []
+}
+
+test "an allocator with slabs is told of just the technique that it lacks" {
+  slabs = samples.with_slabs(1024, Skills { merges_lower: false })
+  expect named_as_missing(slabs, each(1 << 16, 1 << 20)) == [:merging_lower]
+}
+
 test "without reuse, the techniques that build on it aren't mentioned" {
   expect advice_for(samples.bump()) == [
     "It refused 21 requests, which lowers the score.",

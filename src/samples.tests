@@ -95,6 +95,62 @@ fn first_fit_free(edit region: Region, address: Int, skills: Skills) {
   tag(edit region, start, end - start, false)
 }
 
+// A first-fit allocator that serves requests of up to slab_limit bytes from slabs of eight equal
+// blocks, which it takes from its own heap and keeps. Its first chunk has the head of a free list
+// for each size. The word before a slab's block is the address of that head, plus 1.
+pub fn with_slabs(slab_limit: Int, skills: Skills = Skills {}) -> Submission {
+  heap = first_fit(skills)
+  Submission {
+    set_up: slabs_set_up(_, slab_limit, heap),
+    allocate: slabs_allocate(_, _, _, slab_limit, heap),
+    free: slabs_free(_, _, heap),
+  }
+}
+
+const slab_blocks = 8
+const size_step = 16
+
+fn head_for(size: Int) -> Int { 8 + 4 * size.ceil_div(size_step) }
+
+fn slabs_set_up(edit region: Region, slab_limit: Int, heap: Submission) {
+  _ = heap.allocate(edit region, head_for(slab_limit), 8)
+}
+
+fn slabs_allocate(
+  edit region: Region,
+  size: Int,
+  alignment: Int,
+  slab_limit: Int,
+  heap: Submission,
+) -> Int? {
+  if size > slab_limit or alignment > 8 { return heap.allocate(edit region, size, alignment) }
+
+  head = head_for(size)
+  if load(edit region, head) == 0 {
+    spacing = 8 + size.round_up(size_step)
+    slab = try heap.allocate(edit region, slab_blocks * spacing, 8)
+    for at in reverse 0..slab_blocks {
+      block = slab + at * spacing + 8
+      store(edit region, block - 4, head + 1)
+      slabs_free(edit region, block, heap)
+    }
+  }
+
+  address = load(edit region, head)
+  store(edit region, head, load(edit region, address))
+  address
+}
+
+fn slabs_free(edit region: Region, address: Int, heap: Submission) {
+  owner = load(edit region, address - 4)
+  if owner % 2 == 0 {
+    heap.free(edit region, address)
+  } else {
+    store(edit region, address, load(edit region, owner - 1))
+    store(edit region, owner - 1, address)
+  }
+}
+
 // Starts each search at a place that the salt picks, so its blocks land anywhere. The region's last
 // word counts its calls, and the bytes before that have the state of each granule.
 pub fn scattered(salt: u32) -> Submission {
