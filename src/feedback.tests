@@ -70,6 +70,26 @@ test "an allocator with slabs is told of just the technique that it lacks" {
   expect named_as_missing(slabs, each(1 << 16, 1 << 20)) == [:merging_lower]
 }
 
+// README.md gives this limit. Splitting is probed with blocks of at most 3,200 bytes.
+type SlabLimit = Int where 0 <= it < 3200
+
+type SmallRegion = Int where 1 << 16 <= it <= 1 << 18
+
+test "the advice names just the techniques that are lacking, whatever is kept in slabs" (
+  skills: Skills,
+  slab_limit: SlabLimit,
+  region_size: SmallRegion,
+) {
+  lacking = Technique.all.filter(technique => match technique {
+    :reuse => false
+    :splitting => not skills.splits
+    :merging_lower => not skills.merges_lower
+    :merging_higher => not skills.merges_higher
+  })
+
+  expect named_as_missing(samples.with_slabs(slab_limit, skills), region_size) == lacking
+}
+
 test "without reuse, the techniques that build on it aren't mentioned" {
   expect advice_for(samples.bump()) == [
     "It refused 21 requests, which lowers the score.",
