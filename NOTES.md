@@ -5,7 +5,6 @@
 - **Is refusing a request a failure?** Here it never is, since running out of room follows from placement. It costs marks instead.
 - **How are the counts turned into a score?** The spec gives no formula. README.md has the one that was chosen.
 - **What should an allocator that never returns get?** The spec sets no limit. Here a call that passes `max_accesses_per_call` fails, since that count is the same on every run. One that runs out of time before it has broken a promise gets no grade, and the course has to decide. The limit also fails a call that's only slow: at the defaults, one that compares every pair of chunks. The alternative is to give that no grade.
-- **Is a technique missing if only larger blocks have it?** Here it is, since a probe has one size of hole. At the defaults, an allocator that keeps blocks of up to 512 bytes in slabs is told that it doesn't split, and with slabs up to 1 KiB, that it doesn't merge. The alternative is a second probe with larger holes, and then that allocator would get no advice.
 - **Is running out of stack a failure?** Here it is, as a panic, since the grader can't tell the two apart. So the build can decide a grade: a tail recursion four million deep passes when it's optimized, and fails in a development build.
 
 ## Rules that must always hold
@@ -26,6 +25,7 @@
 - A trial that's stopped is run again, to find the call and any refusal in it. A plain panic or hang is run once more, so a hang takes twice `time_limit`. After a hidden refusal or a lack of memory, it's up to seven times more, and a hang that hid a refusal takes three times `time_limit`. Each stop is logged, and those that say "Memory" may be the grader's own.
 - If the machine's time or memory cuts off one of those runs before it reaches the call, the grade is the same or there's none.
 - The run that finds the call is slow, so it has no time limit. It's only made once a panic has shown that the trial ends.
-- A probe fills the region with blocks of 1,000 bytes for each MiB of it, rounded up. It looks for reuse with that size and with 3/4, 1/2 and 1/4 of it, and for splitting with 1/4 and 2/5.
+- A probe fills the region with blocks of 1,000 bytes for each MiB of it, rounded up. It looks for reuse with that size and with 3/4, 1/2 and 1/4 of it, and for splitting with 1/4 and 2/5. In a second try, those follow from the larger blocks.
+- A second try comes straight after the first, before the next probe, and is made whether the technique was missing or untested. Its finding replaces the first only if it shows the technique, so there's one finding for each.
 - A technique counts as shown if at least half of its probe's holes are used. Without reuse, the feedback doesn't mention splitting or merging.
 - "Fast search" is named as missing if `allocate` and `free` make more than 100 loads for each of a workload's requests. Stores and `set_up` don't count toward that.

@@ -15,6 +15,13 @@ pub table Technique | title: Str                         | run_length: Size | ne
   merging_higher    | "merging with the higher neighbor" | 4                | 1
 }
 
+// The size of the blocks that fill the region. The usual ones number at most about a thousand, so
+// even a linear search is quick to probe.
+pub table Scale | bytes_per_mib: Size {
+  usual         | 1000
+  larger        | 8000
+}
+
 pub data Finding { technique: Technique, holes: Size, holes_used: Size }
 
 // It's untested if the allocator served too few blocks to make a hole between them.
@@ -29,11 +36,10 @@ pub fn Finding.evidence(self) -> Evidence uses nothing {
 data Hole { start: Int, end: Int, landed: Size = 0 }
 
 // Needs a referee with no live blocks, and leaves it with none.
-pub simd fn probe(technique: Technique, edit referee: Referee) -> Finding {
+pub simd fn probe(technique: Technique, edit referee: Referee, scale: Scale = :usual) -> Finding {
   claim fails == has_found_breach()
 
-  // This gives at most about a thousand blocks, so even a linear search is quick to probe.
-  block_size = 1000 * referee.region_size().ceil_div(1 << 20)
+  block_size = scale.bytes_per_mib * referee.region_size().ceil_div(1 << 20)
 
   var slot = 0
   while referee.allocate(slot, Request { size: block_size, alignment: 8 }) is not none { slot += 1 }

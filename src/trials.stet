@@ -28,13 +28,14 @@ pub data Options {
   memory_limit: Size = 256 << 20,
 }
 
-pub type Trial = workload(Workload) | probe(Technique)
+pub type Trial = workload(Workload) | probe(Technique) | larger_probe(Technique)
 
 Trial is Shown {
   fn text(self) -> Text {
     match self {
       :workload(workload) => "the workload of {workload.title}"
       :probe(technique) => "the probe for {technique.title}"
+      :larger_probe(technique) => "the probe for {technique.title} with larger blocks"
     }
   }
 }
@@ -75,17 +76,34 @@ pub fn run_all(submission: Submission, options: Options) -> Results {
 
   var runs = List<Run>(), findings = List<Finding>()
   for trial in trials {
-    outcome = run_contained(trial, submission, options) catch Breach(breach) {
-      fail Failure { trial, breach }
-    }
-
-    match outcome {
+    match run_contained(trial, submission, options) {
       :run(run) => runs.push(run)
-      :finding(finding) => findings.push(finding)
+      :finding(finding) => findings.push(retry_unless_shown(finding, submission, options))
     }
   }
 
   Results { runs, findings }
+}
+
+// An allocator may keep small blocks in slabs, and only use a technique on larger ones. So a probe
+// that didn't show its technique gets a second try, which only counts if it does.
+fn retry_unless_shown(first: Finding, submission: Submission, options: Options) -> Finding {
+  // A technique that was shown is never lost, and a finding is only replaced by one that shows it.
+  claim if succeeds and first.evidence() is :shown { result == first }
+  claim if succeeds { result == first or result.evidence() is :shown }
+
+  // There's one second try, just when it's needed, and a technique that it shows is never denied.
+  claim run_contained.calls.size == Int(first.evidence() is not :shown)
+  claim before run_contained(trial, _, _) { trial == :larger_probe(first.technique) }
+  claim if succeeds and first.evidence() is not :shown {
+    last run_contained returned :finding(second)
+      and result == if second.evidence() is :shown { second } else { first }
+  }
+
+  if first.evidence() is :shown { return first }
+  :finding(second) = run_contained(:larger_probe(first.technique), submission, options)
+    else panic("a probe ends with a finding")
+  if second.evidence() is :shown { second } else { first }
 }
 
 type Outcome = run(Run) | finding(Finding)
@@ -96,7 +114,13 @@ data Attempt { time_limit: Duration, replay: Replay? = none, first_traced_call: 
 // Runs a trial so that the submission can't crash or hang the grader.
 fn run_contained(trial: Trial, submission: Submission, options: Options) -> Outcome {
   with Trace = Recorder {} {
-    settle(trial, options.time_limit, attempt => run_isolated(trial, submission, options, attempt))
+    settle(
+      trial,
+      options.time_limit,
+      attempt => run_isolated(trial, submission, options, attempt),
+    ) catch Breach(breach) {
+      fail Failure { trial, breach }
+    }
   }
 }
 
@@ -225,5 +249,6 @@ fn run_trial(trial: Trial, submission: Submission, options: Options, attempt: At
       :run(Run { workload, counts })
     }
     :probe(technique) => :finding(probes.probe(technique, edit referee))
+    :larger_probe(technique) => :finding(probes.probe(technique, edit referee, :larger))
   }
 }
