@@ -235,6 +235,36 @@ test "a misstep is still the first broken promise if its call never returns" {
   expect lost.breach.violation.promise() == plain.breach.violation.promise()
 }
 
+// Each of these is the bump allocator, with a mistake that only a second try reaches.
+
+fn misaligns_over(edit memory: Region, size: Int, alignment: Int, limit: Int) -> Int? {
+  if size > limit { 1 } else { samples.bump().allocate(edit memory, size, alignment) }
+}
+
+fn panics_over(edit memory: Region, size: Int, alignment: Int, limit: Int) -> Int? {
+  if size > limit { panic("it has no class for that size") }
+  samples.bump().allocate(edit memory, size, alignment)
+}
+
+test "a promise that's broken in a second try fails the submission" {
+  allocator = Submission { ..samples.bump(), allocate: misaligns_over(_, _, _, 5000) }
+  expect "{grade(allocator)}" == """
+    FAILED in the probe for reuse with larger blocks.
+    Broken promise: Blocks are aligned as requested.
+    Call 1, allocate(size 8000, alignment 8), returned 1, which isn't a multiple of the alignment.
+    """
+}
+
+test "a panic in a second try is contained, and its call is found" {
+  sim.allow_panics(2)
+  allocator = Submission { ..samples.bump(), allocate: panics_over(_, _, _, 5000) }
+  expect "{grade(allocator, quick)}" == """
+    FAILED in the probe for reuse with larger blocks.
+    Broken promise: Every call returns.
+    Call 1, allocate(size 8000, alignment 8), panicked.
+    """
+}
+
 test "a cut-off names the option that set its limit" {
   expect "{Ungraded { trial: :probe(:reuse), reason: :memory }}"
     == "NOT GRADED: the probe for reuse was cut off, because it reached the memory_limit."

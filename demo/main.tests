@@ -15,6 +15,20 @@ test "the demo shows a good pass, a poor pass and a failure" {
     and output.contains("Call 32, free(656), wrote 8 bytes at 664")
 }
 
+test "the bump allocator gets the feedback that README.md shows" {
+  expect "{allocgrade.grade(bump.submission())}" == """
+    PASSED with 7 of 100.
+
+    workload           score    served     space     bytes  accesses
+    small blocks          16        30        24       100       100
+    mixed blocks           0         2        18        55        55
+    shifting sizes         6        13        22       100       100
+
+    It refused 125,307 requests, which lowers the score.
+    Missing technique: reuse. With the region full, 0 of 523 freed blocks were used again.
+    """
+}
+
 type ExtraBytes = Int where 0 <= it <= 70_000
 
 test "free lists show every technique, with any seed and region size" (

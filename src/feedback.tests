@@ -90,6 +90,19 @@ test "the advice names just the techniques that are lacking, whatever is kept in
   expect named_as_missing(samples.with_slabs(slab_limit, skills), region_size) == lacking
 }
 
+test "a technique that only still larger blocks have is named as missing" {
+  expect named_as_missing(samples.with_slabs(3199), 1 << 20) == []
+  expect named_as_missing(samples.with_slabs(3200), 1 << 20) == [:splitting]
+  expect named_as_missing(samples.with_slabs(8000), 1 << 20)
+    == [:splitting, :merging_lower, :merging_higher]
+}
+
+test "lists by size are told to split and merge, whether or not they serve larger blocks" {
+  lists = samples.powers_of_two(limit: each(1000, 1 << 20))
+  expect named_as_missing(lists, each(1 << 16, 1 << 20))
+    == [:splitting, :merging_lower, :merging_higher]
+}
+
 test "without reuse, the techniques that build on it aren't mentioned" {
   expect advice_for(samples.bump()) == [
     "It refused 21 requests, which lowers the score.",

@@ -151,6 +151,36 @@ fn slabs_free(edit region: Region, address: Int, heap: Submission) {
   }
 }
 
+// Rounds each size up to a power of two, keeps a free list for each, and refuses any size over the
+// limit. The lists' heads are its first block, and the word before a block is its list's head.
+pub fn powers_of_two(limit: Int) -> Submission {
+  Submission { set_up: powers_set_up, allocate: powers_allocate(_, _, _, limit), free: powers_free }
+}
+
+fn powers_set_up(edit region: Region) { _ = bump_allocate(edit region, 4 * 32, 4) }
+
+fn powers_allocate(edit region: Region, size: Int, alignment: Int, limit: Int) -> Int? {
+  if size > limit { return none }
+  power = (max(size, 8) - 1).bit_width()
+  head = 4 + 4 * power
+  listed = load(edit region, head)
+  if listed != 0 and listed % alignment == 0 {
+    store(edit region, head, load(edit region, listed))
+    return listed
+  }
+
+  offset = max(alignment, 8)
+  address = (try bump_allocate(edit region, offset + (1 << power), offset)) + offset
+  store(edit region, address - 4, head)
+  address
+}
+
+fn powers_free(edit region: Region, address: Int) {
+  head = load(edit region, address - 4)
+  store(edit region, address, load(edit region, head))
+  store(edit region, head, address)
+}
+
 // Starts each search at a place that the salt picks, so its blocks land anywhere. The region's last
 // word counts its calls, and the bytes before that have the state of each granule.
 pub fn scattered(salt: u32) -> Submission {

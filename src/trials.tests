@@ -1,6 +1,6 @@
 import sim
 import ./region { Region }
-import ./samples
+import ./samples { Habits, Skills }
 import ./tracing { RunningCall }
 
 // How a faulty call ends, once it has made its misstep, if it makes one.
@@ -103,4 +103,56 @@ test "cutting off any one or two attempts leaves the verdict as it was, or gives
 test "no mix of cuts changes a verdict into another" (fault: Fault, cuts: List<Cut?>) {
   verdict = verdict_on(fault, cuts)
   expect verdict is :ungraded or verdict == verdict_on(fault, [])
+}
+
+fn results_of(submission: Submission) -> Results {
+  run_all(submission, Options { region_size: 1 << 16, requests: 1 })
+}
+
+fn tallies(submission: Submission) -> List<(Int, Int)> {
+  results_of(submission).findings.map(finding => (Int(finding.holes_used), Int(finding.holes)))
+}
+
+// The usual blocks make 31 or 12 holes, and the larger ones 3 or 1.
+test "a second try's finding is kept just when it alone shows the technique" {
+  expect tallies(samples.first_fit()) == [(31, 31), (31, 31), (12, 12), (12, 12)]
+  expect tallies(samples.with_slabs(512, Skills { merges_lower: false }))
+    == [(31, 31), (3, 3), (0, 12), (12, 12)]
+}
+
+test "a technique that was untested gets a second try too" {
+  only_large = samples.first_fit(habits: Habits { slab_limit: 1000 })
+  expect tallies(only_large) == [(3, 3), (3, 3), (1, 1), (1, 1)]
+}
+
+// It's the inner allocator, but returns a misaligned address for each of these sizes.
+fn misaligning(inner: Submission, sizes: [Int; 2]) -> Submission {
+  Submission { ..inner, allocate: misaligns(_, _, _, inner, sizes) }
+}
+
+fn misaligns(
+  edit region: Region,
+  size: Int,
+  alignment: Int,
+  inner: Submission,
+  sizes: [Int; 2],
+) -> Int? {
+  if sizes.has(size) { 1 } else { inner.allocate(edit region, size, alignment) }
+}
+
+test "a probe that shows its technique isn't made again" {
+  expect results_of(misaligning(samples.first_fit(), [8000, 8000])) succeeds
+}
+
+// Only the first try for splitting asks for 400 bytes, and only its second for 3,200.
+test "a second try comes straight after its first, before the next probe" {
+  expect results_of(misaligning(samples.bump(), [400, 8000])) fails Failure {
+    trial: :larger_probe(:reuse),
+    ..,
+  }
+
+  expect results_of(misaligning(samples.bump(), [400, 3200])) fails Failure {
+    trial: :probe(:splitting),
+    ..,
+  }
 }
