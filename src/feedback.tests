@@ -1,7 +1,7 @@
 import ./blocks { Block }
 import ./breach { Breach, Violation }
 import ./region { Access, Region }
-import ./samples { Skills }
+import ./samples { Habits, Skills }
 import ./score { Counts }
 import ./submission { Request, Submission }
 import ./trials { Options }
@@ -101,6 +101,13 @@ test "lists by size are told to split and merge, whether or not they serve large
   lists = samples.powers_of_two(limit: each(1000, 1 << 20))
   expect named_as_missing(lists, each(1 << 16, 1 << 20))
     == [:splitting, :merging_lower, :merging_higher]
+}
+
+// A freed block merges with the scrap above it, and a larger block then fits in its place.
+test "scraps between the larger blocks aren't mistaken for merging" {
+  habits = Habits { growth: each(16 << 10, 32 << 10) }
+  one_way = samples.first_fit(Skills { merges_lower: false }, habits)
+  expect named_as_missing(one_way, each(1 << 16, 1 << 20)) == [:merging_lower]
 }
 
 test "without reuse, the techniques that build on it aren't mentioned" {

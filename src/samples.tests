@@ -35,6 +35,9 @@ pub data Habits {
 
   // It leaves requests up to this size to slabs, and has none of those left.
   slab_limit: Int = 0,
+
+  // It extends its heap by a multiple of this, so scraps can be left between its blocks.
+  growth: Int = 8,
 }
 
 // Searches all chunks from the start. A chunk begins and ends with its size, plus 1 if it's in use,
@@ -68,7 +71,12 @@ fn first_fit_allocate(
     if chunk + needed + 4 > region.size { return none }
 
     header = load(edit region, chunk)
-    room = if header == 0 { needed } else { header & ~1 }
+    room = if header == 0 {
+      min(needed.round_up(habits.growth), (region.size - 4) / 8 * 8 - chunk)
+    } else {
+      header & ~1
+    }
+
     wanted = needed + needed * habits.spare_percent / 100
     if header == 0 or (header % 2 == 0 and room >= wanted) {
       taken = if skills.splits and room - needed >= 16 { needed } else { room }
