@@ -4,10 +4,14 @@ import ./region { Region }
 import ./samples { Habits, Skills }
 import ./submission { Submission }
 
-fn findings(submission: Submission, region_size: Int = 1 << 16) -> List<Finding> {
+fn findings(
+  submission: Submission,
+  region_size: Int = 1 << 16,
+  scale: Scale = :usual,
+) -> List<Finding> {
   Technique.all.map(technique => {
     var referee = Referee.start(submission, region_size, 1 << 20)
-    probe(technique, edit referee)
+    probe(technique, edit referee, scale)
   })
 }
 
@@ -50,6 +54,39 @@ test "the findings follow an allocator's techniques, and not its choices of plac
   }
 
   expect evidence(samples.first_fit(skills, habits)) == evidence_of(skills)
+}
+
+fn shown_by_larger_blocks(submission: Submission, region_size: Int) -> List<Bool> {
+  findings(submission, region_size, :larger).map(finding => finding.evidence() is :shown)
+}
+
+type SmallRegion = Int where 1 << 16 <= it <= 1 << 18
+
+type GrowthKib = Int where 1 <= it <= 64
+
+test "larger blocks never show a technique that's lacking, however the heap grows" (
+  skills: Skills,
+  growth_kib: GrowthKib,
+  region_size: SmallRegion,
+) {
+  submission = samples.first_fit(skills, Habits { growth: growth_kib << 10 })
+  for at, is_shown in shown_by_larger_blocks(submission, region_size) {
+    expect not is_shown or evidence_of(skills)[at] is :shown
+  }
+}
+
+// In the smallest region, random placement can leave room for too few of them to make a hole.
+test "larger blocks show every technique that's there, wherever they're put" (
+  salt: u32,
+  spare_percent: SparePercent,
+) {
+  for submission in [
+    samples.buddy(),
+    samples.scattered(salt),
+    samples.first_fit(habits: Habits { spare_percent }),
+  ] {
+    expect shown_by_larger_blocks(submission, 1 << 18) == [true, true, true, true]
+  }
 }
 
 test "an allocator that won't take an exact fit still shows reuse" {
