@@ -27,5 +27,5 @@
 - The run that finds the call is slow, so it has no time limit. It's only made once a panic has shown that the trial ends.
 - A probe fills the region with blocks of 1,000 bytes for each MiB of it, rounded up. It looks for reuse with that size and with 3/4, 1/2 and 1/4 of it, and for splitting with 1/4 and 2/5. In a second try, those follow from the larger blocks.
 - A second try comes straight after the first, before the next probe, and is made whether the technique was missing or untested. Its finding replaces the first only if it shows the technique, so there's one finding for each.
-- A technique counts as shown if at least half of its probe's holes are used. Without reuse, the feedback doesn't mention splitting or merging.
+- A technique counts as shown if at least half of its probe's holes are used. In a second try for merging, a block doesn't count if it only needed one freed block's place, with the gap on one side of that. Without reuse, the feedback doesn't mention splitting or merging.
 - "Fast search" is named as missing if `allocate` and `free` make more than 100 loads for each of a workload's requests. Stores and `set_up` don't count toward that.

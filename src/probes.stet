@@ -4,6 +4,7 @@
 // technique can fit into those holes. The region is full so that an allocator that prefers fresh
 // memory has to use the holes too, and isn't mistaken for one that can't.
 
+import ./blocks { Block }
 import ./referee { Held, Referee, has_found_breach }
 import ./submission { Request }
 
@@ -46,10 +47,15 @@ pub simd fn probe(technique: Technique, edit referee: Referee, scale: Scale = :u
   layout = referee.layout()
   var holes = make_holes(technique, edit referee, layout)
 
+  // Few larger blocks fit in each extension of a heap, so many have a free scrap beside them.
+  // Merging with that makes room too, but says nothing about the neighbor that's being probed.
+  discounts_scraps = scale is :larger and technique is :merging_lower | :merging_higher
+
   if not holes.is_empty() {
     for size in refill_sizes(technique, block_size, layout) {
       while referee.allocate(slot, Request { size, alignment: 8 }) is some(block) {
         slot += 1
+        if discounts_scraps and fits_one_place(block, layout) { continue }
         nearest = holes.partition_point(hole => hole.end <= block.address)
         if edit holes.get(nearest) is some(hole) and block.overlaps(hole.start, hole.end) {
           hole.landed += 1
@@ -61,6 +67,21 @@ pub simd fn probe(technique: Technique, edit referee: Referee, scale: Scale = :u
   _ = referee.finish()
   holes_used = holes.count(hole => hole.landed >= technique.needed_blocks)
   Finding { technique, holes: holes.size, holes_used }
+}
+
+// Whether a block needed no more than the place of one in the layout, with the gap on one side.
+fn fits_one_place(block: Block, layout: [Held]) -> Bool {
+  for at in 1..layout.size - 1 {
+    lower = layout[at - 1].block
+    place = layout[at].block
+    higher = layout[at + 1].block
+    room = max(place.address - lower.address, higher.address - place.address)
+    if lower.end() <= block.address and block.end() <= higher.address and block.size <= room {
+      return true
+    }
+  }
+
+  false
 }
 
 // Frees runs of neighbors, and leaves a live block on both sides of each.

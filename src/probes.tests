@@ -79,14 +79,21 @@ test "larger blocks never show a technique that's lacking, however the heap grow
 test "larger blocks show every technique that's there, wherever they're put" (
   salt: u32,
   spare_percent: SparePercent,
+  growth_kib: GrowthKib,
 ) {
   for submission in [
     samples.buddy(),
     samples.scattered(salt),
     samples.first_fit(habits: Habits { spare_percent }),
+    samples.first_fit(habits: Habits { growth: growth_kib << 10 }),
   ] {
     expect shown_by_larger_blocks(submission, 1 << 18) == [true, true, true, true]
   }
+}
+
+test "merging still shows when every larger block has a scrap beside it" {
+  submission = samples.first_fit(habits: Habits { growth: each(1024, 4096) })
+  expect shown_by_larger_blocks(submission, 1 << 18) == [true, true, true, true]
 }
 
 test "an allocator that won't take an exact fit still shows reuse" {
