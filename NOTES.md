@@ -1,11 +1,7 @@
 # Notes
 
 ## Open questions
-- **Is it damage to write a live byte with the value that it already has?** The spec doesn't say. Here it is, since that write would damage any other data.
-- **Is refusing a request a failure?** Here it never is, since running out of room follows from placement. It costs marks instead.
-- **How are the counts turned into a score?** The spec gives no formula. README.md has the one that was chosen.
-- **What should an allocator that never returns get?** The spec sets no limit. Here a call that passes `max_accesses_per_call` fails, since that count is the same on every run. One that runs out of time before it has broken a promise gets no grade, and the course has to decide. The limit also fails a call that's only slow: at the defaults, one that compares every pair of chunks. The alternative is to give that no grade.
-- **Is running out of stack a failure?** Here it is, as a panic, since the grader can't tell the two apart. So the build can decide a grade: a tail recursion four million deep passes when it's optimized, and fails in a development build.
+- **Should a first try for merging discount scraps, as a second try does?** An allocator that extends its heap 4 KiB at a time has a free scrap after every fourth block. If it only merges one way, a freed block and its scrap make room for the probe's request, and it's credited with both ways. The second try rules that out, since it would otherwise hide a missing technique that's named today. The first try is left alone, since feedback mustn't lose a technique that's shown today. Discounting there too would name the missing one.
 
 ## Rules that must always hold
 1. If my allocator returns a block that overlaps a live one, is misaligned or leaves the region, I fail.
@@ -13,11 +9,15 @@
 3. If my allocator keeps its promises, I pass, wherever it puts its blocks.
 4. The same submission with the same options gets the same grade every time.
 5. Every byte and access that my allocator uses is counted, and I can't earn marks by refusing everything.
-6. My feedback names the first promise that I broke, or a technique that I really lack.
+6. My feedback names the first promise that I broke, or a technique that I really lack at the sizes that are probed.
 7. A long run is checked as quickly at its end as at its start.
 
 ## Other rules
-- Reading a live block is allowed, and is counted like any other read.
+- Reading a live block is allowed, and is counted like any other read. Writing to one is damage, even with the value that it already has.
+- Refusing a request is never a failure. It costs marks, by the formula in README.md.
+- A call that's over `max_accesses_per_call` fails, even if it's only slow, as one that compares every pair of chunks is at the defaults.
+- An allocator that runs out of time before it has broken a promise gets no grade, and the course has to decide.
+- Running out of stack fails, as a panic, since the grader can't tell the two apart.
 - Each trial has a new region, calls `set_up` as its call 0, and ends by freeing every block. The accesses of `set_up` count.
 - The workloads run before the probes, in the order of README.md, and grading stops at the first breach.
 - If a call breaks several promises, a refused access comes first, and then a block that's outside the region, misaligned or overlapping, in that order. Of the blocks that it hits, the lowest is named.
