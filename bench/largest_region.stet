@@ -1,0 +1,20 @@
+// Grades the largest region with the default requests and limits.
+
+import allocgrade { Options, Submission }
+import ../demo/bump
+import ../demo/free_lists
+
+fn check_score(name: Str, submission: Submission, score: Int) {
+  start = Clock.monotonic()
+  grade = allocgrade.grade(submission, Options { region_size: 1 << 30 })
+  Console.print("{name} scored {grade.score()} in {Clock.monotonic() - start}")
+
+  :passed(results) = grade else panic("a valid allocator failed")
+  if results.runs.any(run => run.counts.requests != 51_200_000) { panic("the length is wrong") }
+  if grade.score() != score { panic("the score is wrong") }
+}
+
+fn main() {
+  check_score("bump", bump.submission(), 7)
+  check_score("free lists", free_lists.submission(), 73)
+}
