@@ -33,6 +33,8 @@ None.
 - A probe fills the region with blocks of 1,000 bytes for each MiB of it, rounded up. It looks for reuse with that size and with 3/4, 1/2 and 1/4 of it, and for splitting with 1/4 and 2/5. In a second try, those follow from the larger blocks.
 - A second try comes straight after the first, before the next probe, and is made whether the technique was missing or untested. Its finding replaces the first only if it shows the technique, so there's one finding for each.
 - A technique counts as shown if at least half of its probe's holes are used. In either try for merging, a block doesn't count if it only needed one freed block's place, with the gap on one side of that. Without reuse, the feedback doesn't mention splitting, merging, or growing or shrinking in place.
+- A probe for merging asks for one byte more than the median distance between blocks. If over seven eighths of the places could hold that with the gap on one side, as when a heap grows by two blocks at a time, it asks for just enough that an eighth can't. Otherwise the discount would name merging that's there as missing, against rule 6.
+- If every block has a free scrap after it, in both tries, an allocator that merges only one way never joins two freed blocks, and both ways are named as missing.
 - A block "stays" if its resize is served overlapping its old place. The probe for growing in place frees the blocks that the one for reuse does. Each block between two of those is resized, lowest first, to the size that merging asks for, and counts if it stays.
 - The probe for shrinking in place resizes the blocks that the one for reuse would free to a quarter, lowest first, and then asks for half-size blocks until it's refused. A block counts if it stayed and a new one overlaps its old place.
 - "Fast search" is named as missing if `allocate` and `free` make more than 100 loads for each of a workload's requests. Stores and `set_up` don't count toward that, and nor does "growing blocks", since copying isn't searching.

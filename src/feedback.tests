@@ -110,6 +110,21 @@ test "scraps between the larger blocks aren't mistaken for merging" {
   expect named_as_missing(one_way, each(1 << 16, 1 << 20)) == [:merging_lower]
 }
 
+test "nor are scraps between the usual blocks" {
+  habits = Habits { growth: 4 << 10 }
+  region_size = each(1 << 16, 1 << 20)
+  expect named_as_missing(samples.first_fit(Skills { merges_lower: false }, habits), region_size)
+    == [:merging_lower]
+  expect named_as_missing(samples.first_fit(Skills { merges_higher: false }, habits), region_size)
+    == [:merging_higher]
+  expect named_as_missing(samples.first_fit(habits: habits), region_size) == []
+}
+
+test "a scrap beside every block doesn't hide the merging that's there" {
+  one_way = samples.first_fit(Skills { merges_higher: false }, Habits { growth: 2 << 10 })
+  expect named_as_missing(one_way, each(1 << 16, 1 << 19, 1 << 20)) == [:merging_higher]
+}
+
 test "without reuse, the techniques that build on it aren't mentioned" {
   expect advice_for(samples.bump()) == [
     "It refused 21 requests, which lowers the score.",

@@ -47,9 +47,9 @@ pub simd fn probe(technique: Technique, edit referee: Referee, scale: Scale = :u
   layout = referee.layout()
   var holes = make_holes(technique, edit referee, layout)
 
-  // Few larger blocks fit in each extension of a heap, so many have a free scrap beside them.
+  // If few blocks fit in each extension of a heap, many have a free scrap beside them.
   // Merging with that makes room too, but says nothing about the neighbor that's being probed.
-  discounts_scraps = scale is :larger and technique is :merging_lower | :merging_higher
+  discounts_scraps = technique is :merging_lower | :merging_higher
 
   if not holes.is_empty() {
     for size in refill_sizes(technique, block_size, layout) {
@@ -71,17 +71,21 @@ pub simd fn probe(technique: Technique, edit referee: Referee, scale: Scale = :u
 
 // Whether a block needed no more than the place of one in the layout, with the gap on one side.
 fn fits_one_place(block: Block, layout: [Held]) -> Bool {
-  for at in 1..layout.size - 1 {
-    lower = layout[at - 1].block
-    place = layout[at].block
-    higher = layout[at + 1].block
-    room = max(place.address - lower.address, higher.address - place.address)
-    if lower.end() <= block.address and block.end() <= higher.address and block.size <= room {
-      return true
-    }
+  // That place is the first that ends after the block's start, or the one before it.
+  nearest = layout.partition_point(held => held.block.end() <= block.address)
+  for at in max(nearest - 1, 1)..min(nearest + 1, layout.size - 1) {
+    is_between =
+      layout[at - 1].block.end() <= block.address and block.end() <= layout[at + 1].block.address
+    if is_between and block.size <= room_at(layout, at) { return true }
   }
 
   false
+}
+
+// The size of a block's place, with the larger of the gaps beside it.
+fn room_at(layout: [Held], at: Int) -> Size {
+  place = layout[at].block.address
+  max(place - layout[at - 1].block.address, layout[at + 1].block.address - place)
 }
 
 // Frees runs of neighbors, and leaves a live block on both sides of each.
@@ -112,10 +116,18 @@ fn refill_sizes(technique: Technique, block_size: Size, layout: [Held]) -> List<
   match technique {
     :reuse => [block_size, block_size * 3 / 4, block_size / 2, block_size / 4]
     :splitting => [block_size / 4, block_size * 2 / 5]
-
-    // However much the allocator pads its blocks, this doesn't fit in the place of just one.
-    :merging_lower | :merging_higher => [usual_spacing(layout) + 1]
+    :merging_lower | :merging_higher => [merging_size(layout)]
   }
+}
+
+// However much the allocator pads its blocks, this doesn't fit in the usual place of just one.
+fn merging_size(layout: [Held]) -> Size {
+  require layout.size >= 3
+
+  // A heap that grows by two blocks at a time has a scrap beside nearly every place. A size that
+  // fitted those would always be discounted, even if the allocator does merge.
+  rooms = List.filled_by(layout.size - 2, at => room_at(layout, at + 1))
+  max(usual_spacing(layout), rooms.sorted()[rooms.size / 8]) + 1
 }
 
 // The median distance from one block's start to the next's.

@@ -75,6 +75,45 @@ test "larger blocks never show a technique that's lacking, however the heap grow
   }
 }
 
+// Without splitting, a block takes a whole extension, and the region needs six to make a hole.
+test "the usual blocks show just the merging that's there, however the heap grows" (
+  skills: Skills,
+  growth_kib: GrowthKib,
+) {
+  submission = samples.first_fit(skills, Habits { growth: growth_kib << 10 })
+  expect findings(submission, 1 << 19)[2..].map(finding => finding.evidence())
+    == [shown_if(skills.merges_lower), shown_if(skills.merges_higher)]
+}
+
+// Whether a block is between the two neighbors of any place, and fits that place and one gap.
+fn plainly_fits_one_place(block: Block, places: [Block]) -> Bool {
+  any at in 1..places.size - 1 {
+    places[at - 1].end() <= block.address
+      and block.end() <= places[at + 1].address
+      and (block.size <= places[at].address - places[at - 1].address
+        or block.size <= places[at + 1].address - places[at].address)
+  }
+}
+
+type Gap = Int where 0 <= it <= 4
+type Gaps = List<Gap> where it.size <= 6
+
+test "the search for a block's place agrees with trying every place" (gaps: Gaps) {
+  places = List.filled_by(gaps.size, at => Block {
+    address: 3 * at + gaps[..at + 1].sum(gap => Int(gap)),
+    size: 3,
+    call_number: 1,
+  })
+
+  layout = places.map(block => Held { slot: 0, block })
+  for address in 0..45 {
+    for size in 1..10 {
+      block = Block { address, size, call_number: 2 }
+      expect fits_one_place(block, layout) == plainly_fits_one_place(block, places)
+    }
+  }
+}
+
 // In the smallest region, random placement can leave room for too few of them to make a hole.
 test "larger blocks show every technique that's there, wherever they're put" (
   salt: u32,
