@@ -4,7 +4,7 @@ import ./blocks { Block }
 import ./region { Access, MisstepKind }
 import ./submission { Call }
 
-// An Int here is the address that allocate returned, and a Block is the live one that was hit.
+// An Int here is the address that was returned, and a Block is the live one that was hit.
 pub type Violation =
   | block_outside(Int)
   | misaligned(Int)
@@ -17,6 +17,9 @@ pub type Violation =
   // The call caught a refusal and then never returned, so the access's details were lost.
   | hidden(MisstepKind)
 
+  // A resize's answer, and the offset of the lowest byte that it should have kept and didn't.
+  | changed_contents(Int?, Size)
+
 // The name of the promise that was broken.
 pub fn Violation.promise(self) -> Str uses nothing {
   match self {
@@ -26,6 +29,7 @@ pub fn Violation.promise(self) -> Str uses nothing {
     :damage(_, _) | :hidden(:on_live_block) => "Live blocks are left alone"
     :access_outside(_) | :hidden(:outside) => "Accesses stay inside the region"
     :too_many_accesses(_) | :hidden(:too_many_accesses) | :panicked => "Every call returns"
+    :changed_contents(_, _) => "A resized block keeps its contents"
   }
 }
 
@@ -42,6 +46,10 @@ Violation is Shown {
       :panicked => "panicked"
       :hidden(kind) => "{describe_kind(kind)}, caught the refusal, and never returned."
         + " Pass the refusal on to see the details"
+      :changed_contents(answer, offset) => {
+        outcome: Text = if answer is some(address) { "returned {address}" } else { "refused" }
+        "{outcome}, and byte {offset} of the block has changed"
+      }
     }
   }
 }

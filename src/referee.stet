@@ -25,7 +25,10 @@ pub type Referee {
 
 // Whether a referee has failed any call so far.
 pub spec fn has_found_breach() -> Bool {
-  Referee.start failed _ or Referee.allocate failed _ or Referee.free failed _
+  Referee.start failed _
+    or Referee.allocate failed _
+    or Referee.free failed _
+    or Referee.resize failed _
 }
 
 // Makes a new region, and has the allocator set it up.
@@ -107,6 +110,7 @@ pub inline fn Referee.allocate(edit self, slot: Size, request: Request) -> Block
 
   // No method that an allocator can call fills a slot, but a proof can't follow its code.
   if not @is_empty(slot) { panic("a slot was filled during an allocator's call") }
+  @check_place(:allocate(request), request, address)
   block = @accept(slot, request, address)
 
   @live_bytes += request.size
@@ -114,17 +118,23 @@ pub inline fn Referee.allocate(edit self, slot: Size, request: Request) -> Block
   block
 }
 
-// Makes a block live at the address that the allocator returned, unless that breaks a promise.
+// Fails if the address that a call returned breaks a promise.
+inline fn Referee.check_place(self, call: Call, request: Request, address: Int) {
+  claim never panics
+  claim succeeds == is_valid_place(@region, request, address)
+
+  if find_flaw(@region, request, address) is some(flaw) {
+    @reject_block(flaw, call, request, address)
+  }
+}
+
+// Makes a block live at the address that the allocator returned.
 inline fn Referee.accept(edit self, slot: Size, request: Request, address: Int) -> Block {
   require slot < max_slots
-  proved require @is_empty(slot)
+  proved require @is_empty(slot), is_valid_place(@region, request, address)
   claim never panics
-  claim succeeds == is_valid_place(old @region, request, address)
-  claim if succeeds {
-    @region.live.at(slot).block() == result and @region.live.keeps_others(old @region.live, slot)
-  }
-
-  if find_flaw(@region, request, address) is some(flaw) { @reject_block(flaw, request, address) }
+  claim @region.live.at(slot).block() == result
+    and @region.live.keeps_others(old @region.live, slot)
 
   filled = Slot { address: u32(address), size: u32(request.size), call_number: @call_number }
   @region.occupy(slot, filled)
@@ -154,6 +164,48 @@ pub inline fn Referee.free(edit self, slot: Size) {
   @live_bytes -= freed.size
   @call_number += 1
   _ = @make_call(:free(freed))
+}
+
+// Asks for the block in a slot to have a new size, with the alignment that it was allocated with.
+// Returns none if the allocator refuses, and then the block stays where it was.
+pub simd fn Referee.resize(edit self, slot: Size, request: Request) -> Block? {
+  require not @is_empty(slot)
+
+  held = @region.live.slots[slot]
+  block = @region.vacate(slot)
+  @call_number += 1
+  @requests += 1
+  @requested_bytes += request.size
+  @region.stamp(block, @call_number)
+  call = Call.resize(block, request)
+  answer = @make_call(call)
+
+  // No method that an allocator can call fills a slot, but a proof can't follow its code.
+  if not @is_empty(slot) { panic("a slot was filled during an allocator's call") }
+  address = answer else {
+    if find_flaw(@region, Request { size: block.size, alignment: 1 }, block.address) is not none {
+      panic("a block's place was taken during an allocator's call")
+    }
+
+    @check_contents(call, answer, block.address, block.size)
+    @region.occupy(slot, held)
+    @refusals += 1
+    @refused_bytes += request.size
+    return none
+  }
+
+  @check_place(call, request, address)
+  @check_contents(call, answer, address, min(block.size, request.size))
+  @live_bytes += request.size - block.size
+  @peak_live_bytes = max(@peak_live_bytes, @live_bytes)
+  @accept(slot, request, address)
+}
+
+// Fails unless the bytes that a resize had to keep are at this address.
+inline fn Referee.check_contents(self, call: Call, answer: Int?, address: Size, kept: Size) {
+  if @region.find_change(address, kept, @call_number) is some(offset) {
+    fail Breach { call_number: @call_number, call, violation: :changed_contents(answer, offset) }
+  }
 }
 
 // A caller that knows which slots it will free can have their memory fetched in two stages, since
@@ -240,6 +292,15 @@ inline fn dispatch(submission: Submission, edit region: Region, call: Call) -> I
     :set_up => submission.set_up(edit region)
     :allocate(request) => return submission.allocate(edit region, request.size, request.alignment)
     :free(block) => submission.free(edit region, block.address)
+    :resize(block, request) => {
+      return submission.resize(
+        edit region,
+        block.address,
+        block.size,
+        request.size,
+        request.alignment,
+      )
+    }
   }
 
   none
@@ -292,7 +353,8 @@ inline fn find_flaw(region: Region, request: Request, address: Int) -> Flaw? {
   none
 }
 
-fn Referee.reject_block(self, flaw: Flaw, request: Request, address: Int) -> never fails Breach {
+fn Referee.reject_block(self, flaw: Flaw, call: Call, request: Request, address: Int) -> never
+    fails Breach {
   proved require find_flaw(@region, request, address) == flaw
 
   violation: Violation = match flaw {
@@ -301,7 +363,7 @@ fn Referee.reject_block(self, flaw: Flaw, request: Request, address: Int) -> nev
     :overlapping => :overlap(address, @region.live.lowest_in(address, request.size))
   }
 
-  fail Breach { call_number: @call_number, call: :allocate(request), violation }
+  fail Breach { call_number: @call_number, call, violation }
 }
 
 fn Referee.reject_call(self, call: Call, misstep: Misstep) -> never fails Breach {

@@ -201,3 +201,121 @@ test "it agrees with a plain list of blocks on the first breach and the counts" 
   referee.submission = scripted(Move {})
   expect referee.finish() == counts
 }
+
+// What a scripted resize does, in this order: copies some bytes, flips a bit, and makes its move.
+data Resizing { move: Move, copied: Int = 0, flipped: Int? = none }
+
+fn scripted_resize(
+  edit region: Region,
+  address: Int,
+  _old_size: Int,
+  _new_size: Int,
+  _alignment: Int,
+  script: Resizing,
+) -> Int? {
+  target = script.move.answer else address
+  bytes = List.filled_by(script.copied, at => region.load8(address + at))
+  for at, byte in bytes { region.store8(target + at, byte) }
+  if script.flipped is some(at) { region.store8(target + at, region.load8(target + at) ^ 1) }
+  play(edit region, script.move)
+}
+
+// Returns the violation, if there is one.
+fn Referee.try_resize(edit self, size: Size, script: Resizing, alignment: Size = 1) -> Violation? {
+  @submission.resize = scripted_resize(_, _, _, _, _, script)
+  _ = @resize(0, Request { size, alignment }) catch breach { return breach.violation }
+  none
+}
+
+const resized = Block { address: 200, size: 20, call_number: 1 }
+const neighbor = Block { address: 300, size: 10, call_number: 2 }
+
+fn with_two_blocks() -> Referee {
+  var referee = new_referee()
+  for slot, block in [resized, neighbor] { _ = referee.place(slot, block.address, block.size) }
+  referee
+}
+
+test "a resize fails just for a byte that it had to keep, whether it stays, moves or refuses" {
+  answer: Int? = each(none, some(200), some(195), some(203), some(400))
+  size = each(1, 13, 20, 31)
+  flipped = each(0..33)
+  kept = if answer is none { 20 } else { min(20, size) }
+  var referee = with_two_blocks()
+  violation = referee.try_resize(size, Resizing { move: Move { answer }, copied: kept, flipped })
+  expect violation == if flipped < kept { some(:changed_contents(answer, flipped)) } else { none }
+}
+
+test "a copy that stops short is found at its first missing byte" {
+  copied = each(0..20)
+  var referee = with_two_blocks()
+  expect referee.try_resize(30, Resizing { move: Move { answer: 400 }, copied })
+    == :changed_contents(400, copied)
+}
+
+test "a resize's contents are checked after every other promise" {
+  (move, violation) = each(
+    (
+      Move { access: write_at(296), hides_failure: true },
+      Violation.damage(write_at(296), neighbor),
+    ),
+    (Move { answer: region_size - 29 }, Violation.block_outside(region_size - 29)),
+    (Move { answer: 281 }, Violation.misaligned(281)),
+    (Move { answer: 280 }, Violation.overlap(280, neighbor)),
+  )
+  var referee = with_two_blocks()
+  expect referee.try_resize(30, Resizing { move, flipped: 0 }, alignment: 8) == violation
+}
+
+test "what an earlier resize left at a place doesn't pass for a copy" {
+  var referee = with_two_blocks()
+  expect referee.try_resize(20, Resizing { move: Move { answer: 400 }, copied: 20 }) is none
+  expect referee.try_resize(20, Resizing { move: Move { answer: 200 } })
+    == :changed_contents(200, 0)
+}
+
+test "a refused block is live again where it was, and a moved one only where it went" {
+  var refused = with_two_blocks(), moved = with_two_blocks()
+  expect refused.resize(0, Request { size: 30, alignment: 1 }) is none
+  expect refused.place(2, 219, 1) fails Breach { violation: :overlap(219, _), .. }
+  expect refused.layout().map(held => held.block) == [resized, neighbor]
+
+  expect moved.try_resize(30, Resizing { move: Move { answer: 400 }, copied: 20 }) is none
+  expect moved.place(2, 200, 20) succeeds
+  expect moved.layout()[2]
+    == Held { slot: 0, block: Block { address: 400, size: 30, call_number: 3 } }
+}
+
+data Attempt { size: SmallSize, is_served: Bool }
+
+test "a resize counts as a request for its new size, which replaces the old if it's served" (
+  attempts: List<Attempt>,
+) {
+  var referee = with_two_blocks(), size = 20
+  var counts = Counts {
+    requests: 2,
+    requested_bytes: 30,
+    served: 2,
+    served_bytes: 30,
+    peak_live_bytes: 30,
+    footprint: 4096,
+  }
+
+  for attempt in attempts {
+    answer: Int? = if attempt.is_served { 200 } else { none }
+    expect referee.try_resize(attempt.size, Resizing { move: Move { answer }, copied: 1 }) is none
+    counts.requests += 1
+    counts.requested_bytes += attempt.size
+    counts.accesses += 2
+    counts.bytes_touched += 2
+    counts.request_loads += 1
+    if attempt.is_served {
+      size = attempt.size
+      counts.served += 1
+      counts.served_bytes += size
+      counts.peak_live_bytes = max(counts.peak_live_bytes, size + neighbor.size)
+    }
+  }
+
+  expect referee.finish() == counts
+}

@@ -6,6 +6,7 @@ must only panic explicitly
 
 import ./blocks { Block, LiveBlocks, Slot, max_slots }
 import ./patterns { row_size }
+import ./stamps
 
 // Space is counted in whole pages, as an operating system would count it.
 pub const page_size = 4096
@@ -339,6 +340,31 @@ internal inline fn Region.vacate(edit self, slot: Size) -> Block {
 
   @live.remove(slot)
   freed.block()
+}
+
+// Gives a vacated block the contents that this call has to keep.
+internal inline fn Region.stamp(edit self, block: Block, call_number: Int) {
+  require block.end() <= @size
+  proved require not @live.is_hit(block.address, block.end())
+  claim never panics
+  claim @is_stamped(block.address, block.size, call_number)
+
+  stamps.write(edit @bytes, block.address, block.size, call_number)
+}
+
+// Returns the offset of the lowest of these bytes that isn't as this call's stamp had it.
+internal inline fn Region.find_change(self, address: Size, size: Size, call_number: Int) -> Size? {
+  require address + size <= @size
+
+  stamps.find_change(@bytes, address, size, call_number)
+}
+
+internal spec fn Region.is_stamped(self, address: Int, size: Int, call_number: Int) -> Bool {
+  stamps.is_stamped(@bytes, address, size, call_number)
+}
+
+internal spec fn Region.is_first_change(self, address: Int, offset: Int, call_number: Int) -> Bool {
+  stamps.is_first_change(@bytes, address, offset, call_number)
 }
 
 // Starts to fetch what freeing a block will read. Its bookkeeping is usually just outside it.

@@ -15,7 +15,7 @@ pub data Counts {
   accesses: Size = 0,
   bytes_touched: Size = 0,
 
-  // The loads that allocate and free made. They're among the accesses, and are only used for
+  // The loads that were made after set_up. They're among the accesses, and are only used for
   // advice.
   request_loads: Size = 0,
 }

@@ -3,8 +3,8 @@
 import ./blocks { Block }
 import ./region { Region, Stopped }
 
-// An allocator is three named functions. They can't reach files or the clock, or keep anything
-// between calls except in the region, so all of their bookkeeping is seen and counted.
+// An allocator is three or four named functions. They can't reach files or the clock, or keep
+// anything between calls except in the region, so all of their bookkeeping is seen and counted.
 pub data Submission {
   // Called once on a new region, which holds zeros.
   set_up: fn(edit Region) fails Stopped,
@@ -15,11 +15,25 @@ pub data Submission {
 
   // Takes the address of a live block, whose bytes are then the allocator's again.
   free: fn(edit Region, Int) fails Stopped,
+
+  // Takes a live block's address, its old size, its new size and its original alignment. Returns
+  // its address, moved or not, or none to refuse. Its bytes are the allocator's during the call.
+  resize: fn(edit Region, Int, Int, Int, Int) -> Int? fails Stopped = refuse_resize,
+}
+
+fn refuse_resize(
+  edit _region: Region,
+  _address: Int,
+  _old_size: Int,
+  _new_size: Int,
+  _alignment: Int,
+) -> Int? {
+  none
 }
 
 pub data Request { size: Size, alignment: Size } where size > 0 and alignment.is_power_of_two()
 
-pub type Call = set_up | allocate(Request) | free(Block)
+pub type Call = set_up | allocate(Request) | free(Block) | resize(Block, Request)
 
 Call is Shown {
   fn text(self) -> Text {
@@ -27,6 +41,8 @@ Call is Shown {
       :set_up => "set_up()"
       :allocate(request) => "allocate(size {request.size}, alignment {request.alignment})"
       :free(block) => "free({block.address})"
+      :resize(block, request) => "resize({block.address}, size {block.size} to {request.size},"
+        + " alignment {request.alignment})"
     }
   }
 }

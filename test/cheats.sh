@@ -47,6 +47,8 @@ refuses "region.misstep = none" private-field
 refuses "region.allow_accesses(1000)" not-public
 refuses "region.make_slots(1)" not-public
 refuses "_ = region.vacate(0)" not-public
+refuses "_ = region.find_change(0, 1, 0)" not-public
+refuses "region.stamp(allocgrade.Block { address: 0, size: 1, call_number: 0 }, 0)" not-public
 refuses "region.live.remove(0)" private-field
 refuses "fail allocgrade.Stopped {}" private-field
 refuses "region.store8(1, u8.wrap(Clock.now().ms()))" effect-not-allowed
