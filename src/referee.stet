@@ -21,6 +21,7 @@ pub type Referee {
   refused_bytes: Int = 0,
   live_bytes: Int = 0,
   peak_live_bytes: Int = 0,
+  kept_bytes: Int = 0,
 }
 
 // Whether a referee has failed any call so far.
@@ -195,7 +196,9 @@ pub simd fn Referee.resize(edit self, slot: Size, request: Request) -> Block? {
   }
 
   @check_place(call, request, address)
-  @check_contents(call, answer, address, min(block.size, request.size))
+  kept = min(block.size, request.size)
+  @check_contents(call, answer, address, kept)
+  @kept_bytes += kept
   @live_bytes += request.size - block.size
   @peak_live_bytes = max(@peak_live_bytes, @live_bytes)
   @accept(slot, request, address)
@@ -257,6 +260,7 @@ pub simd fn Referee.finish(edit self) -> Counts {
     accesses: @region.accesses,
     bytes_touched: @region.bytes_touched(),
     request_loads: @region.loads() - @set_up_loads,
+    kept_bytes: @kept_bytes,
   }
 }
 

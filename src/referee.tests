@@ -310,6 +310,7 @@ test "a resize counts as a request for its new size, which replaces the old if i
     counts.bytes_touched += 2
     counts.request_loads += 1
     if attempt.is_served {
+      counts.kept_bytes += min(size, attempt.size)
       size = attempt.size
       counts.served += 1
       counts.served_bytes += size

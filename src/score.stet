@@ -18,6 +18,9 @@ pub data Counts {
   // The loads that were made after set_up. They're among the accesses, and are only used for
   // advice.
   request_loads: Size = 0,
+
+  // The smaller of the old and new sizes, added up over the resizes that were served.
+  kept_bytes: Size = 0,
 }
 
 // What a good allocator needs to allocate one block and free it. Using no more earns full marks.
@@ -44,11 +47,12 @@ pub fn Counts.marks(self) -> Marks uses nothing {
     return Marks { served: 0, space: 0, bytes_touched: 0, accesses: 0 }
   }
 
+  // Copying reads and writes each kept byte. Par allows half of that, so staying in place pays.
   Marks {
     served: min(percent(@served, @requests), percent(@served_bytes, @requested_bytes)),
     space: percent(@peak_live_bytes, @footprint),
-    bytes_touched: percent(par_bytes * @served, @bytes_touched),
-    accesses: percent(par_accesses * @served, @accesses),
+    bytes_touched: percent(par_bytes * @served + @kept_bytes, @bytes_touched),
+    accesses: percent(par_accesses * @served + @kept_bytes / 8, @accesses),
   }
 }
 
@@ -78,7 +82,7 @@ pub proof fn refusals_are_paid_for(counts: Counts) {
 pub proof fn waste_never_pays(lean: Counts, wasteful: Counts) {
   require wasteful.requests == lean.requests, wasteful.requested_bytes == lean.requested_bytes
   require wasteful.served == lean.served, wasteful.served_bytes == lean.served_bytes
-  require wasteful.peak_live_bytes == lean.peak_live_bytes
+  require wasteful.peak_live_bytes == lean.peak_live_bytes, wasteful.kept_bytes <= lean.kept_bytes
   require wasteful.footprint >= lean.footprint, wasteful.accesses >= lean.accesses
   require wasteful.bytes_touched >= lean.bytes_touched
   claim wasteful.marks().score() <= lean.marks().score()

@@ -36,3 +36,15 @@ test "each mark comes from its own count" {
   expect counts.marks() == Marks { served: 80, space: 33, bytes_touched: 50, accesses: 25 }
   expect score(counts) == 27
 }
+
+test "par gains a byte for each kept byte, and an access for each whole eight" {
+  copier = Counts { ..perfect, accesses: 2010, bytes_touched: 8080 }
+  (kept_bytes, bytes_touched, accesses) = each((0, 99, 99), (79, 99, 99), (80, 100, 100))
+  expect Counts { ..copier, kept_bytes }.marks()
+    == Marks { served: 100, space: 100, bytes_touched, accesses }
+}
+
+test "copying every kept byte earns half marks" {
+  counts = Counts { ..perfect, kept_bytes: 80_000, accesses: 24_000, bytes_touched: 176_000 }
+  expect counts.marks() == Marks { served: 100, space: 100, bytes_touched: 50, accesses: 50 }
+}
