@@ -20,6 +20,21 @@ test "a valid allocator passes, wherever it puts its blocks" {
   expect grade(allocator, quick) is :passed(_)
 }
 
+const resizing = Options { ..quick, resizing: true }
+
+test "with resizing, it passes whether it moves blocks or has no resize" {
+  allocator = each(samples.bump(), samples.first_fit(), samples.buddy(), samples.scattered(1))
+  expect grade(each(allocator, samples.moving(allocator)), resizing) is :passed(_)
+}
+
+test "resizing adds a fourth workload, and leaves the other three as they were" {
+  allocator = samples.moving(samples.first_fit())
+  :passed(three) = grade(allocator, quick) else panic("it's valid")
+  :passed(four) = grade(allocator, resizing) else panic("it's valid")
+  expect four.runs[..3] == three.runs
+  expect four.runs[3..].map(run => run.workload) == [:growing_blocks]
+}
+
 test "grading again gives the same grade" {
   allocator = each(samples.first_fit(), samples.scattered(1), with_allocate(shifted(_, _, _, 1)))
   expect grade(allocator, quick) == grade(allocator, quick)

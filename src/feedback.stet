@@ -62,6 +62,8 @@ fn advice(results: Results) -> List<Text> {
 // Walking over blocks costs far more than five times par, and no tuning of free lists does. The
 // mark for accesses is no guide, since stores, set_up and refusals lower it too.
 fn searches_slowly(run: Run) -> Bool {
+  // Copying takes many loads too, but isn't searching.
+  if run.workload.resizes { return false }
   run.counts.served > 0 and run.counts.request_loads > 5 * par_accesses * run.counts.requests
 }
 

@@ -211,6 +211,12 @@ test "fast search is missing just when it takes more than five times par" {
     .contains("fast search")
 }
 
+test "the loads of growing blocks aren't taken for a search" {
+  counts = Counts { requests: 100, served: 100, request_loads: 1_000_000 }
+  expect advice(Results { runs: [Run { workload: :growing_blocks, counts }], findings: [] })
+    == ["No technique is missing."]
+}
+
 test "even one refusal is mentioned" {
   expect advice_on(Counts { requests: 100, served: 99 })
     == ["It refused 1 request, which lowers the score."]

@@ -13,6 +13,7 @@ pub fn run(workload: Workload, edit referee: Referee, seed: Int, requests: Size)
     :small_blocks => churn(edit referee, edit rng, requests, size / 256, small_request)
     :mixed_blocks => churn(edit referee, edit rng, requests, size / 4096, mixed_request)
     :shifting_sizes => shift_sizes(edit referee, edit rng, requests, size / 1024)
+    :growing_blocks => grow_blocks(edit referee, edit rng, requests, size / 2048)
   }
 
   referee.finish()
@@ -63,5 +64,26 @@ fn free_alternate_runs(edit referee: Referee, run_length: Size, offset: Size) {
   layout = referee.layout().sorted_by(held => held.block.address)
   for position, held in layout {
     if (position + offset) / run_length % 2 == 0 { referee.free(held.slot) }
+  }
+}
+
+fn grow_blocks(edit referee: Referee, edit rng: Rng, requests: Size, slots: Size) {
+  var served = Map<Int, Request>()
+  for _ in 0..requests {
+    slot = rng.below(slots)
+    if served.get(slot) is some(last) and last.size > 2048 {
+      referee.free(slot)
+      _ = served.swap_remove(slot)
+    }
+
+    if served.get(slot) is some(last) {
+      grows = rng.between(1, 4) <= 3
+      size = if grows { last.size + rng.between(1, 192) } else { max(16, last.size / 2) }
+      request = Request { ..last, size }
+      if referee.resize(slot, request) is not none { served[slot] = request }
+    } else {
+      request = Request { size: rng.between(16, 128), alignment: [8, 16, 32, 64][rng.below(4)] }
+      if referee.allocate(slot, request) is not none { served[slot] = request }
+    }
   }
 }

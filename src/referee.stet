@@ -63,6 +63,9 @@ pub fn Referee.region_size(self) -> RegionSize { @region.size }
 
 pub fn Referee.is_empty(self, slot: Size) -> Bool { @region.live.is_empty(slot) }
 
+// The size of the block in a slot that has been made, or 0 if it's empty.
+pub fn Referee.size_in(self, slot: Size) -> Size { @region.live.slots[slot].size }
+
 // Makes room for this many slots at once. Otherwise they're added as they're used.
 pub fn Referee.make_slots(edit self, count: Size) { @region.make_slots(count) }
 

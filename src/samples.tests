@@ -15,6 +15,27 @@ pub fn refuser() -> Submission {
   Submission { set_up: skip_set_up, allocate: refuse, free: skip_free }
 }
 
+// Gives an allocator a resize that allocates, copies and frees.
+pub fn moving(inner: Submission) -> Submission {
+  Submission { ..inner, resize: move_block(_, _, _, _, _, inner) }
+}
+
+fn move_block(
+  edit region: Region,
+  address: Int,
+  old_size: Int,
+  new_size: Int,
+  alignment: Int,
+  inner: Submission,
+) -> Int? {
+  moved = try inner.allocate(edit region, new_size, alignment)
+  kept = min(old_size, new_size)
+  for at in 0..kept - 7 by 8 { region.store64(moved + at, region.load64(address + at)) }
+  for at in kept / 8 * 8..kept { region.store8(moved + at, region.load8(address + at)) }
+  inner.free(edit region, address)
+  moved
+}
+
 // Never reuses anything. The word at 0 is the number of bytes that it has used.
 pub fn bump() -> Submission { Submission { ..refuser(), allocate: bump_allocate } }
 

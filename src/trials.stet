@@ -15,7 +15,7 @@ pub type RequestCount = Size where it >= 1
 pub data Options {
   region_size: RegionSize = 1 << 20,
 
-  // The number of blocks that each workload asks for. The default is 50,000 for each MiB of the
+  // The number of requests that each workload makes. The default is 50,000 for each MiB of the
   // region, rounded up, since a workload that ends sooner can be served without reusing anything.
   requests: RequestCount? = none,
   seed: Int = 0,
@@ -26,9 +26,19 @@ pub data Options {
   // The processor time for each trial, and the memory that it may use outside its region.
   time_limit: Duration = 60s,
   memory_limit: Size = 256 << 20,
+
+  // Adds the trials that resize blocks. Without it, a submission's resize is never called.
+  resizing: Bool = false,
 }
 
 pub type Trial = workload(Workload) | probe(Technique) | larger_probe(Technique)
+
+fn Trial.resizes(self) -> Bool {
+  match self {
+    :workload(workload) => workload.resizes
+    :probe(_) | :larger_probe(_) => false
+  }
+}
 
 Trial is Shown {
   fn text(self) -> Text {
@@ -73,6 +83,7 @@ pub fn Results.score(self) -> Percent uses nothing {
 pub fn run_all(submission: Submission, options: Options) -> Results {
   var trials = Workload.all.map(workload => Trial.workload(workload))
   trials.append(Technique.all.map(technique => Trial.probe(technique)))
+  trials.retain(trial => options.resizing or not trial.resizes())
 
   var runs = List<Run>(), findings = List<Finding>()
   for trial in trials {

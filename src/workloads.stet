@@ -6,10 +6,11 @@ import ./referee { Referee, has_found_breach }
 import ./score { Counts }
 import ./submission { Request }
 
-pub table Workload | title: Str {
-  small_blocks     | "small blocks"
-  mixed_blocks     | "mixed blocks"
-  shifting_sizes   | "shifting sizes"
+pub table Workload | title: Str       | resizes: Bool {
+  small_blocks     | "small blocks"   | false
+  mixed_blocks     | "mixed blocks"   | false
+  shifting_sizes   | "shifting sizes" | false
+  growing_blocks   | "growing blocks" | true
 }
 
 // Makes exactly this many requests, and frees every block that it gets.
@@ -22,6 +23,7 @@ pub fn run(workload: Workload, edit referee: Referee, seed: Int, requests: Size)
     :small_blocks => churn(edit referee, edit rng, requests, size / 256, small_request)
     :mixed_blocks => churn(edit referee, edit rng, requests, size / 4096, mixed_request)
     :shifting_sizes => shift_sizes(edit referee, edit rng, requests, size / 1024)
+    :growing_blocks => grow_blocks(edit referee, edit rng, requests, size / 2048)
   }
 
   referee.finish()
@@ -139,5 +141,26 @@ simd fn free_each(edit referee: Referee, slots: [u32]) {
     }
 
     referee.free(slot)
+  }
+}
+
+// Keeps resizing a random block, mostly upward, and starts it again once it has grown large.
+simd fn grow_blocks(edit referee: Referee, edit rng: Rng, requests: Size, slots: Size) {
+  claim fails == has_found_breach()
+
+  referee.make_slots(slots)
+  var alignments = List.filled(slots, u8(0))
+  for _ in 0..requests {
+    slot = rng.below(slots)
+    if referee.size_in(slot) > 2048 { referee.free(slot) }
+    if referee.is_empty(slot) {
+      request = Request { size: rng.between(16, 128), alignment: 8 << rng.below(4) }
+      alignments[slot] = u8(request.alignment)
+      _ = referee.allocate(slot, request)
+    } else {
+      size = referee.size_in(slot)
+      new_size = if rng.below(4) < 3 { size + rng.between(1, 192) } else { max(size / 2, 16) }
+      _ = referee.resize(slot, Request { size: new_size, alignment: alignments[slot] })
+    }
   }
 }

@@ -13,18 +13,19 @@ fn counts_for(submission: Submission, workload: Workload, seed: Int, requests: S
 
 test "a workload makes just the requests that it's told to, whether or not they're served" {
   requests = each(0, 1, 64, 500)
-  submission = each(samples.refuser(), samples.bump(), samples.first_fit())
+  submission =
+    each(samples.refuser(), samples.bump(), samples.first_fit(), samples.moving(samples.bump()))
   expect counts_for(submission, each(Workload.all), 1, requests).requests == requests
 }
 
 test "an allocator with every technique has room for every request" {
-  counts = counts_for(samples.first_fit(), each(Workload.all), each(1, 2), 2000)
+  counts = counts_for(samples.moving(samples.first_fit()), each(Workload.all), each(1, 2), 2000)
   expect counts.served == 2000 and counts.served_bytes == counts.requested_bytes
   expect region_size / 8 < counts.peak_live_bytes < region_size / 2
 }
 
 test "no placement is a breach" (salt: u32, seed: Int, workload: Workload) {
-  expect counts_for(samples.scattered(salt), workload, seed, 200) succeeds
+  expect counts_for(samples.moving(samples.scattered(salt)), workload, seed, 200) succeeds
 }
 
 fn agrees_with_plain(
@@ -43,7 +44,7 @@ fn agrees_with_plain(
 // The bump allocator fills the region, so it has refusals too.
 test "a run agrees with the plain one, wherever its last batch ends" {
   requests = each(1, batch_size - 1, batch_size, batch_size + 1, 3 * batch_size + 7)
-  submission = each(samples.bump(), samples.first_fit())
+  submission = samples.moving(each(samples.bump(), samples.first_fit()))
   expect agrees_with_plain(submission, each(Workload.all), 1, region_size, requests)
 }
 
@@ -57,7 +58,7 @@ test "a run agrees with the plain one, for any seed, size and placement" (
   salt: u32,
 ) {
   expect agrees_with_plain(
-    samples.scattered(salt),
+    samples.moving(samples.scattered(salt)),
     workload,
     seed,
     region_size + extra_bytes,
