@@ -77,5 +77,8 @@ fn describe(finding: Finding) -> Text {
     :splitting => "With the region full, {tally} freed blocks were shared among smaller ones."
     :merging_lower => "Of runs of neighbors freed upward, {tally} then held a larger block."
     :merging_higher => "Of runs of neighbors freed downward, {tally} then held a larger block."
+    :growing_in_place => "With both neighbors free, {tally} blocks grew where they were."
+    :shrinking_in_place =>
+      "With the region full, {tally} blocks shrank where they were and gave up the rest."
   }
 }

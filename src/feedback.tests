@@ -81,7 +81,7 @@ test "the advice names just the techniques that are lacking, whatever is kept in
   region_size: SmallRegion,
 ) {
   lacking = Technique.all.filter(technique => match technique {
-    :reuse => false
+    :reuse | :growing_in_place | :shrinking_in_place => false
     :splitting => not skills.splits
     :merging_lower => not skills.merges_lower
     :merging_higher => not skills.merges_higher
@@ -130,6 +130,19 @@ test "without reuse, the techniques that build on it aren't mentioned" {
     "It refused 21 requests, which lowers the score.",
     "Missing technique: reuse. With the region full, 0 of 32 freed blocks were used again.",
   ]
+}
+
+fn advice_with_resizing(submission: Submission) -> List<Text> {
+  advice(trials.run_all(submission, Options { region_size: 1 << 16, requests: 1, resizing: true }))
+}
+
+test "growing and shrinking in place are named last, and not at all without reuse" {
+  expect advice_with_resizing(samples.first_fit(Skills { merges_lower: false }))[1..] == [
+    "Missing technique: growing in place. With both neighbors free, 0 of 30 blocks grew where they were.",
+    "Missing technique: shrinking in place. With the region full, 0 of 31 blocks shrank where they were and gave up the rest.",
+  ]
+  expect advice_with_resizing(samples.bump())
+    == ["Missing technique: reuse. With the region full, 0 of 32 freed blocks were used again."]
 }
 
 test "refusing everything isn't put down to a technique" {

@@ -9,11 +9,17 @@ import ./referee { Held, Referee, has_found_breach }
 import ./submission { Request }
 
 // Each hole is made from run_length neighbors, and counts as used once it has needed_blocks in it.
-pub table Technique | title: Str                         | run_length: Size | needed_blocks: Size {
-  reuse             | "reuse"                            | 1                | 1
-  splitting         | "splitting"                        | 1                | 2
-  merging_lower     | "merging with the lower neighbor"  | 4                | 1
-  merging_higher    | "merging with the higher neighbor" | 4                | 1
+pub table Technique  | title: Str                         | run_length: Size | needed_blocks: Size {
+  reuse              | "reuse"                            | 1                | 1
+  splitting          | "splitting"                        | 1                | 2
+  merging_lower      | "merging with the lower neighbor"  | 4                | 1
+  merging_higher     | "merging with the higher neighbor" | 4                | 1
+  growing_in_place   | "growing in place"                 | 1                | 1
+  shrinking_in_place | "shrinking in place"               | 1                | 1
+}
+
+pub fn Technique.resizes(self) -> Bool uses nothing {
+  self is :growing_in_place | :shrinking_in_place
 }
 
 // The size of the blocks that fill the region. The usual ones number at most about a thousand, so
@@ -23,6 +29,7 @@ pub table Scale | bytes_per_mib: Size {
   larger        | 8000
 }
 
+// For growing in place, the holes are the blocks that were asked to grow.
 pub data Finding { technique: Technique, holes: Size, holes_used: Size }
 
 // It's untested if the allocator served too few blocks to make a hole between them.
@@ -33,8 +40,9 @@ pub fn Finding.evidence(self) -> Evidence uses nothing {
   if @holes == 0 { :untested } else if 2 * @holes_used >= @holes { :shown } else { :missing }
 }
 
-// The span of some neighboring blocks that were freed, and how many blocks have since landed in it.
-data Hole { start: Int, end: Int, landed: Size = 0 }
+// The span of some neighboring blocks that were given up, and how many blocks have since landed in
+// it. It can't count if its block was asked to shrink there and didn't.
+data Hole { start: Int, end: Int, can_count: Bool, landed: Size = 0 }
 
 // Needs a referee with no live blocks, and leaves it with none.
 pub simd fn probe(technique: Technique, edit referee: Referee, scale: Scale = :usual) -> Finding {
@@ -46,6 +54,7 @@ pub simd fn probe(technique: Technique, edit referee: Referee, scale: Scale = :u
   while referee.allocate(slot, Request { size: block_size, alignment: 8 }) is not none { slot += 1 }
   layout = referee.layout()
   var holes = make_holes(technique, edit referee, layout)
+  if technique is :growing_in_place { return grow_between(holes.size, edit referee, layout) }
 
   // If few blocks fit in each extension of a heap, many have a free scrap beside them.
   // Merging with that makes room too, but says nothing about the neighbor that's being probed.
@@ -65,8 +74,33 @@ pub simd fn probe(technique: Technique, edit referee: Referee, scale: Scale = :u
   }
 
   _ = referee.finish()
-  holes_used = holes.count(hole => hole.landed >= technique.needed_blocks)
+  holes_used = holes.count(hole => hole.can_count and hole.landed >= technique.needed_blocks)
   Finding { technique, holes: holes.size, holes_used }
+}
+
+// Ends the probe for growing in place, once every second block of the layout has been freed.
+fn grow_between(hole_count: Size, edit referee: Referee, layout: [Held]) -> Finding {
+  claim fails == has_found_breach()
+
+  between = max(hole_count - 1, 0)
+  var stayed = 0
+  if between > 0 {
+    size = merging_size(layout)
+    for at in 1..=between {
+      if stays(edit referee, layout[2 * at], size) { stayed += 1 }
+    }
+  }
+
+  _ = referee.finish()
+  Finding { technique: :growing_in_place, holes: between, holes_used: stayed }
+}
+
+// Resizes a block, and says whether that was served overlapping its old place.
+fn stays(edit referee: Referee, held: Held, size: Size) -> Bool {
+  claim fails == has_found_breach()
+
+  referee.resize(held.slot, Request { size, alignment: 8 }) is some(block)
+    and block.overlaps(held.block.address, held.block.end())
 }
 
 // Whether a block needed no more than the place of one in the layout, with the gap on one side.
@@ -88,7 +122,7 @@ fn room_at(layout: [Held], at: Int) -> Size {
   max(place - layout[at - 1].block.address, layout[at + 1].block.address - place)
 }
 
-// Frees runs of neighbors, and leaves a live block on both sides of each.
+// Frees runs of neighbors, or shrinks them, and leaves a live block on both sides of each.
 simd fn make_holes(technique: Technique, edit referee: Referee, layout: [Held]) -> List<Hole> {
   claim fails == has_found_breach()
 
@@ -96,14 +130,16 @@ simd fn make_holes(technique: Technique, edit referee: Referee, layout: [Held]) 
   while first + technique.run_length < layout.size {
     run = layout[first..first + technique.run_length]
 
-    // Going down, a block's free neighbor is always the higher one. Going up, it's the lower.
-    if technique is :merging_higher {
-      for held in reverse run { referee.free(held.slot) }
-    } else {
-      for held in run { referee.free(held.slot) }
+    var can_count = true
+    match technique {
+      :shrinking_in_place => can_count = stays(edit referee, run[0], run[0].block.size / 4)
+
+      // Going down, a block's free neighbor is always the higher one. Going up, it's the lower.
+      :merging_higher => for held in reverse run { referee.free(held.slot) }
+      else => for held in run { referee.free(held.slot) }
     }
 
-    holes.push(Hole { start: run[0].block.address, end: run[run.size - 1].block.end() })
+    holes.push(Hole { start: run[0].block.address, end: run[run.size - 1].block.end(), can_count })
     first += run.size + 1
   }
 
@@ -117,6 +153,8 @@ fn refill_sizes(technique: Technique, block_size: Size, layout: [Held]) -> List<
     :reuse => [block_size, block_size * 3 / 4, block_size / 2, block_size / 4]
     :splitting => [block_size / 4, block_size * 2 / 5]
     :merging_lower | :merging_higher => [merging_size(layout)]
+    :growing_in_place => []
+    :shrinking_in_place => [block_size / 2]
   }
 }
 

@@ -1,7 +1,7 @@
 import ./blocks { Block }
 import ./breach { Breach }
 import ./region { Region }
-import ./samples { Habits, Skills }
+import ./samples { Habits, Resizing, Skills }
 import ./submission { Submission }
 
 fn findings(
@@ -9,7 +9,7 @@ fn findings(
   region_size: Int = 1 << 16,
   scale: Scale = :usual,
 ) -> List<Finding> {
-  Technique.all.map(technique => {
+  Technique.all.filter(technique => not technique.resizes()).map(technique => {
     var referee = Referee.start(submission, region_size, 1 << 20)
     probe(technique, edit referee, scale)
   })
@@ -236,4 +236,53 @@ test "a larger region gets larger blocks, and no more of them" {
 test "half of the holes is enough" {
   expect Finding { technique: :reuse, holes: 10, holes_used: 5 }.evidence() is :shown
   expect Finding { technique: :reuse, holes: 11, holes_used: 5 }.evidence() is :missing
+}
+
+// The blocks that counted and those that could have, for growing and then for shrinking.
+fn resizing_tallies(submission: Submission) -> List<(Int, Int)> {
+  [Technique.growing_in_place, :shrinking_in_place].map(technique => {
+    var referee = Referee.start(submission, 1 << 16, 1 << 20)
+    finding = probe(technique, edit referee)
+    expect referee.layout().is_empty()
+    (Int(finding.holes_used), Int(finding.holes))
+  })
+}
+
+test "growing and shrinking in place are each found just when they're switched on" {
+  resizing = Resizing { grows: each(false, true), shrinks: each(false, true) }
+  expect resizing_tallies(samples.in_place(resizing))
+    == [(30 * Int(resizing.grows), 30), (31 * Int(resizing.shrinks), 31)]
+}
+
+// A block that moves leaves its whole place for the half-size ones.
+test "moving a block never counts, wherever it goes" (salt: u32) {
+  for inner in [samples.buddy(), samples.scattered(salt), cells()] {
+    expect resizing_tallies(samples.moving(inner)).all(((used, holes)) => used == 0 and holes > 0)
+  }
+}
+
+fn keeps_its_place(
+  edit _region: Region,
+  address: Int,
+  old_size: Int,
+  new_size: Int,
+  _alignment: Int,
+) -> Int? {
+  if new_size <= old_size { address } else { none }
+}
+
+test "a block that shrinks in place only counts if it gives up the rest" {
+  expect resizing_tallies(Submission { ..samples.first_fit(), resize: keeps_its_place })
+    == [(0, 30), (0, 31)]
+}
+
+fn serves_few(edit region: Region, size: Int, alignment: Int, count: Int) -> Int? {
+  address = try samples.bump().allocate(edit region, size, alignment)
+  if address < 1000 * count { address } else { none }
+}
+
+test "growing is only tested with a block between two holes" {
+  (count, holes) = each((0, 0), (1, 0), (3, 0), (4, 0), (5, 1))
+  few = Submission { ..samples.bump(), allocate: serves_few(_, _, _, count) }
+  expect resizing_tallies(few)[0] == (0, holes)
 }

@@ -124,6 +124,38 @@ fn first_fit_free(edit region: Region, address: Int, skills: Skills) {
   tag(edit region, start, end - start, false)
 }
 
+pub data Resizing { grows: Bool = true, shrinks: Bool = true, least_size: Int = 0 }
+
+// A first-fit allocator that resizes blocks of at least least_size in place, and moves the others.
+pub fn in_place(resizing: Resizing = Resizing {}) -> Submission {
+  Submission { ..first_fit(), resize: first_fit_resize(_, _, _, _, _, resizing) }
+}
+
+fn first_fit_resize(
+  edit region: Region,
+  address: Int,
+  old_size: Int,
+  new_size: Int,
+  alignment: Int,
+  resizing: Resizing,
+) -> Int? {
+  chunk = load(edit region, address - 4)
+  var room = load(edit region, chunk) - 1
+  higher = load(edit region, chunk + room)
+  if higher % 2 == 0 { room += higher }
+
+  needed = (address + new_size + 4).round_up(8) - chunk
+  is_able = if new_size > old_size { resizing.grows } else { resizing.shrinks }
+  if not is_able or old_size < resizing.least_size or needed > room {
+    return move_block(edit region, address, old_size, new_size, alignment, first_fit())
+  }
+
+  taken = if room - needed >= 16 { needed } else { room }
+  tag(edit region, chunk, taken, true)
+  if taken < room { tag(edit region, chunk + taken, room - taken, false) }
+  address
+}
+
 // A first-fit allocator that serves requests of up to slab_limit bytes from slabs of eight equal
 // blocks, which it takes from its own heap and keeps. Its first chunk has the head of a free list
 // for each size. The word before a slab's block is the address of that head, plus 1.

@@ -36,7 +36,7 @@ pub type Trial = workload(Workload) | probe(Technique) | larger_probe(Technique)
 fn Trial.resizes(self) -> Bool {
   match self {
     :workload(workload) => workload.resizes
-    :probe(_) | :larger_probe(_) => false
+    :probe(technique) | :larger_probe(technique) => technique.resizes()
   }
 }
 

@@ -1,6 +1,6 @@
 import sim
 import ./region { Region }
-import ./samples { Habits, Skills }
+import ./samples { Habits, Resizing, Skills }
 import ./tracing { RunningCall }
 
 // How a faulty call ends, once it has made its misstep, if it makes one.
@@ -123,6 +123,15 @@ test "a second try's finding is kept just when it alone shows the technique" {
 test "a technique that was untested gets a second try too" {
   only_large = samples.first_fit(habits: Habits { slab_limit: 1000 })
   expect tallies(only_large) == [(3, 3), (3, 3), (1, 1), (1, 1)]
+}
+
+test "growing and shrinking in place get a second try too" {
+  only_large = samples.in_place(Resizing { least_size: 4000 })
+  results = run_all(only_large, Options { region_size: 1 << 16, requests: 1, resizing: true })
+  expect results.findings[4..] == [
+    Finding { technique: :growing_in_place, holes: 2, holes_used: 2 },
+    Finding { technique: :shrinking_in_place, holes: 3, holes_used: 3 },
+  ]
 }
 
 // It's the inner allocator, but returns a misaligned address for each of these sizes.
