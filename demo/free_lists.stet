@@ -1,4 +1,5 @@
 // An allocator with every technique: it splits and merges chunks, and lists the free ones by size.
+// Its resize grows and shrinks blocks in place.
 //
 // A chunk begins and ends with a tag, which is its size, plus 1 if it's in use. Between the tags
 // is either a block, or the addresses of the next and the previous chunk in its list.
@@ -6,6 +7,9 @@
 import allocgrade { Region, Submission }
 
 pub fn submission() -> Submission { Submission { set_up, allocate, free } }
+
+// The same allocator, for a course that grades resizing.
+pub fn with_resize() -> Submission { Submission { ..submission(), resize } }
 
 // The region begins with a bit for each list that isn't empty, and then the lists' heads.
 const occupied_lists = 0
@@ -44,14 +48,16 @@ pub fn allocate(edit region: Region, size: Int, alignment: Int) -> Int? {
     room -= gap
   }
 
-  if room - needed >= smallest_chunk {
-    add_free_chunk(edit region, chunk + needed, room - needed)
-    room = needed
-  }
-
-  store(edit region, chunk, room + 1)
-  store(edit region, chunk + room - 4, room + 1)
+  use_chunk(edit region, chunk, room, needed)
   chunk + 4
+}
+
+// Marks a chunk as in use, and gives back what isn't needed, if that's enough for another.
+inline fn use_chunk(edit region: Region, chunk: Int, room: Int, needed: Int) {
+  taken = if room - needed >= smallest_chunk { needed } else { room }
+  if taken < room { add_free_chunk(edit region, chunk + taken, room - taken) }
+  store(edit region, chunk, taken + 1)
+  store(edit region, chunk + taken - 4, taken + 1)
 }
 
 fn free(edit region: Region, address: Int) {
@@ -71,6 +77,41 @@ fn free(edit region: Region, address: Int) {
   }
 
   add_free_chunk(edit region, start, end - start)
+}
+
+// A block stays where it is if it fits in its own chunk, together with a free higher neighbor.
+fn resize(edit region: Region, address: Int, old_size: Int, new_size: Int, alignment: Int) -> Int? {
+  chunk = address - 4
+  own = load(edit region, chunk) - 1
+  higher = load(edit region, chunk + own)
+  spare = if higher % 2 == 0 { higher } else { 0 }
+  needed = (new_size + 8).round_up(8)
+  if needed > own + spare {
+    return move_block(edit region, address, old_size, new_size, alignment)
+  }
+
+  if spare > 0 { unlist(edit region, chunk + own, spare) }
+  use_chunk(edit region, chunk, own + spare, needed)
+  address
+}
+
+// The old block is freed last, since freeing writes to it and a refusal has to leave it as it was.
+pub fn move_block(
+  edit region: Region,
+  address: Int,
+  old_size: Int,
+  new_size: Int,
+  alignment: Int,
+) -> Int? {
+  moved = try allocate(edit region, new_size, alignment)
+
+  // A chunk has room for a whole number of words, so the last can reach past the block.
+  for at in 0..min(old_size, new_size) by 8 {
+    region.store64(moved + at, region.load64(address + at))
+  }
+
+  free(edit region, address)
+  moved
 }
 
 // Small chunks have a list for each size, and larger ones a list for each doubling.

@@ -1,6 +1,6 @@
-// Grades three submissions, and prints each one's feedback.
+// Grades four submissions, and prints each one's feedback.
 
-import allocgrade { Region, Submission }
+import allocgrade { Options, Region, Submission }
 import ./bump
 import ./free_lists
 
@@ -14,10 +14,11 @@ fn main() {
   report("Ada", free_lists.submission())
   report("Ben", bump.submission())
   report("Cy", Submission { ..bump.submission(), free: careless_free })
+  report("Di", free_lists.with_resize(), Options { resizing: true })
 }
 
-fn report(student: Str, submission: Submission) {
+fn report(student: Str, submission: Submission, options: Options = Options {}) {
   // A submission that's cut off mustn't keep the others from being graded.
-  feedback = ("{allocgrade.grade(submission)}") catch ungraded { "{ungraded}" }
+  feedback = ("{allocgrade.grade(submission, options)}") catch ungraded { "{ungraded}" }
   Console.print("{student}: {feedback}\n")
 }

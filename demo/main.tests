@@ -1,7 +1,7 @@
-import allocgrade { Options }
+import allocgrade { Options, Results }
 import system { FakeLog, FakeStdout }
 
-test "the demo shows a good pass, a poor pass and a failure" {
+test "the demo shows a good pass, a poor pass, a failure and a pass with resizing" {
   set_time_limit(120s)
   var stdout = FakeStdout.new()
   with Console = edit stdout, Log = FakeLog.new() { main() }
@@ -13,6 +13,10 @@ test "the demo shows a good pass, a poor pass and a failure" {
     and output.contains("Missing technique: reuse.")
   expect output.contains("Cy: FAILED")
     and output.contains("Call 32, free(656), wrote 8 bytes at 664")
+  (_, last) = output.cut_text("Di: PASSED")
+  expect last is some(text)
+    and text.contains("growing blocks")
+    and text.contains("No technique is missing.")
 }
 
 test "the bump allocator gets the feedback that README.md shows" {
@@ -53,4 +57,61 @@ test "left to the defaults, never reusing memory scores badly in a region of any
   :passed(results) = allocgrade.grade(bump.submission(), options) else panic("it's valid")
   expect results.runs.all(run => run.counts.requested_bytes > 2 * options.region_size)
   expect results.score() < 10
+}
+
+const resizing = Options { resizing: true }
+
+// The lines that follow the table of marks.
+fn advice_for(results: Results) -> List<Text> {
+  text = "{allocgrade.Grade.passed(results)}"
+  text.lines()[4 + results.runs.size..].map(line => "{line}")
+}
+
+const missing_both: List<Text> = [
+  "Missing technique: growing in place. With both neighbors free, 0 of 518 blocks grew where they were.",
+  "Missing technique: shrinking in place. With the region full, 0 of 519 blocks shrank where they were and gave up the rest.",
+]
+
+test "free lists with no resize refuse every one" {
+  :passed(results) = allocgrade.grade(free_lists.submission(), resizing) else panic("it's valid")
+  expect results.score() == 54
+  expect results.runs.map(run => Int(run.counts.marks().score())) == [83, 69, 65, 0]
+  expect advice_for(results)
+    == ["It refused 49,488 requests, which lowers the score."] + missing_both
+}
+
+fn panics(edit _region: Region, _address: Int, _old: Int, _new: Int, _alignment: Int) -> Int? {
+  panic("it's never called")
+}
+
+test "with resizing off, a resize is never called" {
+  grade = allocgrade.grade(Submission { ..free_lists.submission(), resize: panics })
+  expect grade.score() == 72 and grade == allocgrade.grade(free_lists.submission())
+}
+
+test "free lists that always move a block get half marks for copying, and lack both techniques" {
+  set_time_limit(120s)
+  mover = Submission { ..free_lists.submission(), resize: free_lists.move_block }
+  :passed(results) = allocgrade.grade(mover, resizing) else panic("it's valid")
+  expect advice_for(results) == missing_both
+  marks = results.runs[3].counts.marks()
+  expect (marks.bytes_touched, marks.accesses, marks.score()) == (50, 50, 65)
+}
+
+test "free lists that resize in place show both techniques, and score more" {
+  set_time_limit(120s)
+  :passed(results) = allocgrade.grade(free_lists.with_resize(), resizing) else panic("it's valid")
+  expect advice_for(results) == ["No technique is missing."]
+  expect results.findings[4..].map(found => (found.holes_used, found.holes))
+    == [(518, 518), (519, 519)]
+  expect results.runs[3].counts.marks().score() == 77
+}
+
+test "they show every technique and serve every request, with any seed and region size" (
+  seed: Int,
+  extra: ExtraBytes,
+) {
+  options = Options { ..resizing, region_size: (1 << 16) + extra, requests: 300, seed }
+  :passed(results) = allocgrade.grade(free_lists.with_resize(), options) else panic("it's valid")
+  expect advice_for(results) == ["No technique is missing."]
 }
