@@ -40,6 +40,11 @@ test "grading again gives the same grade" {
   expect grade(allocator, quick) == grade(allocator, quick)
 }
 
+test "grading again with resizing gives the same grade" {
+  allocator = each(samples.in_place(), Submission { ..samples.first_fit(), resize: frees_first })
+  expect grade(allocator, resizing) == grade(allocator, resizing)
+}
+
 test "another seed gives other requests" {
   expect grade(samples.bump(), quick) != grade(samples.bump(), Options { ..quick, seed: 1 })
 }
@@ -283,4 +288,176 @@ test "a panic in a second try is contained, and its call is found" {
 test "a cut-off names the option that set its limit" {
   expect "{Ungraded { trial: :probe(:reuse), reason: :memory }}"
     == "NOT GRADED: the probe for reuse was cut off, because it reached the memory_limit."
+}
+
+// Each of these is README.md's bump allocator, with a resize that's written out below.
+
+fn bump_set_up(edit memory: Region) { memory.store32(0, 4) }
+
+fn bump_allocate(edit memory: Region, size: Int, alignment: Int) -> Int? {
+  address = Int(memory.load32(0)).round_up(alignment)
+  if address + size > memory.size { return none }
+  memory.store32(0, u32(address + size))
+  address
+}
+
+type Resize =
+  | flips_and_refuses
+  | flips_and_stays
+  | flips_twice_and_refuses
+  | jumps_without_copying
+  | writes_to_a_neighbor
+  | panics
+  | hides_damage_and_panics
+
+fn resize_by(
+  edit memory: Region,
+  address: Int,
+  size: Int,
+  _new_size: Int,
+  _alignment: Int,
+  how: Resize,
+) -> Int? {
+  last = address + size - 1
+  match how {
+    :flips_and_refuses | :flips_and_stays => memory.store8(last, ~memory.load8(last))
+    :flips_twice_and_refuses => for _ in 0..2 { memory.store8(last, ~memory.load8(last)) }
+    :jumps_without_copying => return address + 1000
+    :writes_to_a_neighbor => memory.store8(address + 2000, 0)
+    :panics => panic("not written yet")
+    :hides_damage_and_panics => memory.store8(address + 2000, 0) catch _ { panic("it was refused") }
+  }
+
+  if how is :flips_and_stays { address } else { none }
+}
+
+fn bump_with(take resize: fn(edit Region, Int, Int, Int, Int) -> Int? fails Stopped) -> Grade {
+  allocator = Submission {
+    ..samples.refuser(),
+    set_up: bump_set_up,
+    allocate: bump_allocate,
+    resize,
+  }
+
+  grade(allocator, Options { requests: 1, resizing: true })
+}
+
+fn first_growth_fails(promise: Str, outcome: Str) -> Text {
+  "FAILED in the probe for growing in place.\nBroken promise: {promise}.\n"
+    + "Call 1573, resize(2008, size 1000 to 1001, alignment 8), {outcome}."
+}
+
+const keeps_contents = "A resized block keeps its contents"
+
+test "a resize that breaks a promise is told which, and in which call" {
+  sim.allow_panics(8)
+  (how, promise, outcome) = each(
+    (Resize.flips_and_refuses, keeps_contents, "refused, and byte 999 of the block has changed"),
+    (
+      Resize.flips_and_stays,
+      keeps_contents,
+      "returned 2008, and byte 999 of the block has changed",
+    ),
+    (
+      Resize.jumps_without_copying,
+      "Live blocks never overlap",
+      "returned 3008, which overlaps the block at 4008..5008 from call 5",
+    ),
+    (
+      Resize.writes_to_a_neighbor,
+      "Live blocks are left alone",
+      "wrote 1 byte at 4008, damaging the block at 4008..5008 from call 5",
+    ),
+    (Resize.panics, "Every call returns", "panicked"),
+    (
+      Resize.hides_damage_and_panics,
+      "Live blocks are left alone",
+      "wrote to a live block, caught the refusal, and never returned. Pass the refusal on to see the details",
+    ),
+  )
+  expect "{bump_with(resize_by(_, _, _, _, _, how))}" == first_growth_fails(promise, outcome)
+}
+
+test "a resize may write to its own block, if it puts back what it has to keep" {
+  expect bump_with(resize_by(_, _, _, _, _, :flips_twice_and_refuses)) is :passed(_)
+}
+
+type Order = lowest_first | highest_first
+
+// It leaves a shrinking block alone, and slides a growing one a word at a time.
+fn slides(
+  edit memory: Region,
+  address: Int,
+  old_size: Int,
+  new_size: Int,
+  _alignment: Int,
+  distance: Int,
+  order: Order,
+) -> Int? {
+  if new_size <= old_size { return address }
+  for done in 0..old_size by 8 {
+    at = address + if order is :lowest_first { done } else { old_size - 8 - done }
+    memory.store64(at + distance, memory.load64(at))
+  }
+
+  address + distance
+}
+
+test "a block may slide over its own old place" {
+  (distance, order) = each((-8, Order.lowest_first), (8, Order.highest_first))
+  expect bump_with(slides(_, _, _, _, _, distance, order)) is :passed(_)
+}
+
+test "a slide that repeats one word throughout fails" {
+  expect "{bump_with(slides(_, _, _, _, _, 8, :lowest_first))}"
+    == first_growth_fails(keeps_contents, "returned 2016, and byte 8 of the block has changed")
+  expect "{bump_with(slides(_, _, _, _, _, -8, :highest_first))}"
+    == first_growth_fails(keeps_contents, "returned 2000, and byte 0 of the block has changed")
+}
+
+type Word = Int where 0 <= it < 125
+
+fn swaps_words(
+  edit memory: Region,
+  address: Int,
+  _old_size: Int,
+  _new_size: Int,
+  _alignment: Int,
+  words: (Word, Word),
+) -> Int? {
+  first = memory.load64(address + 8 * words.0)
+  memory.store64(address + 8 * words.0, memory.load64(address + 8 * words.1))
+  memory.store64(address + 8 * words.1, first)
+  address
+}
+
+test "swapping any two words fails, in the lower one" (a: Word, b: Word) {
+  if a == b { return }
+  expect bump_with(swaps_words(_, _, _, _, _, (a, b))) is :failed(Failure {
+    breach: Breach { call_number: 1573, violation: :changed_contents(_, at), .. },
+    ..,
+  }) and at / 8 == min(a, b)
+}
+
+// It frees first, so that its own tags can be written over the block before that's copied.
+fn frees_first(
+  edit memory: Region,
+  address: Int,
+  old_size: Int,
+  new_size: Int,
+  alignment: Int,
+) -> Int? {
+  inner = samples.first_fit()
+  inner.free(edit memory, address)
+  moved = try inner.allocate(edit memory, new_size, alignment)
+  for at in 0..min(old_size, new_size) { memory.store8(moved + at, memory.load8(address + at)) }
+  moved
+}
+
+test "the workload finds a resize that loses data too" {
+  expect grade(Submission { ..samples.first_fit(), resize: frees_first }, resizing)
+    is :failed(Failure {
+      trial: :workload(:growing_blocks),
+      breach: Breach { violation: :changed_contents(_, _), .. },
+    })
 }
