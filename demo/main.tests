@@ -95,7 +95,7 @@ test "free lists that always move a block get half marks for copying, and lack b
   :passed(results) = allocgrade.grade(mover, resizing) else panic("it's valid")
   expect advice_for(results) == missing_both
   marks = results.runs[3].counts.marks()
-  expect (marks.bytes_touched, marks.accesses, marks.score()) == (50, 50, 65)
+  expect (marks.bytes_touched, marks.accesses, marks.score()) == (50, 50, 66)
 }
 
 test "free lists that resize in place show both techniques, and score more" {

@@ -71,19 +71,19 @@ fn grow_blocks(edit referee: Referee, edit rng: Rng, requests: Size, slots: Size
   var served = Map<Int, Request>()
   for _ in 0..requests {
     slot = rng.below(slots)
+    fresh = Request { size: rng.between(16, 128), alignment: [8, 16, 32, 64][rng.below(4)] }
+    growth: Int? = if rng.between(1, 4) <= 3 { rng.between(1, 192) } else { none }
     if served.get(slot) is some(last) and last.size > 2048 {
       referee.free(slot)
       _ = served.swap_remove(slot)
     }
 
     if served.get(slot) is some(last) {
-      grows = rng.between(1, 4) <= 3
-      size = if grows { last.size + rng.between(1, 192) } else { max(16, last.size / 2) }
+      size = if growth is some(more) { last.size + more } else { max(16, last.size / 2) }
       request = Request { ..last, size }
       if referee.resize(slot, request) is not none { served[slot] = request }
-    } else {
-      request = Request { size: rng.between(16, 128), alignment: [8, 16, 32, 64][rng.below(4)] }
-      if referee.allocate(slot, request) is not none { served[slot] = request }
+    } else if referee.allocate(slot, fresh) is not none {
+      served[slot] = fresh
     }
   }
 }

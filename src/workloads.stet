@@ -144,23 +144,48 @@ simd fn free_each(edit referee: Referee, slots: [u32]) {
   }
 }
 
-// Keeps resizing a random block, mostly upward, and starts it again once it has grown large.
-simd fn grow_blocks(edit referee: Referee, edit rng: Rng, requests: Size, slots: Size) {
+// Grows the block in a slot, or halves it if growth is 0. If the slot is empty, it asks for a
+// block.
+data GrowthStep { slot: u32 = 0, size: u8 = 16, alignment: u8 = 8, growth: u8 = 0 }
+
+// Keeps resizing a random block, mostly upward, and starts it again once it has grown large. A step
+// is drawn for both a full slot and an empty one, so that these can come in batches too.
+fn grow_blocks(edit referee: Referee, edit rng: Rng, requests: Size, slots: Size) {
   claim fails == has_found_breach()
 
   referee.make_slots(slots)
-  var alignments = List.filled(slots, u8(0))
-  for _ in 0..requests {
-    slot = rng.below(slots)
-    if referee.size_in(slot) > 2048 { referee.free(slot) }
-    if referee.is_empty(slot) {
-      request = Request { size: rng.between(16, 128), alignment: 8 << rng.below(4) }
-      alignments[slot] = u8(request.alignment)
-      _ = referee.allocate(slot, request)
+  var alignments = List.filled(slots, u8(0)), batch = [GrowthStep {}; batch_size + 2 * lead]
+  for done in 0..requests by batch_size {
+    count = min(requests - done, batch_size)
+    for edit step in batch[..count] {
+      step = GrowthStep {
+        slot: u32(rng.below(slots)),
+        size: u8(rng.between(16, 128)),
+        alignment: u8(8 << rng.below(4)),
+        growth: if rng.below(4) < 3 { u8(rng.between(1, 192)) } else { 0 },
+      }
+    }
+
+    resize_blocks(edit referee, edit alignments, batch[..count + 2 * lead])
+  }
+}
+
+// As in replace_blocks, the last few steps are only there to be fetched for.
+simd fn resize_blocks(edit referee: Referee, edit alignments: [u8], steps: [GrowthStep]) {
+  claim fails == has_found_breach()
+
+  for at in 0..steps.size - 2 * lead {
+    referee.prefetch_slot(steps[at + 2 * lead].slot)
+    referee.prefetch_block(steps[at + lead].slot)
+    step = steps[at]
+    if referee.size_in(step.slot) > 2048 { referee.free(step.slot) }
+    if referee.is_empty(step.slot) {
+      alignments[step.slot] = step.alignment
+      _ = referee.allocate(step.slot, Request { size: step.size, alignment: step.alignment })
     } else {
-      size = referee.size_in(slot)
-      new_size = if rng.below(4) < 3 { size + rng.between(1, 192) } else { max(size / 2, 16) }
-      _ = referee.resize(slot, Request { size: new_size, alignment: alignments[slot] })
+      size = referee.size_in(step.slot)
+      new_size = if step.growth > 0 { size + step.growth } else { max(size / 2, 16) }
+      _ = referee.resize(step.slot, Request { size: new_size, alignment: alignments[step.slot] })
     }
   }
 }
