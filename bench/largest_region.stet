@@ -4,9 +4,9 @@ import allocgrade { Options, Submission }
 import ../demo/bump
 import ../demo/free_lists
 
-fn check_score(name: Str, submission: Submission, score: Int) {
+fn check_score(name: Str, submission: Submission, score: Int, resizing: Bool = false) {
   start = Clock.monotonic()
-  grade = allocgrade.grade(submission, Options { region_size: 1 << 30 })
+  grade = allocgrade.grade(submission, Options { region_size: 1 << 30, resizing })
   Console.print("{name} scored {grade.score()} in {Clock.monotonic() - start}")
 
   :passed(results) = grade else panic("a valid allocator failed")
@@ -17,4 +17,5 @@ fn check_score(name: Str, submission: Submission, score: Int) {
 fn main() {
   check_score("bump", bump.submission(), 7)
   check_score("free lists", free_lists.submission(), 73)
+  check_score("free lists with resizing", free_lists.with_resize(), 74, resizing: true)
 }

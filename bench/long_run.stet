@@ -9,7 +9,7 @@ import ../demo/free_lists
 fn time_to_grade(options: Options, accesses: List<Int>) -> Duration {
   requests = options.requests else panic("the expected counts are for a given number")
   start = Clock.monotonic()
-  grade = allocgrade.grade(free_lists.submission(), options)
+  grade = allocgrade.grade(free_lists.with_resize(), options)
   time = Clock.monotonic() - start
   Console.print("{requests} requests on {options.region_size} bytes took {time}")
 
@@ -66,8 +66,39 @@ fn check_large_region() {
   check_score(free_lists.submission(), brief, requests: 50_000, score: 70)
 }
 
+// The stamps are compared by vector instructions here, so one wrong bit has to be found here too.
+fn flips_a_bit(
+  edit region: Region,
+  address: Int,
+  _old: Int,
+  _new: Int,
+  _alignment: Int,
+  at: Int,
+) -> Int? {
+  region.store8(address + at, region.load8(address + at) ^ 1)
+  address
+}
+
+fn check_resizing() {
+  short = time_to_grade(Options { requests: 100_000, resizing: true }, [
+    2_120_783, 3_365_504, 3_265_132, 5_690_907,
+  ])
+  long = time_to_grade(Options { requests: 2_000_000, resizing: true }, [
+    41_305_740, 67_262_265, 65_308_024, 112_812_283,
+  ])
+  if long > short * 100 { panic("checking resizes slows down as a run goes on") }
+
+  for at in 0..1000 by 37 {
+    flipper = Submission { ..bump.submission(), resize: flips_a_bit(_, _, _, _, _, at) }
+    :failed(failure) = allocgrade.grade(flipper, Options { requests: 1, resizing: true })
+      else panic("a changed byte was missed")
+    if failure.breach.violation != :changed_contents(2008, at) { panic("the wrong byte was named") }
+  }
+}
+
 fn main() {
   check_late_panic()
+  check_resizing()
   check_large_region()
 
   short = time_to_grade(Options { requests: 100_000 }, [2_120_783, 3_365_504, 3_265_132])
