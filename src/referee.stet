@@ -175,6 +175,62 @@ pub inline fn Referee.free(edit self, slot: Size) {
 pub simd fn Referee.resize(edit self, slot: Size, request: Request) -> Block? {
   require not @is_empty(slot)
 
+  spec was = (old @region).live.at(slot)
+
+  // The allocator is asked once, with just that block released, and newly stamped.
+  claim dispatch.calls.size == 1
+  claim before dispatch(_, region, call) {
+    call == :resize(was.block(), request)
+      and region.live.is_empty(slot)
+      and region.live.keeps_others(old @region.live, slot)
+      and region.is_stamped(was.address, was.size, old @call_number + 1)
+  }
+
+  // What it returned is what's judged. A served block is what was asked for, and a refused one is
+  // as it was. Either misses every other live block.
+  claim if succeeds {
+    not last dispatch returned _ or last dispatch returned answer and answer == result?.address
+  }
+
+  claim if succeeds {
+    spec now = @region.live.at(slot)
+
+    @region.misstep is none
+      and now.end() <= @region.size
+      and (every other, held in @region.live.slots {
+        other == slot or not held.hits(now.address, now.end())
+      })
+      and if result is some(block) {
+        block == now.block()
+          and block.size == request.size
+          and block.address % request.alignment == 0
+      } else {
+        now == was
+      }
+  }
+
+  // It only becomes live again if it still has every byte that it had to keep.
+  claim Region.occupy.calls.size == Int(succeeds)
+  claim before Region.occupy(region, _, filled) {
+    region.is_stamped(filled.address, min(filled.size, was.size), old @call_number + 1)
+  }
+
+  // It's failed only for a promise that it broke, and its contents come last.
+  claim if fails breach {
+    @is_current(breach, :resize(was.block(), request))
+      and if @region.misstep is some(misstep) {
+        @names(breach.violation, misstep)
+      } else if last dispatch returned some(address) {
+        if is_valid_place(@region, request, address) {
+          @is_loss(breach.violation, address, address, min(was.size, request.size))
+        } else {
+          is_flaw_of(breach.violation, @region, request, address)
+        }
+      } else {
+        @is_loss(breach.violation, none, was.address, was.size)
+      }
+  }
+
   held = @region.live.slots[slot]
   block = @region.vacate(slot)
   @call_number += 1
@@ -332,6 +388,14 @@ spec fn is_flaw_of(violation: Violation, region: Region, request: Request, addre
       and at == address
       and region.live.is_lowest_in(block, address, address + request.size)
   }
+}
+
+// Whether a violation has a resize's answer, and the lowest of the kept bytes that has changed.
+spec fn Referee.is_loss(self, violation: Violation, answer: Int?, address: Int, kept: Int) -> Bool {
+  violation is :changed_contents(reported, offset)
+    and reported == answer
+    and offset < kept
+    and @region.is_first_change(address, offset, @call_number)
 }
 
 // Whether a violation reports this misstep.

@@ -355,6 +355,7 @@ internal inline fn Region.stamp(edit self, block: Block, call_number: Int) {
 // Returns the offset of the lowest of these bytes that isn't as this call's stamp had it.
 internal inline fn Region.find_change(self, address: Size, size: Size, call_number: Int) -> Size? {
   require address + size <= @size
+  claim never panics
 
   stamps.find_change(@bytes, address, size, call_number)
 }

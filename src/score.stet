@@ -79,6 +79,15 @@ pub proof fn refusals_are_paid_for(counts: Counts) {
   claim if counts.served == 0 { score == 0 }
 }
 
+// Par grows by a byte for each kept byte, and by an access for each whole eight.
+pub proof fn full_marks_need_par(counts: Counts) {
+  require counts.served > 0
+  claim (counts.marks().bytes_touched == 100)
+    == (counts.bytes_touched <= 80 * counts.served + counts.kept_bytes)
+  claim (counts.marks().accesses == 100)
+    == (8 * counts.accesses <= 160 * counts.served + counts.kept_bytes)
+}
+
 pub proof fn waste_never_pays(lean: Counts, wasteful: Counts) {
   require wasteful.requests == lean.requests, wasteful.requested_bytes == lean.requested_bytes
   require wasteful.served == lean.served, wasteful.served_bytes == lean.served_bytes
