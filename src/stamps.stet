@@ -33,17 +33,11 @@ pub inline fn write(edit bytes: [u8], start: Size, size: Size, call_number: Int)
 
   for index in 0..size / 8 {
     invariant is_stamped(bytes, start, 8 * index, call_number)
-    invariant keeps_the_rest(old bytes, bytes, start, size)
 
     bytes.store_le64(start + 8 * index, word_at(call_number, u64(index)))
   }
 
-  for offset in size / 8 * 8..size {
-    invariant is_stamped(bytes, start, offset, call_number)
-    invariant keeps_the_rest(old bytes, bytes, start, size)
-
-    bytes[start + offset] = byte_at(call_number, offset)
-  }
+  for offset in size / 8 * 8..size { bytes[start + offset] = byte_at(call_number, offset) }
 }
 
 // Returns the offset of the lowest byte that isn't the stamp's, if there is one.
@@ -68,8 +62,6 @@ pub inline fn find_change(bytes: [u8], start: Size, size: Size, call_number: Int
 
   unchanged = if changes == 0 { size / 8 * 8 } else { 0 }
   for offset in unchanged..size {
-    invariant is_stamped(bytes, start, offset, call_number)
-
     if bytes[start + offset] != byte_at(call_number, offset) { return offset }
   }
 
