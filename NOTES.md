@@ -1,7 +1,7 @@
 # Notes
 
 ## Open questions
-None.
+- **Is it right to ask for a larger block where scraps are beside nearly every place?** Discounting scraps in a first try, and nothing else, tells an allocator that extends its heap two blocks at a time (2 KiB in a region of 1 MiB) that it lacks merging which it has. That's against rule 6, so on just such layouts the probes ask for a little more, by the rule below. Evenly spaced blocks get the requests that they did.
 
 ## Rules that must always hold
 1. If my allocator returns a block that overlaps a live one, is misaligned or leaves the region, I fail. A resized block may overlap its own old place.

@@ -115,3 +115,24 @@ test "they show every technique and serve every request, with any seed and regio
   :passed(results) = allocgrade.grade(free_lists.with_resize(), options) else panic("it's valid")
   expect advice_for(results) == ["No technique is missing."]
 }
+
+fn readme_resize(
+  edit region: Region,
+  address: Int,
+  old_size: Int,
+  new_size: Int,
+  alignment: Int,
+) -> Int? {
+  if new_size <= old_size { return address }
+  moved = try free_lists.allocate(edit region, new_size, alignment)
+  for at in 0..old_size { region.store8(moved + at, region.load8(address + at)) }
+  free_lists.submission().free(edit region, address)
+  moved
+}
+
+test "the resize that README.md shows passes, and lacks both techniques" {
+  submission = Submission { ..free_lists.submission(), resize: readme_resize }
+  :passed(results) =
+    allocgrade.grade(submission, Options { ..resizing, requests: 3000 }) else panic("it's valid")
+  expect advice_for(results) == missing_both
+}
