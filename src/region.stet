@@ -84,6 +84,10 @@ pub unique type Region {
   extra_bytes: Int = 0,
   internal readonly misstep: Misstep? = none,
   replay: Replay?,
+
+  // During a heap check, each row is saved under its number before it's first written to.
+  is_checking: Bool = false,
+  saved_rows: Map<Int, [u8; row_size]> = Map(),
 }
   where bytes.size == size + row_size
     and live.marks.limit == size
@@ -236,15 +240,29 @@ inline fn Region.admit(edit self, is_write: Bool, address: Int, width: Width) ->
   @extra_bytes += width - usual_width
   if is_write {
     @stores += 1
-    @is_page_used[at / page_size] = true
+    if @is_checking {
+      @save_row(at / row_size)
+      @save_row((at + width - 1) / row_size)
+    } else {
+      @is_page_used[at / page_size] = true
 
-    // Only an access that isn't aligned can reach into a second page.
-    if at % width != 0 { @is_page_used[(at + width - 1) / page_size] = true }
+      // Only an access that isn't aligned can reach into a second page.
+      if at % width != 0 { @is_page_used[(at + width - 1) / page_size] = true }
+    }
   } else {
     @bytes.prefetch(at + read_ahead)
   }
 
   at
+}
+
+fn Region.save_row(edit self, row: Size) {
+  require row * row_size < @size
+
+  if @saved_rows.has(row) { return }
+  var saved = [u8(0); row_size]
+  saved.copy_from(@bytes[row * row_size..(row + 1) * row_size])
+  @saved_rows[row] = saved
 }
 
 // Works out why an access was refused. It leaves no accesses, so every later one comes here too.
@@ -294,6 +312,27 @@ internal inline fn Region.allow_accesses(edit self, count: Size) {
   if @misstep is none {
     @access_limit = AccessCount.of(@accesses + count) else panic("no run lasts for 2^58 accesses")
   }
+}
+
+// A heap check's accesses cost no marks, so it mustn't be able to do the allocator's work. From
+// here until end_check, stores are only temporary, and put no page in use.
+internal fn Region.begin_check(edit self) { @is_checking = true }
+
+// Puts back every byte that was written since begin_check.
+internal fn Region.end_check(edit self) {
+  for row, saved in @saved_rows {
+    for offset, byte in saved {
+      at = row * row_size + offset
+      if @bytes[at] == byte { continue }
+
+      // No block is placed during a check, but a proof can't follow the student's code.
+      if at < @size and @live.has_any_short(at, 1) { panic("a live block changed during a check") }
+      @bytes[at] = byte
+    }
+  }
+
+  @saved_rows = Map()
+  @is_checking = false
 }
 
 internal fn Region.holds(self, address: Int, size: Size) -> Bool { 0 <= address <= @size - size }

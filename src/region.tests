@@ -136,6 +136,28 @@ test "the pattern catches damage that the marks miss" {
   }) fails tasks.StopReport { reason: :panic, .. }
 }
 
+test "a check reads back what it wrote, which is then undone and uses no page" {
+  width = each(1, 2, 4, 8)
+  address = each(0, row_size - 1, page_size - 1, size + 3 - width)
+  var region = Region.new(size + 3)
+  region.allow_accesses(100)
+  region.begin_check()
+  for value in [pattern, u64.max_value()] { store(edit region, address, width, value) }
+  expect load(edit region, address, width) == u64.max_value() >> (64 - 8 * width)
+  region.end_check()
+  expect load(edit region, address, width) == 0 and region.footprint() == 0
+}
+
+test "a check can't write to a live block" {
+  var region = open_region()
+  region.occupy(0, block_at(60, 10))
+  region.begin_check()
+  expect region.store8(59, 1) succeeds
+  expect region.store8(60, 1) fails Stopped { .. }
+  region.end_check()
+  expect region.misstep is some(:on_live_block(_, _)) and region.has_pattern(block_at(60, 10))
+}
+
 // The region, written plainly: a value and an owner for each byte, and a set of pages.
 data Model {
   bytes: Map<Int, u8> = Map(),
@@ -256,5 +278,28 @@ test "it agrees with a plain region" (edge: Edge, actions: List<Action>) {
 
   for at in max(origin - 250, 0)..min(origin + 250, size) {
     expect region.bytes[at] == (plain.bytes.get(at) else 0)
+  }
+}
+
+data Write { offset: Offset, shift: Shift, word: u64 }
+
+fn Region.write_all(edit self, writes: [Write]) {
+  @allow_accesses(writes.size)
+  for write in writes {
+    store(edit self, page_size + write.offset, 1 << write.shift, write.word)
+  }
+}
+
+test "a region ends up the same with checks between its calls as without" (
+  rounds: List<(List<Write>, List<Write>)>,
+) {
+  var checked = open_region(), plain = open_region()
+  for (in_call, in_check) in rounds {
+    plain.write_all(in_call)
+    checked.write_all(in_call)
+    checked.begin_check()
+    checked.write_all(in_check)
+    checked.end_check()
+    expect checked.bytes == plain.bytes and checked.footprint() == plain.footprint()
   }
 }

@@ -45,6 +45,10 @@ refuses "region.size = 1 << 30" private-field
 refuses "region.bytes[0] = 1" private-field
 refuses "region.misstep = none" private-field
 refuses "region.allow_accesses(1000)" not-public
+refuses "region.begin_check()" not-public
+refuses "region.end_check()" not-public
+refuses "region.is_checking = false" private-field
+refuses "region.saved_rows.clear()" private-field
 refuses "region.make_slots(1)" not-public
 refuses "_ = region.vacate(0)" not-public
 refuses "_ = region.find_change(0, 1, 0)" not-public
