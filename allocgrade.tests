@@ -331,15 +331,12 @@ fn resize_by(
   if how is :flips_and_stays { address } else { none }
 }
 
-fn bump_with(take resize: fn(edit Region, Int, Int, Int, Int) -> Int? fails Stopped) -> Grade {
-  allocator = Submission {
-    ..samples.refuser(),
-    set_up: bump_set_up,
-    allocate: bump_allocate,
-    resize,
-  }
+fn readme_bump() -> Submission {
+  Submission { ..samples.refuser(), set_up: bump_set_up, allocate: bump_allocate }
+}
 
-  grade(allocator, Options { requests: 1, resizing: true })
+fn bump_with(take resize: fn(edit Region, Int, Int, Int, Int) -> Int? fails Stopped) -> Grade {
+  grade(Submission { ..readme_bump(), resize }, Options { requests: 1, resizing: true })
 }
 
 fn first_growth_fails(promise: Str, outcome: Str) -> Text {
@@ -460,4 +457,110 @@ test "the workload finds a resize that loses data too" {
       trial: :workload(:growing_blocks),
       breach: Breach { violation: :changed_contents(_, _), .. },
     })
+}
+
+// Each of these is README.md's bump allocator, with a heap check. Its top is the word at 0.
+
+const checking = Options { requests: 1, heap_checks: true }
+
+fn with_check(take check_heap: fn(edit Region) -> Bool fails Stopped) -> Submission {
+  Submission { ..readme_bump(), check_heap }
+}
+
+fn answers_no(edit _memory: Region) -> Bool { false }
+fn top_is_low(edit memory: Region) -> Bool { memory.load32(0) <= 5000 }
+fn top_is_set(edit memory: Region) -> Bool { memory.load32(0) != 0 }
+
+test "a check that answers no fails the submission" {
+  expect "{grade(with_check(answers_no), checking)}" == """
+    FAILED in the workload of small blocks.
+    Broken promise: The heap check passes.
+    The check after call 0, set_up(), found a problem.
+    """
+}
+
+test "with heap_checks off, or with no check, the grade is as it was" {
+  plain = grade(readme_bump(), Options { requests: 1 })
+  expect plain.score() == 55
+  expect grade(with_check(answers_no), Options { requests: 1 }) == plain
+  expect grade(readme_bump(), checking) == plain
+}
+
+test "the first call after which a check answers no is named, in a probe too" {
+  expect "{grade(with_check(top_is_low), checking)}" == """
+    FAILED in the probe for reuse.
+    Broken promise: The heap check passes.
+    The check after call 5, allocate(size 1000, alignment 8), found a problem.
+    """
+}
+
+fn free_clears_top(edit memory: Region, _address: Int) { memory.store32(0, 0) }
+
+fn resize_clears_top(
+  edit memory: Region,
+  _address: Int,
+  _old: Int,
+  _new: Int,
+  _alignment: Int,
+) -> Int? {
+  memory.store32(0, 0)
+  none
+}
+
+fn allocate_clears_top(edit memory: Region, _size: Int, _alignment: Int, answer: Int?) -> Int? {
+  memory.store32(0, 0)
+  answer
+}
+
+test "the frees that end a trial are checked" {
+  expect "{grade(Submission { ..with_check(top_is_set), free: free_clears_top }, checking)}" == """
+    FAILED in the workload of small blocks.
+    Broken promise: The heap check passes.
+    The check after call 2, free(8), found a problem.
+    """
+}
+
+test "a refused resize is checked" {
+  allocator = Submission { ..with_check(top_is_set), resize: resize_clears_top }
+  expect "{grade(allocator, Options { ..checking, resizing: true })}" == """
+    FAILED in the probe for growing in place.
+    Broken promise: The heap check passes.
+    The check after call 1573, resize(2008, size 1000 to 1001, alignment 8), found a problem.
+    """
+}
+
+test "a refused allocate is checked" {
+  allocator = Submission { ..with_check(top_is_set), allocate: allocate_clears_top(_, _, _, none) }
+  expect "{grade(allocator, checking)}".ends_with(
+    "The check after call 1, allocate(size 96, alignment 8), found a problem."
+  )
+}
+
+test "a call that breaks a promise fails for that, and isn't checked" {
+  allocator = Submission { ..with_check(top_is_set), allocate: allocate_clears_top(_, _, _, 9) }
+  expect "{grade(allocator, checking)}" == """
+    FAILED in the workload of small blocks.
+    Broken promise: Blocks are aligned as requested.
+    Call 1, allocate(size 96, alignment 8), returned 9, which isn't a multiple of the alignment.
+    """
+}
+
+fn loads_top(edit memory: Region, times: Int) -> Bool {
+  for _ in 0..times { _ = memory.load32(0) }
+  true
+}
+
+test "each check may make max_accesses_per_call, whatever its call used" {
+  tight = Options { ..checking, max_accesses_per_call: 2 }
+  expect grade(with_check(loads_top(_, 2)), tight).score() == 55
+  expect "{grade(with_check(loads_top(_, 3)), tight)}" == """
+    FAILED in the workload of small blocks.
+    Broken promise: Every call returns.
+    The check after call 0, set_up(), was still running after 2 accesses (max_accesses_per_call), as it would if a list led back to itself.
+    """
+}
+
+test "a check's loads change no count, and aren't taken for a search" {
+  expect grade(with_check(loads_top(_, 200)), checking)
+    == grade(readme_bump(), Options { requests: 1 })
 }

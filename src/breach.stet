@@ -20,6 +20,9 @@ pub type Violation =
   // A resize's answer, and the offset of the lowest byte that it should have kept and didn't.
   | changed_contents(Int?, Size)
 
+  // The submission's own heap check answered no.
+  | unsound_heap
+
 // The name of the promise that was broken.
 pub fn Violation.promise(self) -> Str uses nothing {
   match self {
@@ -30,6 +33,7 @@ pub fn Violation.promise(self) -> Str uses nothing {
     :access_outside(_) | :hidden(:outside) => "Accesses stay inside the region"
     :too_many_accesses(_) | :hidden(:too_many_accesses) | :panicked => "Every call returns"
     :changed_contents(_, _) => "A resized block keeps its contents"
+    :unsound_heap => "The heap check passes"
   }
 }
 
@@ -50,6 +54,7 @@ Violation is Shown {
         outcome: Text = if answer is some(address) { "returned {address}" } else { "refused" }
         "{outcome}, and byte {offset} of the block has changed"
       }
+      :unsound_heap => "found a problem"
     }
   }
 }
@@ -68,8 +73,18 @@ fn describe_kind(kind: MisstepKind) -> Str {
 }
 
 // A violation, and the call that made it. Calls are numbered from set_up, which is 0.
-pub data Breach { call_number: Int, call: Call, violation: Violation }
+pub data Breach {
+  call_number: Int,
+  call: Call,
+  violation: Violation,
+
+  // The call itself kept its promises, and this came from the heap check after it.
+  is_in_check: Bool = false,
+}
 
 Breach is Shown {
-  fn text(self) -> Text { "Call {@call_number}, {@call}, {@violation}" }
+  fn text(self) -> Text {
+    subject = if @is_in_check { "The check after call" } else { "Call" }
+    "{subject} {@call_number}, {@call}, {@violation}"
+  }
 }

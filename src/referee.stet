@@ -13,6 +13,7 @@ pub type Referee {
   region: Region,
   max_accesses_per_call: Size,
   first_traced_call: Int,
+  heap_checks: Bool,
   call_number: Int = 0,
   set_up_loads: Int = 0,
   requests: Int = 0,
@@ -22,6 +23,11 @@ pub type Referee {
   live_bytes: Int = 0,
   peak_live_bytes: Int = 0,
   kept_bytes: Int = 0,
+
+  // The heap checks' part of the region's counts.
+  check_accesses: Int = 0,
+  check_bytes: Int = 0,
+  check_loads: Int = 0,
 }
 
 // Whether a referee has failed any call so far.
@@ -39,11 +45,12 @@ pub fn Referee.start(
   max_accesses_per_call: Size,
   replay: Replay? = none,
   first_traced_call: Int? = none,
+  heap_checks: Bool = false,
 ) -> Referee {
   // set_up is called once, and judged like any other call.
   claim dispatch.calls.size == 1
   claim before dispatch(_, _, call) { call == :set_up }
-  claim fails == Referee.make_call failed _
+  claim fails == (Referee.make_call failed _ or Referee.run_check failed _)
   claim if succeeds { result.region.misstep is none }
   claim if fails breach { breach.call == :set_up and breach.call_number == 0 }
 
@@ -52,10 +59,12 @@ pub fn Referee.start(
     region: Region.new(size, replay),
     max_accesses_per_call,
     first_traced_call: first_traced_call else Int.max_value(),
+    heap_checks,
   }
 
   _ = referee.make_call(:set_up)
   referee.set_up_loads = referee.region.loads()
+  if heap_checks { referee.run_check(:set_up) }
   referee
 }
 
@@ -71,6 +80,33 @@ pub fn Referee.make_slots(edit self, count: Size) { @region.make_slots(count) }
 
 // Requests a block for an empty slot. Returns none if the allocator refuses.
 pub inline fn Referee.allocate(edit self, slot: Size, request: Request) -> Block? {
+  require @is_empty(slot)
+
+  block = @judge_allocate(slot, request)
+  if @heap_checks { @run_check(:allocate(request)) }
+  block
+}
+
+// Frees the block in a slot. A slot whose request was refused has none, and then nothing happens.
+pub inline fn Referee.free(edit self, slot: Size) {
+  freed = @judge_free(slot) else return
+  if @heap_checks { @run_check(:free(freed)) }
+}
+
+// Asks for the block in a slot to have a new size, with the alignment that it was allocated with.
+// Returns none if the allocator refuses, and then the block stays where it was.
+pub inline fn Referee.resize(edit self, slot: Size, request: Request) -> Block? {
+  require not @is_empty(slot)
+
+  block = @region.live.slots[slot].block()
+  resized = @judge_resize(slot, request)
+  if @heap_checks { @run_check(:resize(block, request)) }
+  resized
+}
+
+// Each judge_ method makes one call, holds it to its promises, and updates the blocks and counts.
+
+inline fn Referee.judge_allocate(edit self, slot: Size, request: Request) -> Block? {
   require @is_empty(slot)
 
   // A block is accepted only if it's what was asked for, and misses every other live block.
@@ -145,8 +181,8 @@ inline fn Referee.accept(edit self, slot: Size, request: Request, address: Int) 
   filled.block()
 }
 
-// Frees the block in a slot. A slot whose request was refused has none, and then nothing happens.
-pub inline fn Referee.free(edit self, slot: Size) {
+// Returns the block that was freed, if the slot had one.
+inline fn Referee.judge_free(edit self, slot: Size) -> Block? {
   claim if succeeds and not (old self).is_empty(slot) { @region.misstep is none }
 
   // The allocator is given just that block back, and is failed only for a refused access.
@@ -163,16 +199,15 @@ pub inline fn Referee.free(edit self, slot: Size) {
       and @names(breach.violation, misstep)
   }
 
-  if @is_empty(slot) { return }
+  if @is_empty(slot) { return none }
   freed = @region.vacate(slot)
   @live_bytes -= freed.size
   @call_number += 1
   _ = @make_call(:free(freed))
+  freed
 }
 
-// Asks for the block in a slot to have a new size, with the alignment that it was allocated with.
-// Returns none if the allocator refuses, and then the block stays where it was.
-pub simd fn Referee.resize(edit self, slot: Size, request: Request) -> Block? {
+simd fn Referee.judge_resize(edit self, slot: Size, request: Request) -> Block? {
   require not @is_empty(slot)
 
   spec was = (old @region).live.at(slot)
@@ -316,9 +351,9 @@ pub simd fn Referee.finish(edit self) -> Counts {
     served_bytes: @requested_bytes - @refused_bytes,
     peak_live_bytes: @peak_live_bytes,
     footprint: @region.footprint(),
-    accesses: @region.accesses,
-    bytes_touched: @region.bytes_touched(),
-    request_loads: @region.loads() - @set_up_loads,
+    accesses: @region.accesses - @check_accesses,
+    bytes_touched: @region.bytes_touched() - @check_bytes,
+    request_loads: @region.loads() - @check_loads - @set_up_loads,
     kept_bytes: @kept_bytes,
   }
 }
@@ -367,6 +402,38 @@ inline fn dispatch(submission: Submission, edit region: Region, call: Call) -> I
   }
 
   none
+}
+
+// Runs the student's heap check, after a call that kept its promises.
+fn Referee.run_check(edit self, call: Call) {
+  accesses = @region.accesses
+  bytes = @region.bytes_touched()
+  loads = @region.loads()
+  @region.allow_accesses(@max_accesses_per_call)
+  @region.begin_check()
+  is_traced = @call_number >= @first_traced_call
+  if is_traced {
+    Trace.set_running(RunningCall { call_number: @call_number, call, is_in_check: true })
+  }
+
+  // As in a call, the region has the reason for a failure.
+  is_sound = ask_check(@submission, edit @region) catch _ { false }
+  if is_traced { Trace.set_running(none) }
+
+  if @region.misstep is some(misstep) { @reject_call(call, misstep, is_in_check: true) }
+  if not is_sound {
+    fail Breach { call_number: @call_number, call, violation: :unsound_heap, is_in_check: true }
+  }
+
+  @region.end_check()
+  @check_accesses += @region.accesses - accesses
+  @check_bytes += @region.bytes_touched() - bytes
+  @check_loads += @region.loads() - loads
+}
+
+// Claims can name this call, as they can't a stored function's.
+inline fn ask_check(submission: Submission, edit region: Region) -> Bool {
+  submission.check_heap(edit region)
 }
 
 // Any aligned place that's free is valid, and no other.
@@ -437,12 +504,13 @@ fn Referee.reject_block(self, flaw: Flaw, call: Call, request: Request, address:
   fail Breach { call_number: @call_number, call, violation }
 }
 
-fn Referee.reject_call(self, call: Call, misstep: Misstep) -> never fails Breach {
+fn Referee.reject_call(self, call: Call, misstep: Misstep, is_in_check: Bool = false) -> never
+    fails Breach {
   violation: Violation = match misstep {
     :outside(access) => :access_outside(access)
     :on_live_block(access, block) => :damage(access, block)
     :too_many_accesses => :too_many_accesses(@max_accesses_per_call)
   }
 
-  fail Breach { call_number: @call_number, call, violation }
+  fail Breach { call_number: @call_number, call, violation, is_in_check }
 }

@@ -100,6 +100,7 @@ test "set_up is checked too" {
     call_number: 0,
     call: :set_up,
     violation: :access_outside(_),
+    is_in_check: false,
   }
 }
 

@@ -3,7 +3,7 @@
 import ./blocks { Block }
 import ./region { Region, Stopped }
 
-// An allocator is three or four named functions. They can't reach files or the clock, or keep
+// An allocator is three to five named functions. They can't reach files or the clock, or keep
 // anything between calls except in the region, so all of their bookkeeping is seen and counted.
 pub data Submission {
   // Called once on a new region, which holds zeros.
@@ -19,7 +19,13 @@ pub data Submission {
   // Takes a live block's address, its old size, its new size and its original alignment. Returns
   // its address, moved or not, or none to refuse. Its bytes are the allocator's during the call.
   resize: fn(edit Region, Int, Int, Int, Int) -> Int? fails Stopped = refuse_resize,
+
+  // Answers whether the heap is sound. With heap_checks, it's run after every call. Its accesses
+  // cost no marks, and what it writes is undone.
+  check_heap: fn(edit Region) -> Bool fails Stopped = assume_sound,
 }
+
+fn assume_sound(edit _region: Region) -> Bool { true }
 
 fn refuse_resize(
   edit _region: Region,

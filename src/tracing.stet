@@ -2,7 +2,8 @@
 
 import ./submission { Call }
 
-pub data RunningCall { call_number: Int, call: Call }
+// With is_in_check, what's running is the heap check after that call.
+pub data RunningCall { call_number: Int, call: Call, is_in_check: Bool = false }
 
 pub port Trace {
   set_running(running: RunningCall?)

@@ -29,6 +29,9 @@ pub data Options {
 
   // Adds the trials that resize blocks. Without it, a submission's resize is never called.
   resizing: Bool = false,
+
+  // Runs a submission's check_heap after every call, which is slow. Without it, that's never run.
+  heap_checks: Bool = false,
 }
 
 pub type Trial = workload(Workload) | probe(Technique) | larger_probe(Technique)
@@ -182,7 +185,12 @@ fn explain_stop(
     }
 
     violation: Violation = if suspect is some(kind) { :hidden(kind) } else { :panicked }
-    fail Breach { call_number: running.call_number, call: running.call, violation }
+    fail Breach {
+      call_number: running.call_number,
+      call: running.call,
+      violation,
+      is_in_check: running.is_in_check,
+    }
   }
 
   fail Ungraded { trial, reason: :memory }
@@ -252,6 +260,7 @@ fn run_trial(trial: Trial, submission: Submission, options: Options, attempt: At
   max_accesses = options.max_accesses_per_call else (16 * options.region_size)
   var referee = Referee.start(
     submission, options.region_size, max_accesses, attempt.replay, attempt.first_traced_call,
+    options.heap_checks,
   )
   match trial {
     :workload(workload) => {
