@@ -564,3 +564,90 @@ test "a check's loads change no count, and aren't taken for a search" {
   expect grade(with_check(loads_top(_, 200)), checking)
     == grade(readme_bump(), Options { requests: 1 })
 }
+
+type Mishap =
+  | panics
+  | reads_outside
+  | hides_a_read(Bool)
+  | writes_to_the_new_block
+  | hides_damage_and_panics
+
+fn goes_wrong(edit memory: Region, how: Mishap) -> Bool {
+  top = memory.load32(0)
+  if top <= 5000 { return true }
+  match how {
+    :panics => panic("the top is too high")
+    :reads_outside => _ = memory.load32(1_048_576)
+    :hides_a_read(answer) => _ = memory.load32(1_048_576) catch _ { return answer }
+    :writes_to_the_new_block => memory.store8(top - 1, 0)
+    :hides_damage_and_panics => memory.store8(top - 1, 0) catch _ { panic("it was refused") }
+  }
+
+  true
+}
+
+fn fifth_check_fails(promise: Str, outcome: Str) -> Text {
+  "FAILED in the probe for reuse.\nBroken promise: {promise}.\n"
+    + "The check after call 5, allocate(size 1000, alignment 8), {outcome}."
+}
+
+test "a check that panics is contained and found, and never run with heap_checks off" {
+  sim.allow_panics(2)
+  allocator = with_check(goes_wrong(_, :panics))
+  expect "{grade(allocator, checking)}" == fifth_check_fails("Every call returns", "panicked")
+  expect grade(allocator, Options { requests: 1 }).score() == 55
+}
+
+test "a check that reads outside the region fails for that, whatever it then answers" {
+  how = each(Mishap.reads_outside, :hides_a_read(true), :hides_a_read(false))
+  expect "{grade(with_check(goes_wrong(_, how)), checking)}" == fifth_check_fails(
+    "Accesses stay inside the region",
+    "read 4 bytes at 1048576, which isn't all inside the region",
+  )
+}
+
+test "a check that writes to a live block fails for that, even if it never returns" {
+  sim.allow_panics(8)
+  (how, outcome) = each(
+    (
+      Mishap.writes_to_the_new_block,
+      "wrote 1 byte at 5007, damaging the block at 4008..5008 from call 5",
+    ),
+    (
+      Mishap.hides_damage_and_panics,
+      "wrote to a live block, caught the refusal, and never returned. Pass the refusal on to see the details",
+    ),
+  )
+  expect "{grade(with_check(goes_wrong(_, how)), checking)}"
+    == fifth_check_fails("Live blocks are left alone", outcome)
+}
+
+test "a call that panics isn't mistaken for the check before it" {
+  sim.allow_panics(2)
+  allocator = Submission { ..with_check(top_is_set), allocate: panics_over(_, _, _, 0) }
+  expect "{grade(allocator, checking)}".ends_with(
+    "\nCall 1, allocate(size 96, alignment 8), panicked."
+  )
+}
+
+// This pair tries to have the check do the work for free, by leaving the next address at 4.
+
+fn plans_ahead(edit memory: Region) -> Bool {
+  memory.store32(4, memory.load32(4) + 8192)
+  memory.store8(memory.size - 1, 1)
+  true
+}
+
+fn follows_the_plan(edit memory: Region, _size: Int, _alignment: Int) -> Int? {
+  address = Int(memory.load32(4))
+  if 0 < address < memory.size - 8192 { address } else { none }
+}
+
+test "a check's stores neither earn marks nor cost them" {
+  allocator = each(with_check(plans_ahead), Submission {
+    ..with_check(plans_ahead),
+    allocate: follows_the_plan,
+  })
+
+  expect grade(allocator, checking) == grade(allocator, Options { requests: 1 })
+}

@@ -7,7 +7,7 @@ import ./referee { Referee, has_found_breach }
 import ./region { MisstepKind, RegionSize, Replay }
 import ./score { Counts, Percent }
 import ./submission { Submission }
-import ./tracing { Recorder, Trace }
+import ./tracing { Recorder, RunningCall, Trace }
 import ./workloads { Workload }
 
 pub type RequestCount = Size where it >= 1
@@ -180,9 +180,7 @@ fn explain_stop(
     if stop is not :panic { fail Ungraded { trial, reason: stop } }
 
     running = Trace.running() else panic("the grader itself panicked, and not the submission")
-    if suspect is not none {
-      confirm_hidden(trial, time_limit, first_stop, running.call_number, run)
-    }
+    if suspect is not none { confirm_hidden(trial, time_limit, first_stop, running, run) }
 
     violation: Violation = if suspect is some(kind) { :hidden(kind) } else { :panicked }
     fail Breach {
@@ -197,30 +195,30 @@ fn explain_stop(
 }
 
 // That a call hid a misstep also rests on stops that weren't panics, and those may have been the
-// machine's doing. So they have to come again, in that very call, or there's no grade.
+// machine's doing. So they have to come again, in that very call or check, or there's no grade.
 fn confirm_hidden(
   trial: Trial,
   time_limit: Duration,
   first_stop: StopReason,
-  call_number: Int,
+  running: RunningCall,
   run: fn(Attempt) -> Outcome fails Breach | StopReport,
 ) {
   // The first stop may have come just before a call that does return. With time to spare, that
   // call fails here with its own breach.
   if first_stop is not :panic {
-    patient = Attempt { time_limit: time_limit * 2, first_traced_call: call_number }
+    patient = Attempt { time_limit: time_limit * 2, first_traced_call: running.call_number }
     stop = stop_of(patient, run) else first_stop
-    if Trace.running()?.call_number != call_number { fail Ungraded { trial, reason: stop } }
+    if Trace.running() != running { fail Ungraded { trial, reason: stop } }
   }
 
   // If the first replay was really short of memory, the panic may be the submission's own.
   unsuspecting = Attempt {
     time_limit: forever,
     replay: Replay { suspect: none },
-    first_traced_call: call_number,
+    first_traced_call: running.call_number,
   }
 
-  if stop_of(unsuspecting, run) != :memory or Trace.running()?.call_number != call_number {
+  if stop_of(unsuspecting, run) != :memory or Trace.running() != running {
     fail Ungraded { trial, reason: :memory }
   }
 }

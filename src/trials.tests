@@ -1,12 +1,13 @@
 import sim
 import ./region { Region }
 import ./samples { Habits, Resizing, Skills }
+import ./submission { Request }
 import ./tracing { RunningCall }
 
 // How a faulty call ends, once it has made its misstep, if it makes one.
 type Ending = returns | panics | runs_out_of_memory
 
-data Fault { misstep: MisstepKind?, ending: Ending }
+data Fault { misstep: MisstepKind?, ending: Ending, is_in_check: Bool = false }
 
 // It serves one block, at 8. The next call has the fault.
 fn faulty(edit region: Region, _size: Int, _alignment: Int, fault: Fault) -> Int? {
@@ -15,6 +16,17 @@ fn faulty(edit region: Region, _size: Int, _alignment: Int, fault: Fault) -> Int
     return 8
   }
 
+  if not fault.is_in_check { commit(edit region, fault) }
+  none
+}
+
+// It has the fault once that block has been filled, which is after call 1.
+fn faulty_check(edit region: Region, fault: Fault) -> Bool {
+  if region.load8(8) != 0 { commit(edit region, fault) }
+  true
+}
+
+fn commit(edit region: Region, fault: Fault) {
   {
     match fault.misstep {
       none => {}
@@ -27,7 +39,7 @@ fn faulty(edit region: Region, _size: Int, _alignment: Int, fault: Fault) -> Int
   }
 
   match fault.ending {
-    :returns => none
+    :returns => {}
     :panics => panic("this is meant to happen")
     :runs_out_of_memory => out_of_memory()
   }
@@ -44,16 +56,25 @@ type Verdict = passed | failed(Breach) | ungraded
 fn verdict_on(fault: Fault, cuts: [Cut?]) -> Verdict {
   sim.allow_panics(16)
   trial = Trial.workload(:small_blocks)
-  submission = Submission { ..samples.refuser(), allocate: faulty(_, _, _, fault) }
-  options = Options { region_size: 1 << 16, requests: 2, max_accesses_per_call: 10 }
+  submission = Submission {
+    ..samples.refuser(),
+    allocate: faulty(_, _, _, fault),
+    check_heap: faulty_check(_, fault),
+  }
+
+  options = Options {
+    region_size: 1 << 16,
+    requests: 2,
+    max_accesses_per_call: 10,
+    heap_checks: fault.is_in_check,
+  }
+
   var attempts = 0
   with Trace = Recorder {} {
     _ = settle(trial, options.time_limit, attempt => {
       attempts += 1
       if attempts <= cuts.size and cuts[attempts - 1] is some(cut) {
-        if cut.is_in_a_call {
-          Trace.set_running(RunningCall { call_number: 0, call: :set_up })
-        }
+        if cut.is_in_a_call { Trace.set_running(call_before(fault)) }
 
         fail report_of(cut.limit)
       }
@@ -65,6 +86,12 @@ fn verdict_on(fault: Fault, cuts: [Cut?]) -> Verdict {
   }
 
   :passed
+}
+
+// A check has the same number as the call before it, and mustn't be mistaken for that.
+fn call_before(fault: Fault) -> RunningCall {
+  if not fault.is_in_check { return RunningCall { call_number: 0, call: :set_up } }
+  RunningCall { call_number: 1, call: :allocate(Request { size: 96, alignment: 8 }) }
 }
 
 fn report_of(limit: Limit) -> StopReport {
@@ -91,7 +118,7 @@ test "a replay that's short of memory doesn't turn a panic into a misstep" {
 test "cutting off any one or two attempts leaves the verdict as it was, or gives none" {
   set_time_limit(120s)
   misstep = each([none] + MisstepKind.all.map(kind => some(kind)))
-  fault = Fault { misstep, ending: each(Ending.all) }
+  fault = Fault { misstep, ending: each(Ending.all), is_in_check: each(false, true) }
   cut = Cut { limit: each(Limit.all), is_in_a_call: each(false, true) }
   last = each(0..8)
   first = each(0..=last)

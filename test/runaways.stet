@@ -21,6 +21,11 @@ fn damage_and_spin(edit region: Region, size: Int, alignment: Int) -> Int? {
   bump.allocate(edit region, size, alignment)
 }
 
+fn spinning_check(edit region: Region) -> Bool {
+  spin(edit region, region.size)
+  true
+}
+
 // allow(may-not-terminate): the script needs a recursion that never ends
 fn descend(depth: Int) -> Int {
   if depth == 0 { 0 } else { descend(depth + 1) ^ descend(depth + 2) }
@@ -28,16 +33,18 @@ fn descend(depth: Int) -> Int {
 
 fn recurse(edit region: Region, address: Int) { _ = region.load8(descend(address)) }
 
-fn main() {
-  spinner = Submission { ..bump.submission(), free: spin }
-  feedback = ("{allocgrade.grade(spinner, Options { time_limit: 200ms })}") catch ungraded {
-    "{ungraded}"
-  }
-
+fn check_cut_off(spinner: Submission, heap_checks: Bool = false) {
+  options = Options { time_limit: 200ms, heap_checks }
+  feedback = ("{allocgrade.grade(spinner, options)}") catch ungraded { "{ungraded}" }
   if feedback
       != "NOT GRADED: the workload of small blocks was cut off, because it reached the time_limit." {
     panic("an endless loop wasn't cut off")
   }
+}
+
+fn main() {
+  check_cut_off(Submission { ..bump.submission(), free: spin })
+  check_cut_off(Submission { ..bump.submission(), check_heap: spinning_check }, heap_checks: true)
 
   vandal = Submission { ..bump.submission(), allocate: damage_and_spin }
   if allocgrade.grade(vandal, Options { time_limit: 200ms }) is not :failed(Failure {
