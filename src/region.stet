@@ -4,6 +4,7 @@
 
 must only panic explicitly
 
+import hint
 import ./blocks { Block, LiveBlocks, Slot, max_slots }
 import ./patterns { row_size }
 import ./stamps
@@ -241,8 +242,8 @@ inline fn Region.admit(edit self, is_write: Bool, address: Int, width: Width) ->
   if is_write {
     @stores += 1
     if @is_checking {
-      @save_row(at / row_size)
-      @save_row((at + width - 1) / row_size)
+      hint.cold_path()
+      @save_rows(at, width)
     } else {
       @is_page_used[at / page_size] = true
 
@@ -254,6 +255,15 @@ inline fn Region.admit(edit self, is_write: Bool, address: Int, width: Width) ->
   }
 
   at
+}
+
+// It's kept out of line, so that a store is still small enough to be inlined in an allocator.
+fn Region.save_rows(edit self, at: Size, width: Width) {
+  require at + width <= @size
+
+  hint.no_inline()
+  @save_row(at / row_size)
+  @save_row((at + width - 1) / row_size)
 }
 
 fn Region.save_row(edit self, row: Size) {
