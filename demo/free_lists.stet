@@ -1,12 +1,12 @@
 // An allocator with every technique: it splits and merges chunks, and lists the free ones by size.
-// Its resize grows and shrinks blocks in place.
+// Its resize grows and shrinks blocks in place, and its check compares every chunk's tags.
 //
 // A chunk begins and ends with a tag, which is its size, plus 1 if it's in use. Between the tags
 // is either a block, or the addresses of the next and the previous chunk in its list.
 
 import allocgrade { Region, Submission }
 
-pub fn submission() -> Submission { Submission { set_up, allocate, free } }
+pub fn submission() -> Submission { Submission { set_up, allocate, free, check_heap } }
 
 // The same allocator, for a course that grades resizing.
 pub fn with_resize() -> Submission { Submission { ..submission(), resize } }
@@ -24,9 +24,11 @@ const no_chunk = 0
 // A list can be long and full of chunks that are just too small, so a search gives up on it early.
 const max_tries = 4
 
+fn heap_end(region: Region) -> Int { region.size / 8 * 8 - 4 }
+
 fn set_up(edit region: Region) {
   // A tag that says "in use" at each end keeps merging inside the region.
-  end = region.size / 8 * 8 - 4
+  end = heap_end(region)
   store(edit region, first_chunk - 4, 1)
   store(edit region, end, 1)
   add_free_chunk(edit region, first_chunk, end - first_chunk)
@@ -112,6 +114,21 @@ pub fn move_block(
 
   free(edit region, address)
   moved
+}
+
+// The chunks have to fill the heap exactly, and each one's two tags have to agree.
+fn check_heap(edit region: Region) -> Bool {
+  end = heap_end(region)
+  var chunk = first_chunk
+  while chunk < end {
+    tag = load(edit region, chunk)
+    size = tag & ~1
+    if size < smallest_chunk or chunk + size > end { return false }
+    if load(edit region, chunk + size - 4) != tag { return false }
+    chunk += size
+  }
+
+  true
 }
 
 // Small chunks have a list for each size, and larger ones a list for each doubling.

@@ -136,3 +136,43 @@ test "the resize that README.md shows passes, and lacks both techniques" {
     allocgrade.grade(submission, Options { ..resizing, requests: 3000 }) else panic("it's valid")
   expect advice_for(results) == missing_both
 }
+
+const checking = Options { requests: 1000, heap_checks: true }
+
+test "free lists pass their own check, with every count as it is without it" {
+  set_time_limit(120s)
+  grade = allocgrade.grade(free_lists.submission(), checking)
+  :passed(results) = grade else panic("it's valid")
+  expect results.score() == 67
+  expect results.runs.map(run => Int(run.counts.marks().score())) == [70, 68, 63]
+  expect advice_for(results) == ["No technique is missing."]
+  expect grade == allocgrade.grade(free_lists.submission(), Options { requests: 1000 })
+}
+
+test "their check changes nothing with resizing either, with any seed and region size" (
+  seed: Int,
+  extra: ExtraBytes,
+) {
+  options = Options { ..resizing, region_size: (1 << 16) + extra, requests: 300, seed }
+  expect allocgrade.grade(free_lists.with_resize(), Options { ..options, heap_checks: true })
+    == allocgrade.grade(free_lists.with_resize(), options)
+}
+
+// It marks the closing tag as free for one size. That's only read when the next chunk is freed.
+fn spoils_a_tag(edit region: Region, size: Int, alignment: Int) -> Int? {
+  address = try free_lists.allocate(edit region, size, alignment)
+  if size == 96 {
+    room = region.load32(address - 4) - 1
+    region.store32(address + room - 8, room)
+  }
+
+  address
+}
+
+test "their check names the call that spoiled a tag, and not a later one that met it" {
+  spoiler = Submission { ..free_lists.submission(), allocate: spoils_a_tag }
+  expect allocgrade.grade(spoiler) is :failed(late) and late.breach.call_number > 100
+  expect "{allocgrade.grade(spoiler, checking)}".ends_with(
+    "The check after call 1, allocate(size 96, alignment 8), found a problem."
+  )
+}
