@@ -6,10 +6,14 @@ import allocgrade { Breach, Failure, Options, Region, Submission }
 import ../demo/bump
 import ../demo/free_lists
 
-fn time_to_grade(options: Options, accesses: List<Int>) -> Duration {
+fn time_to_grade(
+  options: Options,
+  accesses: List<Int>,
+  submission: Submission = free_lists.with_resize(),
+) -> Duration {
   requests = options.requests else panic("the expected counts are for a given number")
   start = Clock.monotonic()
-  grade = allocgrade.grade(free_lists.with_resize(), options)
+  grade = allocgrade.grade(submission, options)
   time = Clock.monotonic() - start
   Console.print("{requests} requests on {options.region_size} bytes took {time}")
 
@@ -96,9 +100,31 @@ fn check_resizing() {
   }
 }
 
+// It wipes the record of which free lists are in use, so the counts change unless that's undone.
+fn scribbles(edit region: Region) -> Bool {
+  region.store64(0, 0)
+  true
+}
+
+fn check_heap_checks() {
+  scribbler = Submission { ..free_lists.submission(), check_heap: scribbles }
+  short = time_to_grade(
+    Options { requests: 100_000, heap_checks: true },
+    [2_120_783, 3_365_504, 3_265_132],
+    scribbler,
+  )
+  long = time_to_grade(
+    Options { requests: 2_000_000, heap_checks: true },
+    [41_305_740, 67_262_265, 65_308_024],
+    scribbler,
+  )
+  if long > short * 100 { panic("heap checks slow down as a run goes on") }
+}
+
 fn main() {
   check_late_panic()
   check_resizing()
+  check_heap_checks()
   check_large_region()
 
   short = time_to_grade(Options { requests: 100_000 }, [2_120_783, 3_365_504, 3_265_132])

@@ -1,4 +1,7 @@
+import ./probes { Scale, Technique }
 import ./region { Access, Stopped }
+import ./samples
+import ./workloads { Workload }
 
 const region_size = 1 << 16
 
@@ -320,4 +323,50 @@ test "a resize counts as a request for its new size, which replaces the old if i
   }
 
   expect referee.finish() == counts
+}
+
+fn loads_once(edit region: Region) -> Bool {
+  _ = region.load8(0)
+  true
+}
+
+// Its check_accesses is the number of checks that have been run.
+fn counting_checks(allocator: Submission) -> Referee {
+  Referee.start(
+    Submission { ..allocator, check_heap: loads_once },
+    region_size,
+    1 << 20,
+    heap_checks: true,
+  )
+}
+
+test "a workload has one check for each call, whether that's served or refused" {
+  var referee = counting_checks(each(samples.bump(), samples.in_place()))
+  _ = workloads.run(each(Workload.all), edit referee, seed: 0, requests: 600)
+  expect referee.check_accesses == referee.call_number + 1
+}
+
+test "so does a probe" {
+  var referee = counting_checks(each(samples.bump(), samples.in_place()))
+  _ = probes.probe(each(Technique.all), edit referee, each(Scale.all))
+  expect referee.check_accesses == referee.call_number + 1
+}
+
+fn sees_pattern(edit region: Region, filled: Slot) -> Bool {
+  region.load64(filled.address) == filled.pattern()
+}
+
+test "a block has been filled by the time of the check, after a resize too" {
+  var referee = counting_checks(scripted(Move {}))
+  first = Slot { address: 200, size: 8, call_number: 1 }
+  referee.submission = Submission {
+    ..scripted(Move { answer: 200 }),
+    check_heap: sees_pattern(_, first),
+  }
+
+  expect referee.allocate(0, Request { size: 8, alignment: 1 }) succeeds
+  expect referee.try_resize(16, Resizing { move: Move {} }) is none
+
+  referee.submission.check_heap = sees_pattern(_, Slot { address: 400, size: 16, call_number: 3 })
+  expect referee.try_resize(16, Resizing { move: Move { answer: 400 }, copied: 8 }) is none
 }
