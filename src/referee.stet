@@ -53,6 +53,7 @@ pub fn Referee.start(
   claim fails == (Referee.make_call failed _ or Referee.run_check failed _)
   claim if succeeds { result.region.misstep is none }
   claim if fails breach { breach.call == :set_up and breach.call_number == 0 }
+  claim Referee.run_check.calls.size == Int(heap_checks and Referee.make_call returned _)
 
   var referee = Referee {
     submission,
@@ -82,6 +83,15 @@ pub fn Referee.make_slots(edit self, count: Size) { @region.make_slots(count) }
 pub inline fn Referee.allocate(edit self, slot: Size, request: Request) -> Block? {
   require @is_empty(slot)
 
+  // With heap_checks, a call that kept its promises is checked once. No breach is hidden or made
+  // up.
+  claim Referee.run_check.calls.size == Int(old @heap_checks and Referee.judge_allocate returned _)
+  claim before Referee.run_check(_, call) {
+    Referee.judge_allocate returned _ and call == :allocate(request)
+  }
+
+  claim fails == (Referee.judge_allocate failed _ or Referee.run_check failed _)
+
   block = @judge_allocate(slot, request)
   if @heap_checks { @run_check(:allocate(request)) }
   block
@@ -89,6 +99,14 @@ pub inline fn Referee.allocate(edit self, slot: Size, request: Request) -> Block
 
 // Frees the block in a slot. A slot whose request was refused has none, and then nothing happens.
 pub inline fn Referee.free(edit self, slot: Size) {
+  claim Referee.run_check.calls.size
+    == Int(old @heap_checks and not (old self).is_empty(slot) and Referee.judge_free returned _)
+  claim before Referee.run_check(_, call) {
+    Referee.judge_free returned _ and call == :free((old @region).live.at(slot).block())
+  }
+
+  claim fails == (Referee.judge_free failed _ or Referee.run_check failed _)
+
   freed = @judge_free(slot) else return
   if @heap_checks { @run_check(:free(freed)) }
 }
@@ -97,6 +115,13 @@ pub inline fn Referee.free(edit self, slot: Size) {
 // Returns none if the allocator refuses, and then the block stays where it was.
 pub inline fn Referee.resize(edit self, slot: Size, request: Request) -> Block? {
   require not @is_empty(slot)
+  claim Referee.run_check.calls.size == Int(old @heap_checks and Referee.judge_resize returned _)
+  claim before Referee.run_check(_, call) {
+    Referee.judge_resize returned _
+      and call == :resize((old @region).live.at(slot).block(), request)
+  }
+
+  claim fails == (Referee.judge_resize failed _ or Referee.run_check failed _)
 
   block = @region.live.slots[slot].block()
   resized = @judge_resize(slot, request)
@@ -351,12 +376,17 @@ pub simd fn Referee.finish(edit self) -> Counts {
     served_bytes: @requested_bytes - @refused_bytes,
     peak_live_bytes: @peak_live_bytes,
     footprint: @region.footprint(),
-    accesses: @region.accesses - @check_accesses,
-    bytes_touched: @region.bytes_touched() - @check_bytes,
-    request_loads: @region.loads() - @check_loads - @set_up_loads,
+    accesses: @own_accesses(),
+    bytes_touched: @own_bytes(),
+    request_loads: @own_loads() - @set_up_loads,
     kept_bytes: @kept_bytes,
   }
 }
+
+// What the allocator itself has used, leaving out its checks.
+fn Referee.own_accesses(self) -> Int { @region.accesses - @check_accesses }
+fn Referee.own_bytes(self) -> Int { @region.bytes_touched() - @check_bytes }
+fn Referee.own_loads(self) -> Int { @region.loads() - @check_loads }
 
 // Runs the student's code, and returns the address if it gave one.
 inline fn Referee.make_call(edit self, call: Call) -> Int? {
@@ -406,6 +436,35 @@ inline fn dispatch(submission: Submission, edit region: Region, call: Call) -> I
 
 // Runs the student's heap check, after a call that kept its promises.
 fn Referee.run_check(edit self, call: Call) {
+  // It's asked once, with its own allowance, and its stores are undone before the next call.
+  claim ask_check.calls.size == 1
+  claim before ask_check(_, region) {
+    region.is_checking
+      and (region.misstep is not none or region.accesses_left() == old @max_accesses_per_call)
+  }
+
+  claim if succeeds { not @region.is_checking }
+
+  // It passes just when it answers yes with no access refused, and a refused access comes first.
+  claim succeeds == (@region.misstep is none and ask_check returned true)
+  claim if fails breach {
+    breach.is_in_check
+      and breach.call == call
+      and breach.call_number == old @call_number
+      and if @region.misstep is some(misstep) {
+        @names(breach.violation, misstep)
+      } else {
+        breach.violation is :unsound_heap
+      }
+  }
+
+  // Whatever it does, it adds nothing to the accesses, bytes and loads that are graded.
+  claim if succeeds {
+    @own_accesses() == (old self).own_accesses()
+      and @own_bytes() == (old self).own_bytes()
+      and @own_loads() == (old self).own_loads()
+  }
+
   accesses = @region.accesses
   bytes = @region.bytes_touched()
   loads = @region.loads()
@@ -476,7 +535,7 @@ spec fn Referee.names(self, violation: Violation, misstep: Misstep) -> Bool {
 }
 
 spec fn Referee.is_current(self, breach: Breach, call: Call) -> Bool {
-  breach.call == call and breach.call_number == @call_number
+  breach.call == call and breach.call_number == @call_number and not breach.is_in_check
 }
 
 type Flaw = outside | misaligned | overlapping

@@ -87,7 +87,7 @@ pub unique type Region {
   replay: Replay?,
 
   // During a heap check, each row is saved under its number before it's first written to.
-  is_checking: Bool = false,
+  internal readonly is_checking: Bool = false,
   saved_rows: Map<Int, [u8; row_size]> = Map(),
 }
   where bytes.size == size + row_size
@@ -102,6 +102,9 @@ pub unique type Region {
   claim @misstep is none or @access_limit == @accesses
 
   claim @stores <= @accesses
+
+  claim @is_checking or @saved_rows.is_empty()
+  claim every row, _ in @saved_rows { 0 <= row * row_size < @size }
 
   // Each access touches from 1 to 8 bytes.
   claim (1 - usual_width) * @accesses <= @extra_bytes <= (8 - usual_width) * @accesses
@@ -119,6 +122,25 @@ pub unique type Region {
       and @accesses >= old @accesses
       and @bytes_touched() >= (old self).bytes_touched()
   }
+
+  claim every pub method except [begin_check, end_check, occupy, stamp] {
+    // Nothing that a check can call ends the check, uses a page or has a lasting effect on a byte.
+    @is_checking == old @is_checking
+      and if @is_checking {
+        @is_page_used == old @is_page_used and every address in 0..@size {
+          @lasting_byte(address) == (old self).lasting_byte(address)
+        }
+      }
+  }
+
+// What an address will hold once any check has ended.
+spec fn Region.lasting_byte(self, address: Int) -> u8 {
+  if @saved_rows.get(address / row_size) is some(saved) {
+    saved[address % row_size]
+  } else {
+    @bytes[address]
+  }
+}
 
 // Numbers are little-endian, and their addresses needn't be aligned.
 
@@ -227,7 +249,11 @@ inline fn Region.admit(edit self, is_write: Bool, address: Int, width: Width) ->
     fails Stopped {
   proved require width is 1 | 2 | 4 | 8
   claim @follows_access(old self, fails, is_write, address, width)
-  claim @adds_pages(old self, address, if succeeds and is_write { width } else { 0 })
+  claim @adds_pages(
+    old self,
+    address,
+    if succeeds and is_write and not @is_checking { width } else { 0 },
+  )
   claim never panics except [Replay.stop_at]
 
   // Without its sign, a negative address is a huge one, so one test covers both ends.
@@ -259,7 +285,7 @@ inline fn Region.admit(edit self, is_write: Bool, address: Int, width: Width) ->
 
 // It's kept out of line, so that a store is still small enough to be inlined in an allocator.
 fn Region.save_rows(edit self, at: Size, width: Width) {
-  require at + width <= @size
+  proved require @is_checking, at + width <= @size
 
   hint.no_inline()
   @save_row(at / row_size)
@@ -267,7 +293,7 @@ fn Region.save_rows(edit self, at: Size, width: Width) {
 }
 
 fn Region.save_row(edit self, row: Size) {
-  require row * row_size < @size
+  proved require @is_checking, row * row_size < @size
 
   if @saved_rows.has(row) { return }
   var saved = [u8(0); row_size]
@@ -326,23 +352,56 @@ internal inline fn Region.allow_accesses(edit self, count: Size) {
 
 // A heap check's accesses cost no marks, so it mustn't be able to do the allocator's work. From
 // here until end_check, stores are only temporary, and put no page in use.
-internal fn Region.begin_check(edit self) { @is_checking = true }
+internal fn Region.begin_check(edit self) {
+  require not @is_checking
+  claim @is_checking and @is_page_used == old @is_page_used
+  claim every address in 0..@size { @lasting_byte(address) == old @bytes[address] }
+
+  @is_checking = true
+}
 
 // Puts back every byte that was written since begin_check.
 internal fn Region.end_check(edit self) {
-  for row, saved in @saved_rows {
-    for offset, byte in saved {
-      at = row * row_size + offset
-      if @bytes[at] == byte { continue }
+  claim not @is_checking and @is_page_used == old @is_page_used
+  claim every address in 0..@size { @bytes[address] == (old self).lasting_byte(address) }
 
-      // No block is placed during a check, but a proof can't follow the student's code.
-      if at < @size and @live.has_any_short(at, 1) { panic("a live block changed during a check") }
-      @bytes[at] = byte
+  saved_rows = replace(edit @saved_rows, Map())
+  for row, saved in saved_rows {
+    invariant every address in 0..@size {
+      @bytes[address]
+        == if _rest.has(address / row_size) {
+          old @bytes[address]
+        } else {
+          (old self).lasting_byte(address)
+        }
     }
+
+    @restore_row(row, saved)
   }
 
-  @saved_rows = Map()
   @is_checking = false
+}
+
+fn Region.restore_row(edit self, row: Size, saved: [u8; row_size]) {
+  proved require row * row_size < @size
+  claim every address in 0..@size {
+    @bytes[address]
+      == if address / row_size == row { saved[address % row_size] } else { old @bytes[address] }
+  }
+
+  start = row * row_size
+  for at in start..min(start + row_size, @size) {
+    invariant every address in 0..@size {
+      @bytes[address]
+        == if start <= address < at { saved[address - start] } else { old @bytes[address] }
+    }
+
+    if @bytes[at] == saved[at - start] { continue }
+
+    // No block is placed during a check, but a proof can't follow the student's code.
+    if @live.has_any_short(at, 1) { panic("a live block changed during a check") }
+    @bytes[at] = saved[at - start]
+  }
 }
 
 internal fn Region.holds(self, address: Int, size: Size) -> Bool { 0 <= address <= @size - size }
