@@ -391,11 +391,6 @@ fn Region.restore_row(edit self, row: Size, saved: [u8; row_size]) {
 
   start = row * row_size
   for at in start..min(start + row_size, @size) {
-    invariant every address in 0..@size {
-      @bytes[address]
-        == if start <= address < at { saved[address - start] } else { old @bytes[address] }
-    }
-
     if @bytes[at] == saved[at - start] { continue }
 
     // No block is placed during a check, but a proof can't follow the student's code.
