@@ -176,3 +176,19 @@ test "their check names the call that spoiled a tag, and not a later one that me
     "The check after call 1, allocate(size 96, alignment 8), found a problem."
   )
 }
+
+fn readme_check(edit region: Region) -> Bool {
+  top = Int(region.load32(0))
+  4 <= top <= region.size
+}
+
+fn loses_the_top(edit region: Region, _address: Int) { region.store32(0, 0) }
+
+test "the check that README.md shows passes, and gives the feedback there when the top is lost" {
+  checked = Submission { ..bump.submission(), check_heap: readme_check }
+  options = Options { heap_checks: true }
+  expect allocgrade.grade(checked, options).score() == 7
+  expect "{allocgrade.grade(Submission { ..checked, free: loses_the_top }, options)}".ends_with(
+    "The check after call 32, free(656), found a problem."
+  )
+}
