@@ -4,7 +4,6 @@
 
 must only panic explicitly
 
-import hint
 import ./blocks { Block, LiveBlocks, Slot, max_slots }
 import ./patterns { row_size }
 import ./stamps
@@ -268,7 +267,6 @@ inline fn Region.admit(edit self, is_write: Bool, address: Int, width: Width) ->
   if is_write {
     @stores += 1
     if @is_checking {
-      hint.cold_path()
       @save_rows(at, width)
     } else {
       @is_page_used[at / page_size] = true
@@ -283,11 +281,10 @@ inline fn Region.admit(edit self, is_write: Bool, address: Int, width: Width) ->
   at
 }
 
-// It's kept out of line, so that a store is still small enough to be inlined in an allocator.
+// A store that isn't aligned can reach into a second row.
 fn Region.save_rows(edit self, at: Size, width: Width) {
   proved require @is_checking, at + width <= @size
 
-  hint.no_inline()
   @save_row(at / row_size)
   @save_row((at + width - 1) / row_size)
 }
