@@ -83,6 +83,13 @@ pub fn Referee.make_slots(edit self, count: Size) { @region.make_slots(count) }
 pub inline fn Referee.allocate(edit self, slot: Size, request: Request) -> Block? {
   require @is_empty(slot)
 
+  // Just this request is judged, and the answer is the one that was accepted.
+  claim Referee.judge_allocate.calls.size == 1
+  claim before Referee.judge_allocate(_, judged, asked) { judged == slot and asked == request }
+  claim if succeeds {
+    last Referee.judge_allocate returned accepted and result == accepted
+  }
+
   // With heap_checks, a call that kept its promises is checked once. No breach is hidden or made
   // up.
   claim Referee.run_check.calls.size == Int(old @heap_checks and Referee.judge_allocate returned _)
@@ -99,6 +106,9 @@ pub inline fn Referee.allocate(edit self, slot: Size, request: Request) -> Block
 
 // Frees the block in a slot. A slot whose request was refused has none, and then nothing happens.
 pub inline fn Referee.free(edit self, slot: Size) {
+  claim Referee.judge_free.calls.size == 1
+  claim before Referee.judge_free(_, judged) { judged == slot }
+
   claim Referee.run_check.calls.size
     == Int(old @heap_checks and not (old self).is_empty(slot) and Referee.judge_free returned _)
   claim before Referee.run_check(_, call) {
@@ -115,6 +125,12 @@ pub inline fn Referee.free(edit self, slot: Size) {
 // Returns none if the allocator refuses, and then the block stays where it was.
 pub inline fn Referee.resize(edit self, slot: Size, request: Request) -> Block? {
   require not @is_empty(slot)
+  claim Referee.judge_resize.calls.size == 1
+  claim before Referee.judge_resize(_, judged, asked) { judged == slot and asked == request }
+  claim if succeeds {
+    last Referee.judge_resize returned accepted and result == accepted
+  }
+
   claim Referee.run_check.calls.size == Int(old @heap_checks and Referee.judge_resize returned _)
   claim before Referee.run_check(_, call) {
     Referee.judge_resize returned _
