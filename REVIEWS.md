@@ -41,3 +41,38 @@ All of it was from a built program that imports the package as a course would, a
 
 ### What's called proved
 README.md didn't say that these are only tested, and now does: the last step that calls a student's function and takes its answer, the numbering of calls, that `region_size` and `max_accesses_per_call` reach each trial, that counted accesses and bytes reach the score, and the score's formula. A workload's score of 0 for everyone would meet all of its claims.
+
+## 2027-01-07, at 0386037
+A second review of the same code, mostly of how it behaves inside a course's program. Two bugs, both in what someone is told after a stop. I found no wrong pass, failure or score. The buddy allocator's bug above is still open.
+
+### Bug: in a class, some students who panic never get the file and line
+**Input.** One program grades forty submissions in a row, with the default options. The even ones are the demo's free lists. Each odd one is the demo's bump allocator with this `free`, in a file of its own, from s01.stet to s39.stet, where N is the file's number:
+```stet
+fn free(edit region: Region, address: Int) { region.store32(0, u32(-address - N)) }
+```
+**Right answer.** Standard error has the file and line of all twenty panics. README.md tells a student who panics that "The file and line are logged to standard error", and NOTES.md says "Each stop is logged". The grade has neither the place nor the panic's message, so the log is the only way to learn them.
+
+**What it did.** All twenty failed, rightly, with "Call 32, free(656), panicked." But in most runs the log had only s01 to s19, with nothing for the other ten students and no line to say that any were left out. Over 18 runs, of what `stet build` and `stet release` make, it had from 10 to 16 of the twenty.
+
+### Bug: a shortage of the process's memory is blamed on `memory_limit`
+**Input.** Run with `STET_MEMORY=1G`, which sets the process's limit as a container would. Grade the demo's free lists with `Options { region_size: 1 << 30, requests: 1000, memory_limit: 64 << 30 }`.
+
+**Right answer.** No grade, with a message that doesn't say that `memory_limit` was reached. It wasn't, and no value of it would help. Without `STET_MEMORY`, the same submission passes with 70, even at the default `memory_limit`.
+
+**What it did.** "NOT GRADED: the workload of small blocks was cut off, because it reached the memory_limit." That's just what a student who uses too much memory gets, though this one's code never ran. Only the log mentions the process's limit.
+
+### For the owner to decide
+These aren't counted as bugs. I saw each one.
+- **A correct allocator with a slow merge fails outright.** NOTES.md names this gap. Mine keeps one unordered free list, and when the region is full, compares every pair of free chunks to merge them. At the defaults it gets 0, and is told that call 58097 was still running "as it would if a list led back to itself", though no list does. With `max_accesses_per_call` at 2^32, it passes with 13, in 2 s.
+- **A course can't cancel `grade`.** Inside `tasks.within(1ms, …)`, an endless loop still ran for twice its `time_limit`, which is two minutes at the default. README.md doesn't say either way.
+- **One student's large array can cost the others their grades, if `memory_limit` is low.** With it at 8 MiB, the demo's free lists pass. Build them into one program with a classmate's check that has a local array of 16 MiB, and they get no grade. The default limit has room for that.
+
+### What else I tried
+All of it was from a program that imports the package as a course would, and all came out right.
+- 980 gradings of allocators that have every technique, at four region sizes: first, next, best and worst fit, merging at once or later, carving from either end, five ways to grow, and buddies with five sizes of header. None failed, and every probe showed its technique.
+- 10,056 submissions that count their own calls, and are set to panic, stray or catch a refusal in a chosen call or the check after it. The 5,442 that reached their fault, in eight different trials, were each told the right call and promise.
+- The ticket's cases 4 to 8, word for word.
+- bench/ from before heap checks and from now. Every grade and count is the same, and no group takes over a tenth longer.
+- Good, crashing, spinning and memory-hungry submissions graded at the same time, and `grade` inside a course's own limits and deadlines.
+- Recursive heap checks, an endless recursion, and README.md's time for checks at 8 MiB (86 s).
+- Submissions that keep state in the runtime, read its deadline or counters, abort their task or end the program. None compiles.
