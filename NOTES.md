@@ -1,7 +1,7 @@
 # Notes
 
 ## Open questions
-- **Is it right to undo what a heap check writes?** The ticket only speaks of a check that reads, but the region lets it store too. If those stores lasted and cost nothing, an allocator could search and merge in its check for free, against rule 5. Charging for them would cost marks to a check that marks chunks as it walks, and refusing them would fail it. So they're allowed, and undone when the check ends. The price is that a check can't keep a count of its own, say to walk only every hundredth time.
+None.
 
 ## Rules that must always hold
 1. If my allocator returns a block that overlaps a live one, is misaligned or leaves the region, I fail. A resized block may overlap its own old place.
@@ -29,7 +29,7 @@
 - Just before each resize, the grader writes new contents to the block, as its owner might. They differ from word to word and from call to call, and no byte is zero. So words that are swapped, shifted or repeated, or left at the new place earlier, don't pass for a copy. Afterward, the block is filled like any other. None of that is counted.
 - A resize that's served makes the block "from" that call in the feedback, even if it didn't move. A refused one leaves it from the call that it was.
 - "growing blocks" has a slot for each whole 2,048 bytes of region. Each request picks a random slot, and first frees its block if that's over 2,048 bytes. An empty slot asks for 16 to 128 bytes, aligned to 8, 16, 32 or 64. Otherwise its block is resized: three times in four it grows by 1 to 192 bytes, and else it's halved, rounding down, to at least 16. So a resize may ask for the size that the block has.
-- A heap check may write wherever a call may, and reads back what it wrote. Its stores count toward its own limit, put no page in use, and are undone when it ends. One to a live block is damage, as in any call. What's saved to undo them counts toward `memory_limit`.
+- A heap check may write wherever a call may, and reads back what it wrote. Its stores count toward its own limit, put no page in use, and are undone when it ends. One to a live block is damage, as in any call. What's saved to undo them counts toward `memory_limit`. So a check can't do the allocator's work for free, and nor can it keep a count of its own, say to walk only every hundredth time.
 - A refused access in a check comes before its answer, even if the check catches it. A check that never returns is treated as such a call is, and its time counts toward `time_limit`.
 - If a call catches the failure of a refused access and then panics, hangs or runs out of memory, it fails for that access, as `:hidden(kind)`. The feedback names the promise and the call, but not the address, which is lost with the region.
 - A trial that's stopped is run again, to find the call and any refusal in it. A plain panic or hang is run once more, so a hang takes twice `time_limit`. After a hidden refusal or a lack of memory, it's up to seven times more, and a hang that hid a refusal takes three times `time_limit`. Each stop is logged, and those that say "Memory" may be the grader's own.
