@@ -1,3 +1,4 @@
+import runtime
 import sim
 import tasks
 import ./src/samples { Skills }
@@ -650,4 +651,114 @@ test "a check's stores neither earn marks nor cost them" {
   })
 
   expect grade(allocator, checking) == grade(allocator, Options { requests: 1 })
+}
+
+// Each of these is README.md's bump allocator, with a slip that panics.
+
+type Slip = calls_panic | bad_index | overflow | bad_conversion | zero_divisor | unmet_require
+
+// Each is on a line of its own. The size is at least 1 << 16.
+fn make_slip(slip: Slip, size: Int) -> Int {
+  match slip {
+    :calls_panic => panic("not written yet")
+    :bad_index => List.filled(2, 0)[size]
+    :overflow => size * Int.max_value()
+    :bad_conversion => u8(size)
+    :zero_divisor => 1 / (size - quick.region_size)
+    :unmet_require => size.round_up(quick.region_size - size)
+  }
+}
+
+type Function = set_up | allocate | free | resize | check_heap
+
+data Student { slip: Slip, function: Function }
+
+fn Student.submission(self) -> Submission {
+  match @function {
+    :set_up => Submission { ..readme_bump(), set_up: set_up_slips(_, @slip) }
+    :allocate => Submission { ..readme_bump(), allocate: allocate_slips(_, _, _, @slip) }
+    :free => Submission { ..readme_bump(), free: free_slips(_, _, @slip) }
+    :resize => Submission { ..readme_bump(), resize: resize_slips(_, _, _, _, _, @slip) }
+    :check_heap => with_check(check_slips(_, @slip))
+  }
+}
+
+fn set_up_slips(edit memory: Region, slip: Slip) { _ = make_slip(slip, memory.size) }
+fn free_slips(edit memory: Region, _address: Int, slip: Slip) { _ = make_slip(slip, memory.size) }
+fn check_slips(edit memory: Region, slip: Slip) -> Bool { make_slip(slip, memory.size) == 0 }
+
+fn allocate_slips(edit memory: Region, _size: Int, _alignment: Int, slip: Slip) -> Int? {
+  make_slip(slip, memory.size)
+}
+
+fn resize_slips(
+  edit memory: Region,
+  _address: Int,
+  _old: Int,
+  _new: Int,
+  _alignment: Int,
+  slip: Slip,
+) -> Int? {
+  make_slip(slip, memory.size)
+}
+
+// Asks the runtime where some code panics, with no grader involved.
+fn place_line_for(code: concurrent fn()) -> Text {
+  tasks.isolated(f: code) catch _ {
+    stop = runtime.last_stop() else panic("it has just stopped")
+    return "It panicked at {stop.file}:{stop.line}."
+  }
+
+  panic("the code is meant to panic")
+}
+
+fn feedback_for(allocator: Submission, options: Options) -> Text { "{grade(allocator, options)}" }
+
+fn after_third_line(feedback: Str) -> List<Text> { feedback.lines()[3..].map(line => "{line}") }
+
+type Class = List<Student> where it.size <= 40
+
+test "everyone in a class is told where their own panic was, in turn or at the same time" (
+  class: Class,
+) {
+  sim.allow_panics(5 * class.size)
+  options = Options { ..resizing, requests: 1, heap_checks: true }
+  in_turn = class.map(student => feedback_for(student.submission(), options))
+  for at, student in class {
+    expect after_third_line(in_turn[at])
+      == [place_line_for(() => { _ = make_slip(student.slip, quick.region_size) })]
+  }
+
+  expect tasks.map(class, student => feedback_for(student.submission(), options)) == in_turn
+}
+
+fn panics_if_high(top: Int) {
+  if top > 5000 { panic("the top is too high") }
+}
+
+fn check_panics_if_high(edit memory: Region) -> Bool {
+  panics_if_high(memory.load32(0))
+  true
+}
+
+test "a check that panics in a probe is told where" {
+  sim.allow_panics(3)
+  expect feedback_for(with_check(check_panics_if_high), checking)
+    == fifth_check_fails("Every call returns", "panicked")
+      + "\n"
+      + place_line_for(() => panics_if_high(5001))
+}
+
+fn strays_and_panics(edit memory: Region, address: Int) {
+  memory.store8(address - 100, 0) catch _ { panic("it was refused") }
+}
+
+test "a panic that hid a refusal has no place, since that isn't what's reported" {
+  sim.allow_panics(8)
+  allocator = Submission { ..readme_bump(), free: strays_and_panics }
+  expect feedback_for(allocator, Options { requests: 1 }) == """
+    FAILED in the workload of small blocks.
+    Broken promise: Accesses stay inside the region.
+    Call 2, free(8), read or wrote outside the region, caught the refusal, and never returned. Pass the refusal on to see the details.
+    """
 }
