@@ -1,7 +1,7 @@
 # Notes
 
 ## Open questions
-None.
+- **Is it all right that a course has to pass `last_stop: runtime.last_stop` to `grade`, for a panic's place?** Without it, the feedback has no fourth line. Stet gives the place in no other way, and only lets a package import `runtime` if it's `trusted`. Then no course's program would build until it gave the grader all of its rights, and students' code in a `restricted` folder or a package couldn't import `Region` at all. So the course lends it that one function. If that price is acceptable, make `runtime.last_stop` the parameter's default.
 
 ## Rules that must always hold
 1. If my allocator returns a block that overlaps a live one, is misaligned or leaves the region, I fail. A resized block may overlap its own old place.
@@ -16,13 +16,14 @@ None.
 10. If my heap check finds a problem, I fail, and I'm told the first call after which it did.
 11. Walking my heap in a check never costs me marks.
 12. With `heap_checks` off, my check is never run, and has no part in my grade, my feedback or how long grading takes.
+13. If I panic, my own feedback tells me where, however many classmates were graded before me, and it's the same every time. That needs the course to pass `last_stop`.
 
 ## Other rules
 - Reading a live block is allowed, and is counted like any other read. Writing to one is damage, even with the value that it already has.
 - Refusing a request is never a failure. It costs marks, by the formula in README.md.
 - A call that's over `max_accesses_per_call` fails, even if it's only slow, as one that compares every pair of chunks is at the defaults.
 - An allocator that runs out of time before it has broken a promise gets no grade, and the course has to decide.
-- Running out of stack fails, as a panic, since the grader can't tell the two apart.
+- A panic's place is written as the log writes it. It's left out if the runtime doesn't know it, and where the call is reported for a refusal that it hid.
 - Each trial has a new region, calls `set_up` as its call 0, and ends by freeing every block. The accesses of `set_up` count.
 - The workloads run before the probes, in the order of README.md, and grading stops at the first breach.
 - If a call breaks several promises, a refused access comes first, and then a block that's outside the region, misaligned or overlapping, and then a resized block's contents, in that order. Of the blocks that it hits, the lowest is named, and so is the lowest changed byte, counting from 0.
@@ -32,7 +33,7 @@ None.
 - A heap check may write wherever a call may, and reads back what it wrote. Its stores count toward its own limit, put no page in use, and are undone when it ends. One to a live block is damage, as in any call. What's saved to undo them counts toward `memory_limit`. So a check can't do the allocator's work for free, and nor can it keep a count of its own, say to walk only every hundredth time.
 - A refused access in a check comes before its answer, even if the check catches it. A check that never returns is treated as such a call is, and its time counts toward `time_limit`.
 - If a call catches the failure of a refused access and then panics, hangs or runs out of memory, it fails for that access, as `:hidden(kind)`. The feedback names the promise and the call, but not the address, which is lost with the region.
-- A trial that's stopped is run again, to find the call and any refusal in it. A plain panic or hang is run once more, so a hang takes twice `time_limit`. After a hidden refusal or a lack of memory, it's up to seven times more, and a hang that hid a refusal takes three times `time_limit`. Each stop is logged, and those that say "Memory" may be the grader's own.
+- A trial that's stopped is run again, to find the call and any refusal in it. A plain panic or hang is run once more, so a hang takes twice `time_limit`. After a hidden refusal or a lack of memory, it's up to seven times more, and a hang that hid a refusal takes three times `time_limit`. The log may leave any of those stops out, and those that say "Memory" may be the grader's own.
 - If the machine's time or memory cuts off one of those runs before it reaches the call, the grade is the same or there's none.
 - The run that finds the call is slow, so it has no time limit. It's only made once a panic has shown that the trial ends.
 - A probe fills the region with blocks of 1,000 bytes for each MiB of it, rounded up. It looks for reuse with that size and with 3/4, 1/2 and 1/4 of it, and for splitting with 1/4 and 2/5. In a second try, those follow from the larger blocks.

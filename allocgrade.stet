@@ -3,6 +3,7 @@
 
 pub module
 
+import tasks { StopDetails }
 import ./src/blocks
 import ./src/breach
 import ./src/feedback
@@ -44,6 +45,7 @@ pub type Evidence = probes.Evidence
 // The details of a failure.
 pub type Failure = trials.Failure
 pub type Trial = trials.Trial
+pub type Place = trials.Place
 pub type Breach = breach.Breach
 pub type Violation = breach.Violation
 pub type Call = submission.Call
@@ -53,8 +55,14 @@ pub type Access = region.Access
 pub type MisstepKind = region.MisstepKind
 
 // Stops at the first broken promise. It fails only if a trial is cut off, and gives no grade then.
-pub fn grade(allocator: Submission, options: Options = Options {}) -> Grade fails Ungraded
-    uses tasks {
+//
+// Pass `runtime.last_stop` as last_stop, so that a student who panics is told where. A package can
+// only call that itself if it's trusted with all of the program's rights.
+pub fn grade(
+  allocator: Submission,
+  options: Options = Options {},
+  last_stop: fn() -> StopDetails? = no_stop_details,
+) -> Grade fails Ungraded uses tasks {
   // A submission that broke a promise in any trial never passes.
   claim if succeeds and result is :passed(_) { trials.run_trial never failed _ }
 
@@ -62,11 +70,13 @@ pub fn grade(allocator: Submission, options: Options = Options {}) -> Grade fail
   claim if succeeds and result is :failed(_) { trials.run_isolated failed _ }
 
   results = trials.run_all(allocator, options) catch trials.Failure(failure) {
-    return :failed(failure)
+    return :failed(failure.with_panic_place(last_stop()))
   }
 
   :passed(results)
 }
+
+pub fn no_stop_details() -> StopDetails? uses nothing { none }
 
 // From 0 to 100. A failed submission gets 0.
 pub fn Grade.score(self) -> Int uses nothing {

@@ -124,6 +124,7 @@ test "ignoring a large alignment fails" {
   expect grade(with_allocate(ignores_alignment), quick) is :failed(Failure {
     trial: :workload(:mixed_blocks),
     breach: Breach { violation: :misaligned(_), .. },
+    panic_place: none,
   })
 }
 
@@ -136,6 +137,7 @@ test "a mistake that only shows in a full region fails too" {
   expect grade(with_allocate(overruns_when_full), quick) is :failed(Failure {
     trial: :probe(:reuse),
     breach: Breach { violation: :block_outside(_), .. },
+    panic_place: none,
   })
 }
 
@@ -457,6 +459,7 @@ test "the workload finds a resize that loses data too" {
     is :failed(Failure {
       trial: :workload(:growing_blocks),
       breach: Breach { violation: :changed_contents(_, _), .. },
+      panic_place: none,
     })
 }
 
@@ -712,7 +715,9 @@ fn place_line_for(code: concurrent fn()) -> Text {
   panic("the code is meant to panic")
 }
 
-fn feedback_for(allocator: Submission, options: Options) -> Text { "{grade(allocator, options)}" }
+fn feedback_for(allocator: Submission, options: Options) -> Text {
+  "{grade(allocator, options, runtime.last_stop)}"
+}
 
 fn after_third_line(feedback: Str) -> List<Text> { feedback.lines()[3..].map(line => "{line}") }
 
@@ -747,6 +752,15 @@ test "a check that panics in a probe is told where" {
     == fifth_check_fails("Every call returns", "panicked")
       + "\n"
       + place_line_for(() => panics_if_high(5001))
+}
+
+fn stop_without_a_place() -> StopDetails? { StopDetails { kind: "Panic" } }
+
+test "a panic whose place isn't known gets no fourth line" {
+  sim.allow_panics(2)
+  allocator = with_check(check_panics_if_high)
+  expect "{grade(allocator, checking, stop_without_a_place)}"
+    == fifth_check_fails("Every call returns", "panicked")
 }
 
 fn strays_and_panics(edit memory: Region, address: Int) {

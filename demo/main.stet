@@ -1,6 +1,7 @@
 // Grades four submissions, and prints each one's feedback.
 
 import allocgrade { Options, Region, Submission }
+import runtime
 import ./bump
 import ./free_lists
 
@@ -19,6 +20,9 @@ fn main() {
 
 fn report(student: Str, submission: Submission, options: Options = Options {}) {
   // A submission that's cut off mustn't keep the others from being graded.
-  feedback = ("{allocgrade.grade(submission, options)}") catch ungraded { "{ungraded}" }
+  feedback = ("{allocgrade.grade(submission, options, runtime.last_stop)}") catch ungraded {
+    "{ungraded}"
+  }
+
   Console.print("{student}: {feedback}\n")
 }

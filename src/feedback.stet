@@ -5,12 +5,13 @@ import ./score { par_accesses }
 import ./trials { Failure, Results, Run }
 
 pub fn for_failure(failure: Failure) -> Text {
-  lines: List<Text> = [
+  var lines: List<Text> = [
     "FAILED in {failure.trial}.",
     "Broken promise: {failure.breach.violation.promise()}.",
     "{failure.breach}.",
   ]
 
+  if failure.panic_place is some(place) { lines.push("It panicked at {place.file}:{place.line}.") }
   lines.join("\n")
 }
 

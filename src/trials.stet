@@ -1,6 +1,6 @@
 // Runs a submission through each workload and probe, with a new region for each.
 
-import tasks { StopReason, StopReport }
+import tasks { StopDetails, StopReason, StopReport }
 import ./breach { Breach, Violation }
 import ./probes { Finding, Technique }
 import ./referee { Referee, has_found_breach }
@@ -53,8 +53,23 @@ Trial is Shown {
   }
 }
 
+// A line of source code.
+pub data Place { file: Text, line: Int }
+
 // The first promise that a submission broke, and where.
-pub data Failure { trial: Trial, breach: Breach }
+pub data Failure { trial: Trial, breach: Breach, panic_place: Place? = none }
+
+// Takes the details of the last trial that was stopped. If the breach is a panic, they're of that.
+pub fn Failure.with_panic_place(self, details: StopDetails?) -> Failure uses nothing {
+  stop = details else return self
+
+  // Where the stack runs out depends on the size of every frame, which any rebuild can change.
+  if @breach.violation is not :panicked or stop.file.is_empty() or stop.kind == "Depth" {
+    return self
+  }
+
+  Failure { ..self, panic_place: Place { file: stop.file, line: stop.line } }
+}
 
 // A trial was cut off, as by a limit on time or memory. That depends on the machine, so it's never
 // turned into a grade.
@@ -179,6 +194,7 @@ fn explain_stop(
     if stop is :memory { continue }
     if stop is not :panic { fail Ungraded { trial, reason: stop } }
 
+    // For a plain panic, this replay has to be the last, since `grade` asks where that stopped.
     running = Trace.running() else panic("the grader itself panicked, and not the submission")
     if suspect is not none { confirm_hidden(trial, time_limit, first_stop, running, run) }
 

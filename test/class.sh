@@ -41,6 +41,7 @@ done
 
 cat > src/main.stet <<STET
 import course/allocgrade { Submission }
+import runtime
 ${imports}import ./bump
 import ./free_lists
 
@@ -50,7 +51,7 @@ fn main() {
 
   for _ in 0..2 {
     for submission in class {
-      grade = allocgrade.grade(submission)
+      grade = allocgrade.grade(submission, last_stop: runtime.last_stop)
       Console.print(if grade is :passed(_) { "PASSED with {grade.score()}" } else { "{grade}" })
     }
   }

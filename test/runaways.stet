@@ -2,6 +2,7 @@
 // and on the stack.
 
 import allocgrade { Breach, Failure, Options, Region, Submission }
+import runtime
 import ../demo/bump
 
 // An odd number stays odd, so this never ends, and it makes no accesses that could be counted.
@@ -54,9 +55,12 @@ fn main() {
     panic("an endless loop hid the damage before it")
   }
 
-  grade = allocgrade.grade(Submission { ..bump.submission(), free: recurse })
-  if grade
-      is not :failed(Failure { breach: Breach { call: :free(_), violation: :panicked, .. }, .. }) {
-    panic("endless recursion didn't fail")
+  recurser = Submission { ..bump.submission(), free: recurse }
+  :failed(failure) = allocgrade.grade(recurser, last_stop: runtime.last_stop)
+    else panic("endless recursion didn't fail")
+  if failure.breach is not Breach { call: :free(_), violation: :panicked, .. } {
+    panic("endless recursion wasn't taken for a panic in free")
   }
+
+  if failure.panic_place is not none { panic("the place where the stack ran out was given") }
 }
