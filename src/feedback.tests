@@ -1,7 +1,7 @@
 import ./blocks { Block }
 import ./breach { Breach, Violation }
 import ./region { Access, Region }
-import ./samples { Habits, Skills }
+import ./samples { Habits, Outgrowing, Skills }
 import ./score { Counts }
 import ./submission { Request, Submission }
 import ./trials { Options }
@@ -143,6 +143,26 @@ test "growing and shrinking in place are named last, and not at all without reus
   ]
   expect advice_with_resizing(samples.bump())
     == ["Missing technique: reuse. With the region full, 0 of 32 freed blocks were used again."]
+}
+
+fn lacks(results: Results, technique: Technique) -> Bool {
+  advice(results).any(line => line.starts_with("Missing technique: {technique.title}."))
+}
+
+test "a buddy allocator lacks growing in place just when it never joins a buddy" {
+  set_time_limit(120s)
+  (region_size, score) = each((1 << 16, 36), (1 << 20, 22), (16 << 20, 24))
+  kept = each(0, 200, 4000)
+  joins_buddy = each(true, false)
+  results = trials.run_all(samples.resizing_buddy(kept, Outgrowing { joins_buddy }), Options {
+    region_size,
+    requests: 1000,
+    resizing: true,
+  })
+
+  if joins_buddy and kept == 200 { expect results.score() == score }
+  expect lacks(results, :growing_in_place) == not joins_buddy
+  expect lacks(results, :shrinking_in_place)
 }
 
 test "refusing everything isn't put down to a technique" {

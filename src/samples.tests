@@ -328,3 +328,42 @@ fn buddy_free(edit region: Region, address: Int) {
 
   store(edit region, chunk, room)
 }
+
+// What a buddy allocator's resize does with a block that has outgrown its chunk.
+pub data Outgrowing { joins_buddy: Bool, else_moves: Bool = false }
+
+// A buddy allocator that keeps some bytes for itself at the start, as for its lists' heads.
+pub fn resizing_buddy(kept: Int, outgrowing: Outgrowing) -> Submission {
+  Submission {
+    ..buddy(),
+    set_up: buddy_set_up_keeping(_, kept),
+    resize: buddy_resize(_, _, _, _, _, outgrowing),
+  }
+}
+
+fn buddy_set_up_keeping(edit region: Region, kept: Int) {
+  buddy_set_up(edit region)
+  if kept > 0 { _ = buddy_allocate(edit region, kept, 8) }
+}
+
+fn buddy_resize(
+  edit region: Region,
+  address: Int,
+  old_size: Int,
+  new_size: Int,
+  alignment: Int,
+  outgrowing: Outgrowing,
+) -> Int? {
+  chunk = load(edit region, address - 4)
+  room = load(edit region, chunk) - 1
+  if address + new_size <= chunk + room { return address }
+
+  fits_in_pair = address + new_size <= chunk + 2 * room and (chunk & room) == 0
+  if outgrowing.joins_buddy and fits_in_pair and load(edit region, chunk + room) == room {
+    store(edit region, chunk, 2 * room + 1)
+    return address
+  }
+
+  if not outgrowing.else_moves { return none }
+  move_block(edit region, address, old_size, new_size, alignment, buddy())
+}
