@@ -165,6 +165,38 @@ test "a buddy allocator lacks growing in place just when it never joins a buddy"
   expect lacks(results, :shrinking_in_place)
 }
 
+// A chunk that a buddy allocator keeps for itself, of 64 to 4,096 bytes.
+data KeptChunk { percent_along: PercentAlong, power: KeptPower }
+
+type PercentAlong = Int where 0 <= it < 100
+type KeptPower = Int where 6 <= it <= 12
+type KeptChunks = List<KeptChunk> where it.size <= 2
+type RegionPower = Int where 16 <= it <= 18
+
+test "whether a buddy allocator lacks growing in place doesn't depend on where its blocks fall" (
+  kept: KeptChunks,
+  region_power: RegionPower,
+  joins_buddy: Bool,
+  else_moves: Bool,
+) {
+  region_size = 1 << region_power
+  var submission = samples.resizing_buddy(0, Outgrowing { joins_buddy, else_moves })
+  for chunk in kept {
+    address = region_size * chunk.percent_along / 100
+    submission = samples.keeping_chunk(submission, address, 1 << chunk.power)
+  }
+
+  results = trials.run_all(submission, Options { region_size, requests: 1, resizing: true })
+  expect lacks(results, :growing_in_place) == not joins_buddy
+}
+
+test "it's enough that larger blocks grow into their buddies" {
+  outgrowing = Outgrowing { joins_buddy: true, least_size: 4000 }
+  options = Options { region_size: each(1 << 16, 1 << 20), requests: 1, resizing: true }
+  results = trials.run_all(samples.resizing_buddy(each(0, 200), outgrowing), options)
+  expect not lacks(results, :growing_in_place)
+}
+
 test "refusing everything isn't put down to a technique" {
   expect advice_for(samples.refuser()) == [
     "It refused 300 requests, which lowers the score.",

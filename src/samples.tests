@@ -329,8 +329,9 @@ fn buddy_free(edit region: Region, address: Int) {
   store(edit region, chunk, room)
 }
 
-// What a buddy allocator's resize does with a block that has outgrown its chunk.
-pub data Outgrowing { joins_buddy: Bool, else_moves: Bool = false }
+// What a buddy allocator's resize does with a block that has outgrown its chunk. Only a block of at
+// least least_size is joined with its buddy.
+pub data Outgrowing { joins_buddy: Bool, else_moves: Bool = false, least_size: Int = 0 }
 
 // A buddy allocator that keeps some bytes for itself at the start, as for its lists' heads.
 pub fn resizing_buddy(kept: Int, outgrowing: Outgrowing) -> Submission {
@@ -346,6 +347,28 @@ fn buddy_set_up_keeping(edit region: Region, kept: Int) {
   if kept > 0 { _ = buddy_allocate(edit region, kept, 8) }
 }
 
+// Has a buddy allocator also keep the chunk of this size, a power of two, that holds an address.
+pub fn keeping_chunk(inner: Submission, address: Int, size: Int) -> Submission {
+  Submission { ..inner, set_up: buddy_keep_chunk(_, inner, address, size) }
+}
+
+fn buddy_keep_chunk(edit region: Region, inner: Submission, address: Int, size: Int) {
+  inner.set_up(edit region)
+  var chunk = 0
+  while chunk + (load(edit region, chunk) & ~1) <= address { chunk += load(edit region, chunk) & ~1 }
+
+  var room = load(edit region, chunk)
+  if room % 2 == 1 { return }
+  while room > size {
+    room /= 2
+    store(edit region, chunk, room)
+    store(edit region, chunk + room, room)
+    if address >= chunk + room { chunk += room }
+  }
+
+  store(edit region, chunk, room + 1)
+}
+
 fn buddy_resize(
   edit region: Region,
   address: Int,
@@ -358,8 +381,9 @@ fn buddy_resize(
   room = load(edit region, chunk) - 1
   if address + new_size <= chunk + room { return address }
 
+  is_able = outgrowing.joins_buddy and old_size >= outgrowing.least_size
   fits_in_pair = address + new_size <= chunk + 2 * room and (chunk & room) == 0
-  if outgrowing.joins_buddy and fits_in_pair and load(edit region, chunk + room) == room {
+  if is_able and fits_in_pair and load(edit region, chunk + room) == room {
     store(edit region, chunk, 2 * room + 1)
     return address
   }
