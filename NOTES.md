@@ -17,6 +17,7 @@
 11. Walking my heap in a check never costs me marks.
 12. With `heap_checks` off, my check is never run, and has no part in my grade, my feedback or how long grading takes.
 13. If I panic, my own feedback tells me where, however many classmates were graded before me, and it's the same every time. That needs the course to pass `last_stop`.
+14. If my blocks grow into their free buddies, I'm not told that I lack growing in place.
 
 ## Other rules
 - Reading a live block is allowed, and is counted like any other read. Writing to one is damage, even with the value that it already has.
@@ -42,5 +43,6 @@
 - A probe for merging asks for one byte more than the median distance between blocks. If over seven eighths of the places could hold that with the gap on one side, as when a heap grows by two blocks at a time, it asks for just enough that an eighth can't. Otherwise the discount would name merging that's there as missing, against rule 6.
 - If every block has a free scrap after it, in both tries, an allocator that merges only one way never joins two freed blocks, and both ways are named as missing.
 - A block "stays" if its resize is served overlapping its old place. The probe for growing in place frees the blocks that the one for reuse does. Each block between two of those is resized, lowest first, to the size that merging asks for, and counts if it stays.
+- The probe for growing into a buddy fills the region, and takes the blocks three at a time, lowest first. It frees the outer two, and resizes the middle one to the size that merging asks for. Each six count if either of their two stayed and took part of a freed neighbor's place. If it shows growing in place, that replaces the earlier finding.
 - The probe for shrinking in place resizes the blocks that the one for reuse would free to a quarter, lowest first, and then asks for half-size blocks until it's refused. A block counts if it stayed and a new one overlaps its old place.
 - "Fast search" is named as missing if `allocate` and `free` make more than 100 loads for each of a workload's requests. Stores and `set_up` don't count toward that, and nor does "growing blocks", since copying isn't searching.

@@ -45,6 +45,7 @@ pub type Evidence = probes.Evidence
 // The details of a failure.
 pub type Failure = trials.Failure
 pub type Trial = trials.Trial
+pub type Scale = probes.Scale
 pub type Place = trials.Place
 pub type Breach = breach.Breach
 pub type Violation = breach.Violation

@@ -29,7 +29,11 @@ pub table Scale | bytes_per_mib: Size {
   larger        | 8000
 }
 
-// For growing in place, the holes are the blocks that were asked to grow.
+fn Scale.block_size(self, region_size: Size) -> Size {
+  @bytes_per_mib * region_size.ceil_div(1 << 20)
+}
+
+// For growing in place, the holes are the blocks that were asked to grow, or the pairs of them.
 pub data Finding { technique: Technique, holes: Size, holes_used: Size }
 
 // It's untested if the allocator served too few blocks to make a hole between them.
@@ -48,10 +52,8 @@ data Hole { start: Int, end: Int, can_count: Bool, landed: Size = 0 }
 pub simd fn probe(technique: Technique, edit referee: Referee, scale: Scale = :usual) -> Finding {
   claim fails == has_found_breach()
 
-  block_size = scale.bytes_per_mib * referee.region_size().ceil_div(1 << 20)
-
-  var slot = 0
-  while referee.allocate(slot, Request { size: block_size, alignment: 8 }) is not none { slot += 1 }
+  block_size = scale.block_size(referee.region_size())
+  var slot = fill(edit referee, block_size)
   layout = referee.layout()
   var holes = make_holes(technique, edit referee, layout)
   if technique is :growing_in_place { return grow_between(holes.size, edit referee, layout) }
@@ -78,6 +80,15 @@ pub simd fn probe(technique: Technique, edit referee: Referee, scale: Scale = :u
   Finding { technique, holes: holes.size, holes_used }
 }
 
+// Asks for blocks until one is refused, and returns the first empty slot.
+simd fn fill(edit referee: Referee, size: Size) -> Int {
+  claim fails == has_found_breach()
+
+  var slot = 0
+  while referee.allocate(slot, Request { size, alignment: 8 }) is not none { slot += 1 }
+  slot
+}
+
 // Ends the probe for growing in place, once every second block of the layout has been freed.
 fn grow_between(hole_count: Size, edit referee: Referee, layout: [Held]) -> Finding {
   claim fails == has_found_breach()
@@ -93,6 +104,42 @@ fn grow_between(hole_count: Size, edit referee: Referee, layout: [Held]) -> Find
 
   _ = referee.finish()
   Finding { technique: :growing_in_place, holes: between, holes_used: stayed }
+}
+
+// Another probe for growing in place. A buddy allocator can only grow every second block, and those
+// may be just the ones that `probe` frees. So this asks two blocks of each six, which are an odd
+// distance apart, and either will do.
+pub simd fn probe_buddies(edit referee: Referee, scale: Scale) -> Finding {
+  claim fails == has_found_breach()
+
+  _ = fill(edit referee, scale.block_size(referee.region_size()))
+  layout = referee.layout()
+  pairs = layout.size / 6
+  var grown = 0
+  if pairs > 0 {
+    size = merging_size(layout)
+    for pair in 0..pairs {
+      first = grows_into_neighbor(edit referee, layout, 6 * pair + 1, size)
+      second = grows_into_neighbor(edit referee, layout, 6 * pair + 4, size)
+      if first or second { grown += 1 }
+    }
+  }
+
+  _ = referee.finish()
+  Finding { technique: :growing_in_place, holes: pairs, holes_used: grown }
+}
+
+// Frees a block's two neighbors, and resizes it. Staying isn't enough here, since one block of
+// every pair might do that in its own padding.
+fn grows_into_neighbor(edit referee: Referee, layout: [Held], at: Int, size: Size) -> Bool {
+  claim fails == has_found_breach()
+
+  (lower, held, higher) = (layout[at - 1], layout[at], layout[at + 1])
+  referee.free(lower.slot)
+  referee.free(higher.slot)
+  referee.resize(held.slot, Request { size, alignment: 8 }) is some(block)
+    and block.overlaps(held.block.address, held.block.end())
+    and (block.address < lower.block.end() or block.end() > higher.block.address)
 }
 
 // Resizes a block, and says whether that was served overlapping its old place.

@@ -1,7 +1,7 @@
 import ./blocks { Block }
 import ./breach { Breach }
 import ./region { Region }
-import ./samples { Habits, Resizing, Skills }
+import ./samples { Habits, Outgrowing, Resizing, Skills }
 import ./submission { Submission }
 
 fn findings(
@@ -285,4 +285,61 @@ test "growing is only tested with a block between two holes" {
   (count, holes) = each((0, 0), (1, 0), (3, 0), (4, 0), (5, 1))
   few = Submission { ..samples.bump(), allocate: serves_few(_, _, _, count) }
   expect resizing_tallies(few)[0] == (0, holes)
+}
+
+// The pairs in which a block grew into a neighbor, and those that were asked.
+fn buddy_tally(submission: Submission) -> (Int, Int) {
+  var referee = Referee.start(submission, 1 << 16, 1 << 20)
+  finding = probe_buddies(edit referee, :usual)
+  expect referee.layout().is_empty()
+  (Int(finding.holes_used), Int(finding.holes))
+}
+
+test "a buddy allocator grows one block of every pair, whichever of them is the lower buddy" {
+  outgrowing = Outgrowing { joins_buddy: each(false, true), else_moves: each(false, true) }
+  expect buddy_tally(samples.resizing_buddy(each(0, 200, 4000), outgrowing))
+    == (5 * Int(outgrowing.joins_buddy), 5)
+}
+
+test "growing into a buddy is only tested with six blocks" {
+  (count, pairs) = each((0, 0), (5, 0), (6, 1), (11, 1), (12, 2))
+  expect buddy_tally(Submission { ..samples.bump(), allocate: serves_few(_, _, _, count) })
+    == (0, pairs)
+}
+
+// A bump allocator that pads its blocks in a cycle. The word before a block has its room, and the
+// region's last word counts the blocks.
+fn pads_unevenly(edit region: Region, size: Int, _alignment: Int, pads: Pads) -> Int? {
+  count = region.load32(region.size - 4)
+  room = size + pads[count % pads.size]
+  address = (try samples.bump().allocate(edit region, 8 + room, 8)) + 8
+  if address + room > region.size - 4 { return none }
+  region.store32(address - 4, u32(room))
+  region.store32(region.size - 4, count + 1)
+  address
+}
+
+fn uses_its_padding(edit region: Region, address: Int, _old: Int, size: Int, _align: Int) -> Int? {
+  if size <= region.load32(address - 4) { address } else { none }
+}
+
+type Pads = List<u8> where 1 <= it.size <= 12
+
+test "growing into its own padding isn't taken for growing into a buddy" (pads: Pads) {
+  padder = Submission {
+    ..samples.bump(),
+    allocate: pads_unevenly(_, _, _, pads),
+    resize: uses_its_padding,
+  }
+
+  expect buddy_tally(padder).0 == 0
+}
+
+fn slides_down(edit region: Region, address: Int, size: Int, _new: Int, _alignment: Int) -> Int? {
+  for at in 0..size { region.store8(address - 8 + at, region.load8(address + at)) }
+  address - 8
+}
+
+test "growing into the lower neighbor counts too" {
+  expect buddy_tally(Submission { ..samples.bump(), resize: slides_down }) == (10, 10)
 }

@@ -355,7 +355,9 @@ pub fn keeping_chunk(inner: Submission, address: Int, size: Int) -> Submission {
 fn buddy_keep_chunk(edit region: Region, inner: Submission, address: Int, size: Int) {
   inner.set_up(edit region)
   var chunk = 0
-  while chunk + (load(edit region, chunk) & ~1) <= address { chunk += load(edit region, chunk) & ~1 }
+  while chunk + (load(edit region, chunk) & ~1) <= address {
+    chunk += load(edit region, chunk) & ~1
+  }
 
   var room = load(edit region, chunk)
   if room % 2 == 1 { return }

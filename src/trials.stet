@@ -2,7 +2,7 @@
 
 import tasks { StopDetails, StopReason, StopReport }
 import ./breach { Breach, Violation }
-import ./probes { Finding, Technique }
+import ./probes { Finding, Scale, Technique }
 import ./referee { Referee, has_found_breach }
 import ./region { MisstepKind, RegionSize, Replay }
 import ./score { Counts, Percent }
@@ -34,12 +34,17 @@ pub data Options {
   heap_checks: Bool = false,
 }
 
-pub type Trial = workload(Workload) | probe(Technique) | larger_probe(Technique)
+pub type Trial =
+  | workload(Workload)
+  | probe(Technique)
+  | larger_probe(Technique)
+  | buddy_probe(Scale)
 
 fn Trial.resizes(self) -> Bool {
   match self {
     :workload(workload) => workload.resizes
     :probe(technique) | :larger_probe(technique) => technique.resizes()
+    :buddy_probe(_) => true
   }
 }
 
@@ -49,6 +54,8 @@ Trial is Shown {
       :workload(workload) => "the workload of {workload.title}"
       :probe(technique) => "the probe for {technique.title}"
       :larger_probe(technique) => "the probe for {technique.title} with larger blocks"
+      :buddy_probe(:usual) => "the probe for growing into a buddy"
+      :buddy_probe(:larger) => "the probe for growing into a buddy with larger blocks"
     }
   }
 }
@@ -111,6 +118,12 @@ pub fn run_all(submission: Submission, options: Options) -> Results {
     }
   }
 
+  // Without reuse, the feedback says nothing of growing.
+  reuses = findings.any(found => found.technique is :reuse and found.evidence() is :shown)
+  if reuses and findings.find_where(found => found.technique is :growing_in_place) is some(at) {
+    findings[at] = retry_for_buddies(findings[at], submission, options)
+  }
+
   Results { runs, findings }
 }
 
@@ -133,6 +146,25 @@ fn retry_unless_shown(first: Finding, submission: Submission, options: Options) 
   :finding(second) = run_contained(:larger_probe(first.technique), submission, options)
     else panic("a probe ends with a finding")
   if second.evidence() is :shown { second } else { first }
+}
+
+// Gives growing in place a try at each scale that suits a buddy allocator, until one shows it.
+fn retry_for_buddies(earlier: Finding, submission: Submission, options: Options) -> Finding {
+  // As with a second try, a technique that was shown is never lost, or tried again.
+  claim if earlier.evidence() is :shown {
+    succeeds and result == earlier and run_contained never called
+  }
+
+  claim if succeeds { result == earlier or result.evidence() is :shown }
+
+  if earlier.evidence() is :shown { return earlier }
+  for scale in Scale.all {
+    :finding(found) = run_contained(:buddy_probe(scale), submission, options)
+      else panic("a probe ends with a finding")
+    if found.evidence() is :shown { return found }
+  }
+
+  earlier
 }
 
 type Outcome = run(Run) | finding(Finding)
@@ -284,5 +316,6 @@ fn run_trial(trial: Trial, submission: Submission, options: Options, attempt: At
     }
     :probe(technique) => :finding(probes.probe(technique, edit referee))
     :larger_probe(technique) => :finding(probes.probe(technique, edit referee, :larger))
+    :buddy_probe(scale) => :finding(probes.probe_buddies(edit referee, scale))
   }
 }

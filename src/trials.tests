@@ -1,6 +1,6 @@
 import sim
 import ./region { Region }
-import ./samples { Habits, Resizing, Skills }
+import ./samples { Habits, Outgrowing, Resizing, Skills }
 import ./submission { Request }
 import ./tracing { RunningCall }
 
@@ -191,4 +191,52 @@ test "a second try comes straight after its first, before the next probe" {
     trial: :probe(:splitting),
     ..,
   }
+}
+
+// It misaligns a block that it joins with its buddy, and perhaps one that shrinks.
+fn misaligns_in_place(
+  edit region: Region,
+  address: Int,
+  old_size: Int,
+  new_size: Int,
+  alignment: Int,
+  inner: Submission,
+  even_shrinking: Bool,
+) -> Int? {
+  stayed = try inner.resize(edit region, address, old_size, new_size, alignment)
+  stayed + Int(new_size > old_size or even_shrinking)
+}
+
+test "the tries for buddies come last, and a promise that's broken there fails the submission" {
+  (least_size, even_shrinking, trial) = each(
+    (0, true, Trial.probe(:shrinking_in_place)),
+    (0, false, Trial.buddy_probe(:usual)),
+    (4000, false, Trial.buddy_probe(:larger)),
+  )
+
+  inner = samples.resizing_buddy(200, Outgrowing { joins_buddy: true, least_size })
+  submission = Submission {
+    ..inner,
+    resize: misaligns_in_place(_, _, _, _, _, inner, even_shrinking),
+  }
+
+  options = Options { region_size: 1 << 16, requests: 1, resizing: true }
+  _ = run_all(submission, options) catch Failure(failure) {
+    expect failure.trial == trial and failure.breach.violation is :misaligned(_)
+    return
+  }
+
+  panic("a misaligned block was missed")
+}
+
+// A bump allocator's second block is only ever asked to grow in a try for buddies.
+fn misaligns_second(edit _region: Region, address: Int, was: Int, size: Int, _align: Int) -> Int? {
+  if address == 1008 and size > was { 1 } else { none }
+}
+
+test "without reuse, there's no try for buddies" {
+  submission = Submission { ..samples.bump(), resize: misaligns_second }
+  options = Options { region_size: 1 << 16, requests: 1, resizing: true }
+  expect run_all(submission, options) succeeds
+  expect run_contained(:buddy_probe(:usual), submission, options) fails Failure { .. }
 }
