@@ -776,3 +776,21 @@ test "a panic that hid a refusal has no place, since that isn't what's reported"
     Call 2, free(8), read or wrote outside the region, caught the refusal, and never returned. Pass the refusal on to see the details.
     """
 }
+
+// Each of these is README.md's bump allocator, with a call or a check that's slow but does end.
+
+const stuck_or_slow = "It's either stuck, as when a list leads back to itself, or too slow."
+
+fn free_loads_top(edit memory: Region, _address: Int, times: Int) {
+  _ = loads_top(edit memory, times)
+}
+
+test "a slow call fails at the limit, and is told that it may only be slow" {
+  allocator = Submission { ..readme_bump(), free: free_loads_top(_, _, 3) }
+  expect "{grade(allocator, Options { requests: 1, max_accesses_per_call: 2 })}" == """
+    FAILED in the workload of small blocks.
+    Broken promise: Every call returns.
+    Call 2, free(8), was still running after 2 accesses (max_accesses_per_call). {stuck_or_slow}
+    """
+  expect grade(allocator, Options { requests: 1, max_accesses_per_call: 3 }).score() == 55
+}
