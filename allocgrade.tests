@@ -794,3 +794,25 @@ test "a slow call fails at the limit, and is told that it may only be slow" {
     """
   expect grade(allocator, Options { requests: 1, max_accesses_per_call: 3 }).score() == 55
 }
+
+type AccessLimit = Int where 2 <= it <= 1000
+
+test "slow and stuck code get the same feedback, which names both" (
+  limit: AccessLimit,
+  excess: u8,
+  is_in_check: Bool,
+) {
+  options = Options { ..checking, region_size: 1 << 16, max_accesses_per_call: limit }
+  [slow, stuck] = [limit + 1 + excess, Int.max_value()].map(times => {
+    allocator = if is_in_check {
+      with_check(loads_top(_, times))
+    } else {
+      Submission { ..readme_bump(), free: free_loads_top(_, _, times) }
+    }
+
+    "{grade(allocator, options)}"
+  }) else panic("there are two")
+
+  expect slow == stuck
+  expect slow.ends_with("after {limit} accesses (max_accesses_per_call). {stuck_or_slow}")
+}
