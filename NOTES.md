@@ -22,7 +22,7 @@
 ## Other rules
 - Reading a live block is allowed, and is counted like any other read. Writing to one is damage, even with the value that it already has.
 - Refusing a request is never a failure. It costs marks, by the formula in README.md.
-- A call that's over `max_accesses_per_call` fails, even if it's only slow, as one that compares every pair of chunks is at the defaults.
+- A call or a check that's over `max_accesses_per_call` is told that it's either stuck or too slow.
 - An allocator that runs out of time before it has broken a promise gets no grade, and the course has to decide.
 - A panic's place is written as the log writes it. It's left out if the runtime doesn't know it, and where the call is reported for a refusal that it hid.
 - Each trial has a new region, calls `set_up` as its call 0, and ends by freeing every block. The accesses of `set_up` count.

@@ -560,7 +560,7 @@ test "each check may make max_accesses_per_call, whatever its call used" {
   expect "{grade(with_check(loads_top(_, 3)), tight)}" == """
     FAILED in the workload of small blocks.
     Broken promise: Every call returns.
-    The check after call 0, set_up(), was still running after 2 accesses (max_accesses_per_call), as it would if a list led back to itself.
+    The check after call 0, set_up(), was still running after 2 accesses (max_accesses_per_call). {stuck_or_slow}
     """
 }
 

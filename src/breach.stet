@@ -46,7 +46,8 @@ Violation is Shown {
       :damage(access, block) => "{describe(access)}, damaging {block}"
       :access_outside(access) => "{describe(access)}, which isn't all inside the region"
       :too_many_accesses(limit) => "was still running after {limit} accesses"
-        + " (max_accesses_per_call), as it would if a list led back to itself"
+        + " (max_accesses_per_call). It's either stuck, as when a list leads back to itself, or"
+        + " too slow"
       :panicked => "panicked"
       :hidden(kind) => "{describe_kind(kind)}, caught the refusal, and never returned."
         + " Pass the refusal on to see the details"

@@ -20,7 +20,8 @@ pub data Options {
   requests: RequestCount? = none,
   seed: Int = 0,
 
-  // A call that needs more is taken to be stuck. The default is 16 for each byte of the region.
+  // A call that needs more fails, stuck or just slow. The default is 16 for each byte of the
+  // region.
   max_accesses_per_call: Size? = none,
 
   // The processor time for each trial, and the memory that it may use outside its region.
