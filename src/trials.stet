@@ -35,6 +35,8 @@ pub data Options {
   heap_checks: Bool = false,
 }
 
+fn Options.time_per_trial(self) -> Duration { @time_limit }
+
 pub type Trial =
   | workload(Workload)
   | probe(Technique)
@@ -178,7 +180,7 @@ fn run_contained(trial: Trial, submission: Submission, options: Options) -> Outc
   with Trace = Recorder {} {
     settle(
       trial,
-      options.time_limit,
+      options.time_per_trial(),
       attempt => run_isolated(trial, submission, options, attempt),
     ) catch Breach(breach) {
       fail Failure { trial, breach }

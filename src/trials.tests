@@ -71,7 +71,7 @@ fn verdict_on(fault: Fault, cuts: [Cut?]) -> Verdict {
 
   var attempts = 0
   with Trace = Recorder {} {
-    _ = settle(trial, options.time_limit, attempt => {
+    _ = settle(trial, options.time_per_trial(), attempt => {
       attempts += 1
       if attempts <= cuts.size and cuts[attempts - 1] is some(cut) {
         if cut.is_in_a_call { Trace.set_running(call_before(fault)) }
@@ -239,4 +239,11 @@ test "without reuse, there's no try for buddies" {
   options = Options { region_size: 1 << 16, requests: 1, resizing: true }
   expect run_all(submission, options) succeeds
   expect run_contained(:buddy_probe(:usual), submission, options) fails Failure { .. }
+}
+
+test "by default, each trial has 60 s for each 256 MiB, rounded up" {
+  (region_size, time) =
+    each((1 << 16, 60s), (256 << 20, 60s), ((256 << 20) + 1, 120s), (1 << 30, 240s))
+  expect Options { region_size }.time_per_trial() == time
+  expect Options { region_size, time_limit: 2s }.time_per_trial() == 2s
 }
