@@ -24,8 +24,11 @@ pub data Options {
   // region.
   max_accesses_per_call: Size? = none,
 
-  // The processor time for each trial, and the memory that it may use outside its region.
-  time_limit: Duration = 60s,
+  // The processor time for each trial. The default is 60 s for each 256 MiB of the region, rounded
+  // up, since the default number of requests grows with the region too.
+  time_limit: Duration? = none,
+
+  // The memory that a trial may use outside its region.
   memory_limit: Size = 256 << 20,
 
   // Adds the trials that resize blocks. Without it, a submission's resize is never called.
@@ -35,7 +38,9 @@ pub data Options {
   heap_checks: Bool = false,
 }
 
-fn Options.time_per_trial(self) -> Duration { @time_limit }
+fn Options.time_per_trial(self) -> Duration {
+  @time_limit else (60s * @region_size.ceil_div(256 << 20))
+}
 
 pub type Trial =
   | workload(Workload)
@@ -177,6 +182,8 @@ data Attempt { time_limit: Duration, replay: Replay? = none, first_traced_call: 
 
 // Runs a trial so that the submission can't crash or hang the grader.
 fn run_contained(trial: Trial, submission: Submission, options: Options) -> Outcome {
+  claim before settle(_, time_limit, _) { time_limit == options.time_per_trial() }
+
   with Trace = Recorder {} {
     settle(
       trial,
