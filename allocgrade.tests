@@ -288,6 +288,11 @@ test "a panic in a second try is contained, and its call is found" {
     """
 }
 
+test "a cut-off for memory names both limits, in any trial" (trial: Trial) {
+  expect "{Ungraded { trial, reason: :memory }}"
+    == "NOT GRADED: {trial} was cut off, because it ran out of memory, at either the memory_limit or the process's own limit."
+}
+
 test "a cut-off names the option that set its limit" {
   expect "{Ungraded { trial: :probe(:reuse), reason: :memory }}"
     == "NOT GRADED: the probe for reuse was cut off, because it reached the memory_limit."
