@@ -293,9 +293,9 @@ test "a cut-off for memory names both limits, in any trial" (trial: Trial) {
     == "NOT GRADED: {trial} was cut off, because it ran out of memory, at either the memory_limit or the process's own limit."
 }
 
-test "a cut-off names the option that set its limit" {
-  expect "{Ungraded { trial: :probe(:reuse), reason: :memory }}"
-    == "NOT GRADED: the probe for reuse was cut off, because it reached the memory_limit."
+test "a cut-off for time names the option that set its limit" {
+  expect "{Ungraded { trial: :probe(:reuse), reason: :cpu }}"
+    == "NOT GRADED: the probe for reuse was cut off, because it reached the time_limit."
 }
 
 // Each of these is README.md's bump allocator, with a resize that's written out below.

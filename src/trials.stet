@@ -94,7 +94,7 @@ Ungraded is Shown {
   fn text(self) -> Text {
     cause = match @reason {
       :cpu => "it reached the time_limit"
-      :memory => "it reached the memory_limit"
+      :memory => "it ran out of memory, at either the memory_limit or the process's own limit"
       :canceled | :shutdown | :panic => "{@reason}"
     }
 
