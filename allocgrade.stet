@@ -62,7 +62,7 @@ pub type MisstepKind = region.MisstepKind
 pub fn grade(
   allocator: Submission,
   options: Options = Options {},
-  last_stop: fn() -> StopDetails? = no_stop_details,
+  last_stop: nonblocking fn() -> StopDetails? = no_stop_details,
 ) -> Grade fails Ungraded uses tasks {
   // A submission that broke a promise in any trial never passes.
   claim if succeeds and result is :passed(_) { trials.run_trial never failed _ }
