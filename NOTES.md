@@ -1,8 +1,5 @@
 # Notes
 
-## Open questions
-- **Is it all right that a course has to pass `last_stop: runtime.last_stop` to `grade`, for a panic's place?** Without it, the feedback has no fourth line. Stet gives the place in no other way, and only lets a package import `runtime` if it's `trusted`. Then no course's program would build until it gave the grader all of its rights, and students' code in a `restricted` folder or a package couldn't import `Region` at all. So the course lends it that one function. If that price is acceptable, make `runtime.last_stop` the parameter's default.
-
 ## Rules that must always hold
 1. If my allocator returns a block that overlaps a live one, is misaligned or leaves the region, I fail. A resized block may overlap its own old place.
 2. If my allocator damages a live block, I fail, even if it repairs the damage or hides the error. During a resize, that one block is mine to write.
