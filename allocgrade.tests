@@ -1,7 +1,7 @@
-import runtime
 import sim
 import tasks
-import ./src/samples { Skills }
+import ./src/samples
+import ./tests/helpers { feedback_with_place, place_line_for }
 
 const quick = Options { region_size: 1 << 16, requests: 600 }
 
@@ -55,6 +55,18 @@ test "better allocators score higher, and refusing everything scores nothing" {
   expect grade(samples.refuser(), long).score() == 0
   expect 0 < grade(samples.bump(), long).score() < grade(samples.buddy(), long).score()
   expect grade(samples.buddy(), long).score() < grade(samples.first_fit(), long).score()
+}
+
+test "a region of an odd size and a negative seed are graded like any other" {
+  options = Options { region_size: 65_537, requests: 1000, seed: -1 }
+  graded = grade(readme_bump(), options)
+  :passed(results) = graded else panic("it's valid")
+  expect graded.score() == 26
+  expect results.runs.map(run => Int(run.counts.marks().score())) == [52, 4, 23]
+  expect "{graded}".lines().last_items(2) == [
+    "It refused 1,444 requests, which lowers the score.",
+    "Missing technique: reuse. With the region full, 0 of 32 freed blocks were used again.",
+  ]
 }
 
 fn requests_made(options: Options) -> List<Int> {
@@ -710,20 +722,6 @@ fn resize_slips(
   make_slip(slip, memory.size)
 }
 
-// Asks the runtime where some code panics, with no grader involved.
-fn place_line_for(code: concurrent fn()) -> Text {
-  tasks.isolated(f: code) catch _ {
-    stop = runtime.last_stop() else panic("it has just stopped")
-    return "It panicked at {stop.file}:{stop.line}."
-  }
-
-  panic("the code is meant to panic")
-}
-
-fn feedback_for(allocator: Submission, options: Options) -> Text {
-  "{grade(allocator, options, runtime.last_stop)}"
-}
-
 fn after_third_line(feedback: Str) -> List<Text> { feedback.lines()[3..].map(line => "{line}") }
 
 type Class = List<Student> where it.size <= 40
@@ -733,13 +731,13 @@ test "everyone in a class is told where their own panic was, in turn or at the s
 ) {
   sim.allow_panics(5 * class.size)
   options = Options { ..resizing, requests: 1, heap_checks: true }
-  in_turn = class.map(student => feedback_for(student.submission(), options))
+  in_turn = class.map(student => feedback_with_place(student.submission(), options))
   for at, student in class {
     expect after_third_line(in_turn[at])
       == [place_line_for(() => { _ = make_slip(student.slip, quick.region_size) })]
   }
 
-  expect tasks.map(class, student => feedback_for(student.submission(), options)) == in_turn
+  expect tasks.map(class, student => feedback_with_place(student.submission(), options)) == in_turn
 }
 
 fn panics_if_high(top: Int) {
@@ -753,7 +751,7 @@ fn check_panics_if_high(edit memory: Region) -> Bool {
 
 test "a check that panics in a probe is told where" {
   sim.allow_panics(3)
-  expect feedback_for(with_check(check_panics_if_high), checking)
+  expect feedback_with_place(with_check(check_panics_if_high), checking)
     == fifth_check_fails("Every call returns", "panicked")
       + "\n"
       + place_line_for(() => panics_if_high(5001))
@@ -775,7 +773,7 @@ fn strays_and_panics(edit memory: Region, address: Int) {
 test "a panic that hid a refusal has no place, since that isn't what's reported" {
   sim.allow_panics(8)
   allocator = Submission { ..readme_bump(), free: strays_and_panics }
-  expect feedback_for(allocator, Options { requests: 1 }) == """
+  expect feedback_with_place(allocator, Options { requests: 1 }) == """
     FAILED in the workload of small blocks.
     Broken promise: Accesses stay inside the region.
     Call 2, free(8), read or wrote outside the region, caught the refusal, and never returned. Pass the refusal on to see the details.
@@ -798,6 +796,14 @@ test "a slow call fails at the limit, and is told that it may only be slow" {
     Call 2, free(8), was still running after 2 accesses (max_accesses_per_call). {stuck_or_slow}
     """
   expect grade(allocator, Options { requests: 1, max_accesses_per_call: 3 }).score() == 55
+}
+
+test "with a limit of 0, the first access fails" {
+  expect "{grade(readme_bump(), Options { max_accesses_per_call: 0 })}" == """
+    FAILED in the workload of small blocks.
+    Broken promise: Every call returns.
+    Call 0, set_up(), was still running after 0 accesses (max_accesses_per_call). {stuck_or_slow}
+    """
 }
 
 type AccessLimit = Int where 2 <= it <= 1000

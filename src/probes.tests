@@ -166,39 +166,21 @@ test "padding isn't mistaken for merging" {
     == [:shown, :missing, :missing, :missing]
 }
 
-// Forty cells that touch each other, each of which holds one block of up to 1000 bytes. The bytes
-// before them say which are taken.
-const cell_count = 40
-
-fn take_cell(edit region: Region, size: Int, _alignment: Int) -> Int? {
-  if size > 1000 { return none }
-  for cell in 0..cell_count {
-    if region.load8(cell) == 0 {
-      region.store8(cell, 1)
-      return 1000 * (cell + 1)
-    }
-  }
-
-  none
-}
-
-fn free_cell(edit region: Region, address: Int) { region.store8(address / 1000 - 1, 0) }
-
-fn cells() -> Submission {
-  Submission { ..samples.refuser(), allocate: take_cell, free: free_cell }
-}
+// The probes' usual blocks fill these exactly.
+fn tight_cells() -> Submission { samples.cells(40, cell_size: 1000) }
 
 test "a block that fits exactly in one hole isn't mistaken for merging" {
-  expect evidence(cells()) == [:shown, :missing, :missing, :missing]
+  expect evidence(tight_cells()) == [:shown, :missing, :missing, :missing]
 }
 
 // No hole includes the first block, so only the frees at the probe's end reach this mistake.
 fn strays_at_first_cell(edit region: Region, address: Int) {
-  free_cell(edit region, if address == 1000 { -1000 } else { address })
+  tight_cells().free(edit region, if address == 1000 { -1000 } else { address })
 }
 
 test "a probe ends by freeing every block, and checks those calls too" {
-  var referee = Referee.start(Submission { ..cells(), free: strays_at_first_cell }, 1 << 16, 100)
+  var referee =
+    Referee.start(Submission { ..tight_cells(), free: strays_at_first_cell }, 1 << 16, 100)
   expect probe(each(Technique.all), edit referee) fails Breach { violation: :access_outside(_), .. }
 }
 
@@ -256,7 +238,7 @@ test "growing and shrinking in place are each found just when they're switched o
 
 // A block that moves leaves its whole place for the half-size ones.
 test "moving a block never counts, wherever it goes" (salt: u32) {
-  for inner in [samples.buddy(), samples.scattered(salt), cells()] {
+  for inner in [samples.buddy(), samples.scattered(salt), tight_cells()] {
     expect resizing_tallies(samples.moving(inner)).all(((used, holes)) => used == 0 and holes > 0)
   }
 }

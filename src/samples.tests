@@ -46,6 +46,32 @@ fn bump_allocate(edit region: Region, size: Int, alignment: Int) -> Int? {
   address
 }
 
+// Cells that touch each other, each of which holds one block. Cell k is at cell_size * (k + 1), and
+// the byte at k is 1 if it's taken.
+pub fn cells(count: Int, cell_size: Int = 1024) -> Submission {
+  Submission {
+    set_up: skip_set_up,
+    allocate: take_cell(_, _, _, count, cell_size),
+    free: free_cell(_, _, cell_size),
+  }
+}
+
+fn take_cell(edit region: Region, size: Int, _alignment: Int, count: Int, cell_size: Int) -> Int? {
+  if size > cell_size { return none }
+  for cell in 0..count {
+    if region.load8(cell) == 0 {
+      region.store8(cell, 1)
+      return cell_size * (cell + 1)
+    }
+  }
+
+  none
+}
+
+fn free_cell(edit region: Region, address: Int, cell_size: Int) {
+  region.store8(address / cell_size - 1, 0)
+}
+
 pub data Skills { splits: Bool = true, merges_lower: Bool = true, merges_higher: Bool = true }
 
 // Choices of placement, which don't depend on which techniques an allocator has.
