@@ -7,6 +7,7 @@ import tasks { StopDetails }
 import ./src/blocks
 import ./src/breach
 import ./src/feedback
+import ./src/options
 import ./src/probes
 import ./src/region
 import ./src/score
@@ -18,7 +19,7 @@ pub type Width = region.Width
 
 pub type Percent = score.Percent
 
-pub type RequestCount = trials.RequestCount
+pub type RequestCount = options.RequestCount
 
 pub type RegionSize = region.RegionSize
 
@@ -28,7 +29,7 @@ pub type Region = region.Region
 pub type Stopped = region.Stopped
 
 // What a course needs.
-pub type Options = trials.Options
+pub type Options = options.Options
 pub type Grade = passed(Results) | failed(Failure)
 pub type Ungraded = trials.Ungraded
 

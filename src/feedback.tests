@@ -1,10 +1,10 @@
 import ./blocks { Block }
 import ./breach { Breach, Violation }
+import ./options { Options }
 import ./region { Access, Region }
 import ./samples { Habits, Outgrowing, Skills }
 import ./score { Counts }
 import ./submission { Request, Submission }
-import ./trials { Options }
 
 fn advice_for(submission: Submission) -> List<Text> {
   advice(trials.run_all(submission, Options { region_size: 1 << 16, requests: 100 }))

@@ -2,45 +2,14 @@
 
 import tasks { StopDetails, StopReason, StopReport }
 import ./breach { Breach, Violation }
+import ./options { Options }
 import ./probes { Finding, Scale, Technique }
 import ./referee { Referee, has_found_breach }
-import ./region { MisstepKind, RegionSize, Replay }
+import ./region { MisstepKind, Replay }
 import ./score { Counts, Percent }
 import ./submission { Submission }
 import ./tracing { Recorder, RunningCall, Trace }
 import ./workloads { Workload }
-
-pub type RequestCount = Size where it >= 1
-
-pub data Options {
-  region_size: RegionSize = 1 << 20,
-
-  // The number of requests that each workload makes. The default is 50,000 for each MiB of the
-  // region, rounded up, since a workload that ends sooner can be served without reusing anything.
-  requests: RequestCount? = none,
-  seed: Int = 0,
-
-  // A call that needs more fails, stuck or just slow. The default is 16 for each byte of the
-  // region.
-  max_accesses_per_call: Size? = none,
-
-  // The processor time for each trial. The default is 60 s for each 256 MiB of the region, rounded
-  // up, since the default number of requests grows with the region too.
-  time_limit: Duration? = none,
-
-  // The memory that a trial may use outside its region.
-  memory_limit: Size = 256 << 20,
-
-  // Adds the trials that resize blocks. Without it, a submission's resize is never called.
-  resizing: Bool = false,
-
-  // Runs a submission's check_heap after every call, which is slow. Without it, that's never run.
-  heap_checks: Bool = false,
-}
-
-fn Options.time_per_trial(self) -> Duration {
-  @time_limit else (60s * @region_size.ceil_div(256 << 20))
-}
 
 pub type Trial =
   | workload(Workload)
@@ -294,9 +263,7 @@ fn run_isolated(
   options: Options,
   attempt: Attempt,
 ) -> Outcome {
-  // The region and the records of its blocks take less than twice the region's size.
-  memory = 2 * options.region_size + options.memory_limit
-  limits = tasks.Limits { cpu: :total(attempt.time_limit), memory }
+  limits = tasks.Limits { cpu: :total(attempt.time_limit), memory: options.memory_per_trial() }
   tasks.isolated(limits, f: () => run_trial(trial, submission, options, attempt))
 }
 
@@ -313,15 +280,14 @@ fn run_trial(trial: Trial, submission: Submission, options: Options, attempt: At
     }
   }
 
-  max_accesses = options.max_accesses_per_call else (16 * options.region_size)
+  max_accesses = options.accesses_per_call()
   var referee = Referee.start(
     submission, options.region_size, max_accesses, attempt.replay, attempt.first_traced_call,
     options.heap_checks,
   )
   match trial {
     :workload(workload) => {
-      requests = options.requests else (50_000 * options.region_size.ceil_div(1 << 20))
-      counts = workloads.run(workload, edit referee, options.seed, requests)
+      counts = workloads.run(workload, edit referee, options.seed, options.requests_per_workload())
       :run(Run { workload, counts })
     }
     :probe(technique) => :finding(probes.probe(technique, edit referee))
