@@ -7,6 +7,7 @@ import tasks { StopDetails }
 import ./src/blocks
 import ./src/breach
 import ./src/feedback
+import ./src/grades
 import ./src/options
 import ./src/probes
 import ./src/region
@@ -31,11 +32,11 @@ pub type Stopped = region.Stopped
 // What a course needs.
 pub type Options = options.Options
 pub type Grade = passed(Results) | failed(Failure)
-pub type Ungraded = trials.Ungraded
+pub type Ungraded = grades.Ungraded
 
 // The details of a pass.
-pub type Results = trials.Results
-pub type Run = trials.Run
+pub type Results = grades.Results
+pub type Run = grades.Run
 pub type Workload = workloads.Workload
 pub type Counts = score.Counts
 pub type Marks = score.Marks
@@ -44,10 +45,10 @@ pub type Technique = probes.Technique
 pub type Evidence = probes.Evidence
 
 // The details of a failure.
-pub type Failure = trials.Failure
-pub type Trial = trials.Trial
+pub type Failure = grades.Failure
+pub type Trial = grades.Trial
 pub type Scale = probes.Scale
-pub type Place = trials.Place
+pub type Place = grades.Place
 pub type Breach = breach.Breach
 pub type Violation = breach.Violation
 pub type Call = submission.Call
@@ -71,7 +72,7 @@ pub fn grade(
   // One whose trials all ran to their ends never fails.
   claim if succeeds and result is :failed(_) { trials.run_isolated failed _ }
 
-  results = trials.run_all(allocator, options) catch trials.Failure(failure) {
+  results = trials.run_all(allocator, options) catch grades.Failure(failure) {
     return :failed(failure.with_panic_place(last_stop()))
   }
 

@@ -300,16 +300,6 @@ test "a panic in a second try is contained, and its call is found" {
     """
 }
 
-test "a cut-off for memory names both limits, in any trial" (trial: Trial) {
-  expect "{Ungraded { trial, reason: :memory }}"
-    == "NOT GRADED: {trial} was cut off, because it ran out of memory, at either the memory_limit or the process's own limit."
-}
-
-test "a cut-off for time names the option that set its limit" {
-  expect "{Ungraded { trial: :probe(:reuse), reason: :cpu }}"
-    == "NOT GRADED: the probe for reuse was cut off, because it reached the time_limit."
-}
-
 // Each of these is README.md's bump allocator, with a resize that's written out below.
 
 fn bump_set_up(edit memory: Region) { memory.store32(0, 4) }

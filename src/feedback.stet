@@ -1,8 +1,8 @@
 // Words a grade for the student.
 
+import ./grades { Failure, Results, Run }
 import ./probes { Finding, Technique }
 import ./score { par_accesses }
-import ./trials { Failure, Results, Run }
 
 pub fn for_failure(failure: Failure) -> Text {
   var lines: List<Text> = [

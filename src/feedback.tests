@@ -5,6 +5,7 @@ import ./region { Access, Region }
 import ./samples { Habits, Outgrowing, Skills }
 import ./score { Counts }
 import ./submission { Request, Submission }
+import ./trials
 
 fn advice_for(submission: Submission) -> List<Text> {
   advice(trials.run_all(submission, Options { region_size: 1 << 16, requests: 100 }))
