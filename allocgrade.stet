@@ -6,6 +6,7 @@ pub module
 import tasks { StopDetails }
 import ./src/blocks
 import ./src/breach
+import ./src/containment
 import ./src/feedback
 import ./src/grades
 import ./src/options
@@ -67,10 +68,10 @@ pub fn grade(
   last_stop: nonblocking fn() -> StopDetails? = no_stop_details,
 ) -> Grade fails Ungraded uses tasks {
   // A submission that broke a promise in any trial never passes.
-  claim if succeeds and result is :passed(_) { trials.run_trial never failed _ }
+  claim if succeeds and result is :passed(_) { containment.run_trial never failed _ }
 
   // One whose trials all ran to their ends never fails.
-  claim if succeeds and result is :failed(_) { trials.run_isolated failed _ }
+  claim if succeeds and result is :failed(_) { containment.run_isolated failed _ }
 
   results = trials.run_all(allocator, options) catch grades.Failure(failure) {
     return :failed(failure.with_panic_place(last_stop()))

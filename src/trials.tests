@@ -1,136 +1,6 @@
-import sim
+import ./grades { Failure }
 import ./region { Region }
 import ./samples { Habits, Outgrowing, Resizing, Skills }
-import ./submission { Request }
-import ./tracing { RunningCall }
-
-// How a faulty call ends, once it has made its misstep, if it makes one.
-type Ending = returns | panics | runs_out_of_memory
-
-data Fault { misstep: MisstepKind?, ending: Ending, is_in_check: Bool = false }
-
-// It serves one block, at 8. The next call has the fault.
-fn faulty(edit region: Region, _size: Int, _alignment: Int, fault: Fault) -> Int? {
-  if region.load8(0) == 0 {
-    region.store8(0, 1)
-    return 8
-  }
-
-  if not fault.is_in_check { commit(edit region, fault) }
-  none
-}
-
-// It has the fault once that block has been filled, which is after call 1.
-fn faulty_check(edit region: Region, fault: Fault) -> Bool {
-  if region.load8(8) != 0 { commit(edit region, fault) }
-  true
-}
-
-fn commit(edit region: Region, fault: Fault) {
-  {
-    match fault.misstep {
-      none => {}
-      some(:outside) => _ = region.load8(-1)
-      some(:on_live_block) => region.store8(8, 0)
-      some(:too_many_accesses) => loop { _ = region.load8(0) }
-    }
-  } catch refusal {
-    if fault.ending is :returns { fail refusal }
-  }
-
-  match fault.ending {
-    :returns => {}
-    :panics => panic("this is meant to happen")
-    :runs_out_of_memory => out_of_memory()
-  }
-}
-
-// The machine stops an attempt before it reaches the fault.
-data Cut { limit: Limit, is_in_a_call: Bool = false }
-
-type Limit = time | memory
-
-type Verdict = passed | failed(Breach) | ungraded
-
-// The first cut is for the first attempt, and so on.
-fn verdict_on(fault: Fault, cuts: [Cut?]) -> Verdict {
-  sim.allow_panics(16)
-  trial = Trial.workload(:small_blocks)
-  submission = Submission {
-    ..samples.refuser(),
-    allocate: faulty(_, _, _, fault),
-    check_heap: faulty_check(_, fault),
-  }
-
-  options = Options {
-    region_size: 1 << 16,
-    requests: 2,
-    max_accesses_per_call: 10,
-    heap_checks: fault.is_in_check,
-  }
-
-  var attempts = 0
-  with Trace = Recorder {} {
-    _ = settle(trial, options.time_per_trial(), attempt => {
-      attempts += 1
-      if attempts <= cuts.size and cuts[attempts - 1] is some(cut) {
-        if cut.is_in_a_call { Trace.set_running(call_before(fault)) }
-
-        fail report_of(cut.limit)
-      }
-
-      run_isolated(trial, submission, options, attempt)
-    }) catch e {
-      return if e is Breach(breach) { :failed(breach) } else { :ungraded }
-    }
-  }
-
-  :passed
-}
-
-// A check has the same number as the call before it, and mustn't be mistaken for that.
-fn call_before(fault: Fault) -> RunningCall {
-  if not fault.is_in_check { return RunningCall { call_number: 0, call: :set_up } }
-  RunningCall { call_number: 1, call: :allocate(Request { size: 96, alignment: 8 }) }
-}
-
-fn report_of(limit: Limit) -> StopReport {
-  StopReport {
-    reason: if limit is :time { :cpu } else { :memory },
-    had_side_effect: false,
-    out_of_shared_memory: false,
-    code: none,
-    in_change: false,
-    progress: 0,
-  }
-}
-
-test "a trial that's cut off just short of a misstep isn't said to have hidden it" {
-  expect verdict_on(Fault { misstep: :outside, ending: :returns }, [Cut { limit: :time }])
-    is :failed(Breach { violation: :access_outside(_), .. })
-}
-
-test "a replay that's short of memory doesn't turn a panic into a misstep" {
-  expect verdict_on(Fault { misstep: none, ending: :panics }, [none, Cut { limit: :memory }])
-    is :ungraded
-}
-
-test "cutting off any one or two attempts leaves the verdict as it was, or gives none" {
-  set_time_limit(120s)
-  misstep = each([none] + MisstepKind.all.map(kind => some(kind)))
-  fault = Fault { misstep, ending: each(Ending.all), is_in_check: each(false, true) }
-  cut = Cut { limit: each(Limit.all), is_in_a_call: each(false, true) }
-  last = each(0..8)
-  first = each(0..=last)
-  cuts = List.filled_by(8, at => if at == first or at == last { some(cut) } else { none })
-  verdict = verdict_on(fault, cuts)
-  expect verdict is :ungraded or verdict == verdict_on(fault, [])
-}
-
-test "no mix of cuts changes a verdict into another" (fault: Fault, cuts: List<Cut?>) {
-  verdict = verdict_on(fault, cuts)
-  expect verdict is :ungraded or verdict == verdict_on(fault, [])
-}
 
 fn results_of(submission: Submission) -> Results {
   run_all(submission, Options { region_size: 1 << 16, requests: 1 })
