@@ -13,14 +13,6 @@ pub type Trial =
   | larger_probe(Technique)
   | buddy_probe(Scale)
 
-internal fn Trial.resizes(self) -> Bool {
-  match self {
-    :workload(workload) => workload.resizes
-    :probe(technique) | :larger_probe(technique) => technique.resizes()
-    :buddy_probe(_) => true
-  }
-}
-
 Trial is Shown {
   fn text(self) -> Text {
     match self {
