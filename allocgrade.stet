@@ -74,6 +74,9 @@ pub fn grade(
   claim if succeeds and result is :failed(_) { containment.run_isolated failed _ }
 
   results = trials.run_all(allocator, options) catch grades.Failure(failure) {
+    // If the breach is a panic, the last stop is that very panic. The runtime describes this task's
+    // latest attempt, whatever other tasks are grading. A panic is reported straight after the one
+    // replay that finds it, and the first failure ends the trials, so no attempt has come since.
     return :failed(failure.with_panic_place(last_stop()))
   }
 

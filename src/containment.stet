@@ -39,7 +39,7 @@ fn settle(
   run: fn(Attempt) -> Outcome fails Breach | StopReport,
 ) -> Outcome {
   run(Attempt { time_limit }) catch StopReport(report) {
-    explain_stop(trial, time_limit, report.reason, run)
+    fail explain_stop(trial, time_limit, report.reason, run)
   }
 }
 
@@ -53,40 +53,53 @@ fn explain_stop(
   time_limit: Duration,
   first_stop: StopReason,
   run: fn(Attempt) -> Outcome fails Breach | StopReport,
-) -> never {
+) -> Breach {
+  claim if succeeds and result.violation is :panicked {
+    find_panic.calls.size == 1 and confirm_hidden never called
+  }
+
   if first_stop is :canceled | :shutdown { fail Ungraded { trial, reason: first_stop } }
 
-  suspects: List<MisstepKind?> = [none] + MisstepKind.all.map(kind => some(kind))
-  for suspect in suspects {
-    // Tracing is too slow for the time limit, so it's left until a panic shows that the trial ends.
-    replay = Replay { suspect }
-    var stop = first_stop
-    if stop is not :panic {
-      stop = stop_of(Attempt { time_limit, replay }, run) else first_stop
-    }
+  if find_panic(trial, time_limit, first_stop, Replay { suspect: none }, run) is some(running) {
+    return breach_in(running, :panicked)
+  }
 
-    if stop is :panic {
-      traced = Attempt { time_limit: forever, replay, first_traced_call: 0 }
-      stop = stop_of(traced, run) else first_stop
-    }
-
-    if stop is :memory { continue }
-    if stop is not :panic { fail Ungraded { trial, reason: stop } }
-
-    // For a plain panic, this replay has to be the last, since `grade` asks where that stopped.
-    running = Trace.running() else panic("the grader itself panicked, and not the submission")
-    if suspect is not none { confirm_hidden(trial, time_limit, first_stop, running, run) }
-
-    violation: Violation = if suspect is some(kind) { :hidden(kind) } else { :panicked }
-    fail Breach {
-      call_number: running.call_number,
-      call: running.call,
-      violation,
-      is_in_check: running.is_in_check,
-    }
+  for suspect in MisstepKind.all {
+    running = find_panic(trial, time_limit, first_stop, Replay { suspect }, run) else continue
+    confirm_hidden(trial, time_limit, first_stop, running, run)
+    return breach_in(running, :hidden(suspect))
   }
 
   fail Ungraded { trial, reason: :memory }
+}
+
+// Returns the call in which a replay panics, or none if it stops for memory instead.
+fn find_panic(
+  trial: Trial,
+  time_limit: Duration,
+  first_stop: StopReason,
+  replay: Replay,
+  run: fn(Attempt) -> Outcome fails Breach | StopReport,
+) -> RunningCall? {
+  // Tracing is too slow for the time limit, so it's left until a panic shows that the trial ends.
+  var stop = first_stop
+  if stop is not :panic {
+    stop = stop_of(Attempt { time_limit, replay }, run) else first_stop
+  }
+
+  if stop is :panic {
+    traced = Attempt { time_limit: forever, replay, first_traced_call: 0 }
+    stop = stop_of(traced, run) else first_stop
+  }
+
+  if stop is :memory { return none }
+  if stop is not :panic { fail Ungraded { trial, reason: stop } }
+  Trace.running() else panic("the grader itself panicked, and not the submission")
+}
+
+fn breach_in(running: RunningCall, violation: Violation) -> Breach {
+  RunningCall { call_number, call, is_in_check } = running
+  Breach { call_number, call, violation, is_in_check }
 }
 
 // That a call hid a misstep also rests on stops that weren't panics, and those may have been the

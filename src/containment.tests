@@ -1,3 +1,4 @@
+import runtime
 import sim
 import ./region { Region }
 import ./samples
@@ -102,6 +103,13 @@ fn report_of(limit: Limit) -> StopReport {
     in_change: false,
     progress: 0,
   }
+}
+
+test "when a panic is reported, it's still the runtime's last stop" {
+  fault = Fault { misstep: none, ending: :panics, is_in_check: each(false, true) }
+  first_cut = each(none, some(Cut { limit: :time }), some(Cut { limit: :memory }))
+  expect verdict_on(fault, [first_cut]) is :failed(Breach { violation: :panicked, .. })
+  expect runtime.last_stop() is some(stop) and stop.message == "this is meant to happen"
 }
 
 test "a trial that's cut off just short of a misstep isn't said to have hidden it" {

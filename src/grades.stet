@@ -31,7 +31,7 @@ pub data Place { file: Text, line: Int }
 // The first promise that a submission broke, and where.
 pub data Failure { trial: Trial, breach: Breach, panic_place: Place? = none }
 
-// Takes the details of the last trial that was stopped. If the breach is a panic, they're of that.
+// Adds a stop's file and line, if the breach is a panic and they're known.
 pub fn Failure.with_panic_place(self, details: StopDetails?) -> Failure uses nothing {
   stop = details else return self
 
