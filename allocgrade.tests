@@ -59,7 +59,7 @@ test "better allocators score higher, and refusing everything scores nothing" {
 
 test "a region of an odd size and a negative seed are graded like any other" {
   options = Options { region_size: 65_537, requests: 1000, seed: -1 }
-  graded = grade(readme_bump(), options)
+  graded = grade(samples.bump(), options)
   :passed(results) = graded else panic("it's valid")
   expect graded.score() == 26
   expect results.runs.map(run => Int(run.counts.marks().score())) == [52, 4, 23]
@@ -302,15 +302,6 @@ test "a panic in a second try is contained, and its call is found" {
 
 // Each of these is README.md's bump allocator, with a resize that's written out below.
 
-fn bump_set_up(edit memory: Region) { memory.store32(0, 4) }
-
-fn bump_allocate(edit memory: Region, size: Int, alignment: Int) -> Int? {
-  address = Int(memory.load32(0)).round_up(alignment)
-  if address + size > memory.size { return none }
-  memory.store32(0, u32(address + size))
-  address
-}
-
 type Resize =
   | flips_and_refuses
   | flips_and_stays
@@ -341,12 +332,8 @@ fn resize_by(
   if how is :flips_and_stays { address } else { none }
 }
 
-fn readme_bump() -> Submission {
-  Submission { ..samples.refuser(), set_up: bump_set_up, allocate: bump_allocate }
-}
-
 fn bump_with(take resize: fn(edit Region, Int, Int, Int, Int) -> Int? fails Stopped) -> Grade {
-  grade(Submission { ..readme_bump(), resize }, Options { requests: 1, resizing: true })
+  grade(Submission { ..samples.bump(), resize }, Options { requests: 1, resizing: true })
 }
 
 fn first_growth_fails(promise: Str, outcome: Str) -> Text {
@@ -475,7 +462,7 @@ test "the workload finds a resize that loses data too" {
 const checking = Options { requests: 1, heap_checks: true }
 
 fn with_check(take check_heap: fn(edit Region) -> Bool fails Stopped) -> Submission {
-  Submission { ..readme_bump(), check_heap }
+  Submission { ..samples.bump(), check_heap }
 }
 
 fn answers_no(edit _memory: Region) -> Bool { false }
@@ -491,10 +478,10 @@ test "a check that answers no fails the submission" {
 }
 
 test "with heap_checks off, or with no check, the grade is as it was" {
-  plain = grade(readme_bump(), Options { requests: 1 })
+  plain = grade(samples.bump(), Options { requests: 1 })
   expect plain.score() == 55
   expect grade(with_check(answers_no), Options { requests: 1 }) == plain
-  expect grade(readme_bump(), checking) == plain
+  expect grade(samples.bump(), checking) == plain
 }
 
 test "the first call after which a check answers no is named, in a probe too" {
@@ -573,7 +560,7 @@ test "each check may make max_accesses_per_call, whatever its call used" {
 
 test "a check's loads change no count, and aren't taken for a search" {
   expect grade(with_check(loads_top(_, 200)), checking)
-    == grade(readme_bump(), Options { requests: 1 })
+    == grade(samples.bump(), Options { requests: 1 })
 }
 
 type Mishap =
@@ -685,10 +672,10 @@ data Student { slip: Slip, function: Function }
 
 fn Student.submission(self) -> Submission {
   match @function {
-    :set_up => Submission { ..readme_bump(), set_up: set_up_slips(_, @slip) }
-    :allocate => Submission { ..readme_bump(), allocate: allocate_slips(_, _, _, @slip) }
-    :free => Submission { ..readme_bump(), free: free_slips(_, _, @slip) }
-    :resize => Submission { ..readme_bump(), resize: resize_slips(_, _, _, _, _, @slip) }
+    :set_up => Submission { ..samples.bump(), set_up: set_up_slips(_, @slip) }
+    :allocate => Submission { ..samples.bump(), allocate: allocate_slips(_, _, _, @slip) }
+    :free => Submission { ..samples.bump(), free: free_slips(_, _, @slip) }
+    :resize => Submission { ..samples.bump(), resize: resize_slips(_, _, _, _, _, @slip) }
     :check_heap => with_check(check_slips(_, @slip))
   }
 }
@@ -762,7 +749,7 @@ fn strays_and_panics(edit memory: Region, address: Int) {
 
 test "a panic that hid a refusal has no place, since that isn't what's reported" {
   sim.allow_panics(8)
-  allocator = Submission { ..readme_bump(), free: strays_and_panics }
+  allocator = Submission { ..samples.bump(), free: strays_and_panics }
   expect feedback_with_place(allocator, Options { requests: 1 }) == """
     FAILED in the workload of small blocks.
     Broken promise: Accesses stay inside the region.
@@ -779,7 +766,7 @@ fn free_loads_top(edit memory: Region, _address: Int, times: Int) {
 }
 
 test "a slow call fails at the limit, and is told that it may only be slow" {
-  allocator = Submission { ..readme_bump(), free: free_loads_top(_, _, 3) }
+  allocator = Submission { ..samples.bump(), free: free_loads_top(_, _, 3) }
   expect "{grade(allocator, Options { requests: 1, max_accesses_per_call: 2 })}" == """
     FAILED in the workload of small blocks.
     Broken promise: Every call returns.
@@ -789,7 +776,7 @@ test "a slow call fails at the limit, and is told that it may only be slow" {
 }
 
 test "with a limit of 0, the first access fails" {
-  expect "{grade(readme_bump(), Options { max_accesses_per_call: 0 })}" == """
+  expect "{grade(samples.bump(), Options { max_accesses_per_call: 0 })}" == """
     FAILED in the workload of small blocks.
     Broken promise: Every call returns.
     Call 0, set_up(), was still running after 0 accesses (max_accesses_per_call). {stuck_or_slow}
@@ -808,7 +795,7 @@ test "slow and stuck code get the same feedback, which names both" (
     allocator = if is_in_check {
       with_check(loads_top(_, times))
     } else {
-      Submission { ..readme_bump(), free: free_loads_top(_, _, times) }
+      Submission { ..samples.bump(), free: free_loads_top(_, _, times) }
     }
 
     "{grade(allocator, options)}"

@@ -1,6 +1,7 @@
 // Allocators for the tests. They all keep their promises, and differ in where they put blocks and
 // in which techniques they have.
 
+import ../demo/bump as demo_bump
 import ./region { Region }
 import ./submission { Submission }
 
@@ -36,15 +37,8 @@ fn move_block(
   moved
 }
 
-// Never reuses anything. The word at 0 is the number of bytes that it has used.
-pub fn bump() -> Submission { Submission { ..refuser(), allocate: bump_allocate } }
-
-fn bump_allocate(edit region: Region, size: Int, alignment: Int) -> Int? {
-  address = (4 + load(edit region, 0)).round_up(alignment)
-  if address + size > region.size { return none }
-  store(edit region, 0, address + size - 4)
-  address
-}
+// README.md's allocator, which never reuses anything. Its top is the word at 0.
+pub fn bump() -> Submission { demo_bump.submission() }
 
 // Cells that touch each other, each of which holds one block. Cell k is at cell_size * (k + 1), and
 // the byte at k is 1 if it's taken.
@@ -244,7 +238,10 @@ pub fn powers_of_two(limit: Int) -> Submission {
   Submission { set_up: powers_set_up, allocate: powers_allocate(_, _, _, limit), free: powers_free }
 }
 
-fn powers_set_up(edit region: Region) { _ = bump_allocate(edit region, 4 * 32, 4) }
+fn powers_set_up(edit region: Region) {
+  bump().set_up(edit region)
+  _ = bump().allocate(edit region, 4 * 32, 4)
+}
 
 fn powers_allocate(edit region: Region, size: Int, alignment: Int, limit: Int) -> Int? {
   if size > limit { return none }
@@ -257,7 +254,7 @@ fn powers_allocate(edit region: Region, size: Int, alignment: Int, limit: Int) -
   }
 
   offset = max(alignment, 8)
-  address = (try bump_allocate(edit region, offset + (1 << power), offset)) + offset
+  address = (try bump().allocate(edit region, offset + (1 << power), offset)) + offset
   store(edit region, address - 4, head)
   address
 }
