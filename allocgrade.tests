@@ -1,9 +1,8 @@
 import sim
 import tasks
+import ./src/faults { Fault, faulty }
 import ./src/samples
-import ./tests/helpers { feedback_with_place, place_line_for }
-
-const quick = Options { region_size: 1 << 16, requests: 600 }
+import ./tests/helpers { feedback_with_place, place_line_for, quick }
 
 fn violation_of(allocator: Submission) -> Violation? {
   :failed(failure) = grade(allocator, quick) else return none
@@ -198,7 +197,7 @@ test "submissions that are graded at the same time don't affect each other" {
     with_free(overflows_later),
     samples.bump(),
     Submission { ..samples.bump(), set_up: panics_at_once },
-    Submission { ..samples.refuser(), allocate: missteps(_, _, _, :on_live_block, :panics) },
+    faulty(Fault { misstep: :on_live_block, ending: :panics }),
   ]
   alone = allocators.map(allocator => grade(allocator, tiny))
   simulate(only: [], () => {
@@ -217,57 +216,6 @@ test "running out of memory gives no grade" {
     Submission { ..samples.bump(), set_up: hoards_memory },
     Options { ..quick, memory_limit: 1 << 20 },
   ) fails Ungraded { trial: :workload(:small_blocks), reason: :memory }
-}
-
-// What a call does once it has caught a refusal.
-type Sequel = gives_up | panics | hoards | missteps_again_and_panics
-
-// It serves one block, at 8. The next call makes a misstep.
-fn missteps(
-  edit memory: Region,
-  _size: Int,
-  _alignment: Int,
-  kind: MisstepKind,
-  sequel: Sequel,
-) -> Int? {
-  if memory.load8(0) == 0 {
-    memory.store8(0, 1)
-    return 8
-  }
-
-  {
-    match kind {
-      :outside => _ = memory.load8(-1)
-      :on_live_block => memory.store8(8, 0)
-      :too_many_accesses => follows_a_cycle(edit memory, 0)
-    }
-  } catch _ {}
-
-  match sequel {
-    :gives_up => none
-    :panics => panic("it was refused")
-    :hoards => List.filled(64 << 20, u8(memory.size % 3)).find(9)
-    :missteps_again_and_panics => {
-      memory.store8(if kind is :outside { 8 } else { -1 }, 0) catch _ {}
-      panic("it was refused twice")
-    }
-  }
-}
-
-fn failure_after(kind: MisstepKind, sequel: Sequel) -> Failure {
-  allocator = Submission { ..samples.refuser(), allocate: missteps(_, _, _, kind, sequel) }
-  options = Options { ..quick, max_accesses_per_call: 100, memory_limit: 1 << 20 }
-  :failed(failure) = grade(allocator, options) else panic("it made a misstep")
-  failure
-}
-
-test "a misstep is still the first broken promise if its call never returns" {
-  sim.allow_panics(8)
-  kind = each(MisstepKind.all)
-  plain = failure_after(kind, :gives_up)
-  lost = failure_after(kind, each(Sequel.panics, :hoards, :missteps_again_and_panics))
-  expect lost == Failure { ..plain, breach: Breach { ..plain.breach, violation: :hidden(kind) } }
-  expect lost.breach.violation.promise() == plain.breach.violation.promise()
 }
 
 // Each of these is the bump allocator, with a mistake that only a second try reaches.

@@ -1,49 +1,7 @@
 import runtime
 import sim
-import ./region { Region }
-import ./samples
+import ./faults { Ending, Fault, faulty }
 import ./submission { Request }
-
-// How a faulty call ends, once it has made its misstep, if it makes one.
-type Ending = returns | panics | runs_out_of_memory
-
-data Fault { misstep: MisstepKind?, ending: Ending, is_in_check: Bool = false }
-
-// It serves one block, at 8. The next call has the fault.
-fn faulty(edit region: Region, _size: Int, _alignment: Int, fault: Fault) -> Int? {
-  if region.load8(0) == 0 {
-    region.store8(0, 1)
-    return 8
-  }
-
-  if not fault.is_in_check { commit(edit region, fault) }
-  none
-}
-
-// It has the fault once that block has been filled, which is after call 1.
-fn faulty_check(edit region: Region, fault: Fault) -> Bool {
-  if region.load8(8) != 0 { commit(edit region, fault) }
-  true
-}
-
-fn commit(edit region: Region, fault: Fault) {
-  {
-    match fault.misstep {
-      none => {}
-      some(:outside) => _ = region.load8(-1)
-      some(:on_live_block) => region.store8(8, 0)
-      some(:too_many_accesses) => loop { _ = region.load8(0) }
-    }
-  } catch refusal {
-    if fault.ending is :returns { fail refusal }
-  }
-
-  match fault.ending {
-    :returns => {}
-    :panics => panic("this is meant to happen")
-    :runs_out_of_memory => out_of_memory()
-  }
-}
 
 // The machine stops an attempt before it reaches the fault.
 data Cut { limit: Limit, is_in_a_call: Bool = false }
@@ -56,16 +14,11 @@ type Verdict = passed | failed(Breach) | ungraded
 fn verdict_on(fault: Fault, cuts: [Cut?]) -> Verdict {
   sim.allow_panics(16)
   trial = Trial.workload(:small_blocks)
-  submission = Submission {
-    ..samples.refuser(),
-    allocate: faulty(_, _, _, fault),
-    check_heap: faulty_check(_, fault),
-  }
-
   options = Options {
     region_size: 1 << 16,
     requests: 2,
     max_accesses_per_call: 10,
+    memory_limit: 1 << 20,
     heap_checks: fault.is_in_check,
   }
 
@@ -79,7 +32,7 @@ fn verdict_on(fault: Fault, cuts: [Cut?]) -> Verdict {
         fail report_of(cut.limit)
       }
 
-      run_isolated(trial, submission, options, attempt)
+      run_isolated(trial, faulty(fault), options, attempt)
     }) catch e {
       return if e is Breach(breach) { :failed(breach) } else { :ungraded }
     }
@@ -113,7 +66,7 @@ test "when a panic is reported, it's still the runtime's last stop" {
 }
 
 test "a trial that's cut off just short of a misstep isn't said to have hidden it" {
-  expect verdict_on(Fault { misstep: :outside, ending: :returns }, [Cut { limit: :time }])
+  expect verdict_on(Fault { misstep: :outside, ending: :passes_it_on }, [Cut { limit: :time }])
     is :failed(Breach { violation: :access_outside(_), .. })
 }
 
@@ -125,7 +78,8 @@ test "a replay that's short of memory doesn't turn a panic into a misstep" {
 test "cutting off any one or two attempts leaves the verdict as it was, or gives none" {
   set_time_limit(120s)
   misstep = each([none] + MisstepKind.all.map(kind => some(kind)))
-  fault = Fault { misstep, ending: each(Ending.all), is_in_check: each(false, true) }
+  ending = each(Ending.passes_it_on, :panics, :runs_out_of_memory)
+  fault = Fault { misstep, ending, is_in_check: each(false, true) }
   cut = Cut { limit: each(Limit.all), is_in_a_call: each(false, true) }
   last = each(0..8)
   first = each(0..=last)

@@ -4,6 +4,8 @@ import allocgrade { Options, Submission, grade }
 import runtime
 import tasks
 
+pub const quick = Options { region_size: 1 << 16, requests: 600 }
+
 // Where a promise was broken, in the feedback's words.
 pub data Site { trial: Text, subject: Text }
 
