@@ -2,7 +2,10 @@ import sim
 import tasks
 import ./src/faults { Fault, faulty }
 import ./src/samples
-import ./tests/helpers { feedback_with_place, place_line_for, quick }
+import ./tests/helpers {
+  bump_with_check, bump_with_resize, checking, failure_at, feedback_with_place, fifth_check,
+  first_fit_with_allocate, first_fit_with_free, first_growth, place_line_for, probing, quick,
+}
 
 fn violation_of(allocator: Submission) -> Violation? {
   :failed(failure) = grade(allocator, quick) else return none
@@ -36,7 +39,8 @@ test "resizing adds a fourth workload, and leaves the other three as they were" 
 }
 
 test "grading again gives the same grade" {
-  allocator = each(samples.first_fit(), samples.scattered(1), with_allocate(shifted(_, _, _, 1)))
+  allocator =
+    each(samples.first_fit(), samples.scattered(1), first_fit_with_allocate(shifted(_, _, _, 1)))
   expect grade(allocator, quick) == grade(allocator, quick)
 }
 
@@ -85,14 +89,6 @@ test "a course's own number of requests is used as it is" {
 
 // Each of these is the first-fit allocator with one of the mistakes that students make.
 
-fn with_allocate(take allocate: fn(edit Region, Int, Int) -> Int? fails Stopped) -> Submission {
-  Submission { ..samples.first_fit(), allocate }
-}
-
-fn with_free(take free: fn(edit Region, Int) fails Stopped) -> Submission {
-  Submission { ..samples.first_fit(), free }
-}
-
 fn shifted(edit memory: Region, size: Int, alignment: Int, shift: Int) -> Int? {
   (try samples.first_fit().allocate(edit memory, size, alignment)) + shift
 }
@@ -132,7 +128,7 @@ test "a block that overlaps by one byte fails" {
 }
 
 test "ignoring a large alignment fails" {
-  expect grade(with_allocate(ignores_alignment), quick) is :failed(Failure {
+  expect grade(first_fit_with_allocate(ignores_alignment), quick) is :failed(Failure {
     trial: :workload(:mixed_blocks),
     breach: Breach { violation: :misaligned(_), .. },
     panic_place: none,
@@ -140,12 +136,12 @@ test "ignoring a large alignment fails" {
 }
 
 test "a write to a live block fails, even if it changes nothing and is hidden" {
-  expect violation_of(with_free(rewrites_a_neighbor)) is some(:damage(_, _))
-  expect grade(with_free(rewrites_a_neighbor), quick).score() == 0
+  expect violation_of(first_fit_with_free(rewrites_a_neighbor)) is some(:damage(_, _))
+  expect grade(first_fit_with_free(rewrites_a_neighbor), quick).score() == 0
 }
 
 test "a mistake that only shows in a full region fails too" {
-  expect grade(with_allocate(overruns_when_full), quick) is :failed(Failure {
+  expect grade(first_fit_with_allocate(overruns_when_full), quick) is :failed(Failure {
     trial: :probe(:reuse),
     breach: Breach { violation: :block_outside(_), .. },
     panic_place: none,
@@ -153,13 +149,15 @@ test "a mistake that only shows in a full region fails too" {
 }
 
 test "taking a block's contents for an address fails" {
-  expect violation_of(with_free(follows_the_contents)) is some(:access_outside(_))
+  expect violation_of(first_fit_with_free(follows_the_contents)) is some(:access_outside(_))
 }
 
 test "a list that leads back to itself fails" {
-  expect violation_of(with_free(follows_a_cycle)) == :too_many_accesses(16 << 16)
-  expect grade(with_free(follows_a_cycle), Options { ..quick, max_accesses_per_call: 5000 })
-    is :failed(Failure { breach: Breach { violation: :too_many_accesses(5000), .. }, .. })
+  expect violation_of(first_fit_with_free(follows_a_cycle)) == :too_many_accesses(16 << 16)
+  expect grade(first_fit_with_free(follows_a_cycle), Options {
+    ..quick,
+    max_accesses_per_call: 5000,
+  }) is :failed(Failure { breach: Breach { violation: :too_many_accesses(5000), .. }, .. })
 }
 
 fn panics_at_once(edit _memory: Region) { panic("not written yet") }
@@ -183,8 +181,8 @@ test "a panic fails the submission" {
 
 test "a panic names the same call as any other breach there would" {
   sim.allow_panics(2)
-  :failed(panicked) = grade(with_free(overflows_later), quick) else panic("it overflows")
-  :failed(refused) = grade(with_free(fails_later), quick) else panic("it reads at -1")
+  :failed(panicked) = grade(first_fit_with_free(overflows_later), quick) else panic("it overflows")
+  :failed(refused) = grade(first_fit_with_free(fails_later), quick) else panic("it reads at -1")
   expect panicked.breach.violation is :panicked
   expect panicked.breach.call is :free(_) and panicked.breach.call == refused.breach.call
   expect panicked.breach.call_number == refused.breach.call_number
@@ -194,7 +192,7 @@ test "submissions that are graded at the same time don't affect each other" {
   sim.allow_panics(18)
   tiny = Options { ..quick, requests: 100 }
   allocators = [
-    with_free(overflows_later),
+    first_fit_with_free(overflows_later),
     samples.bump(),
     Submission { ..samples.bump(), set_up: panics_at_once },
     faulty(Fault { misstep: :on_live_block, ending: :panics }),
@@ -280,15 +278,6 @@ fn resize_by(
   if how is :flips_and_stays { address } else { none }
 }
 
-fn bump_with(take resize: fn(edit Region, Int, Int, Int, Int) -> Int? fails Stopped) -> Grade {
-  grade(Submission { ..samples.bump(), resize }, Options { requests: 1, resizing: true })
-}
-
-fn first_growth_fails(promise: Str, outcome: Str) -> Text {
-  "FAILED in the probe for growing in place.\nBroken promise: {promise}.\n"
-    + "Call 1573, resize(2008, size 1000 to 1001, alignment 8), {outcome}."
-}
-
 const keeps_contents = "A resized block keeps its contents"
 
 test "a resize that breaks a promise is told which, and in which call" {
@@ -317,11 +306,13 @@ test "a resize that breaks a promise is told which, and in which call" {
       "wrote to a live block, caught the refusal, and never returned. Pass the refusal on to see the details",
     ),
   )
-  expect "{bump_with(resize_by(_, _, _, _, _, how))}" == first_growth_fails(promise, outcome)
+  expect "{grade(bump_with_resize(resize_by(_, _, _, _, _, how)), probing)}"
+    == failure_at(first_growth, promise, outcome)
 }
 
 test "a resize may write to its own block, if it puts back what it has to keep" {
-  expect bump_with(resize_by(_, _, _, _, _, :flips_twice_and_refuses)) is :passed(_)
+  expect grade(bump_with_resize(resize_by(_, _, _, _, _, :flips_twice_and_refuses)), probing)
+    is :passed(_)
 }
 
 type Order = lowest_first | highest_first
@@ -347,14 +338,22 @@ fn slides(
 
 test "a block may slide over its own old place" {
   (distance, order) = each((-8, Order.lowest_first), (8, Order.highest_first))
-  expect bump_with(slides(_, _, _, _, _, distance, order)) is :passed(_)
+  expect grade(bump_with_resize(slides(_, _, _, _, _, distance, order)), probing) is :passed(_)
 }
 
 test "a slide that repeats one word throughout fails" {
-  expect "{bump_with(slides(_, _, _, _, _, 8, :lowest_first))}"
-    == first_growth_fails(keeps_contents, "returned 2016, and byte 8 of the block has changed")
-  expect "{bump_with(slides(_, _, _, _, _, -8, :highest_first))}"
-    == first_growth_fails(keeps_contents, "returned 2000, and byte 0 of the block has changed")
+  expect "{grade(bump_with_resize(slides(_, _, _, _, _, 8, :lowest_first)), probing)}"
+    == failure_at(
+      first_growth,
+      keeps_contents,
+      "returned 2016, and byte 8 of the block has changed",
+    )
+  expect "{grade(bump_with_resize(slides(_, _, _, _, _, -8, :highest_first)), probing)}"
+    == failure_at(
+      first_growth,
+      keeps_contents,
+      "returned 2000, and byte 0 of the block has changed",
+    )
 }
 
 type Word = Int where 0 <= it < 125
@@ -375,7 +374,7 @@ fn swaps_words(
 
 test "swapping any two words fails, in the lower one" (a: Word, b: Word) {
   if a == b { return }
-  expect bump_with(swaps_words(_, _, _, _, _, (a, b))) is :failed(Failure {
+  expect grade(bump_with_resize(swaps_words(_, _, _, _, _, (a, b))), probing) is :failed(Failure {
     breach: Breach { call_number: 1573, violation: :changed_contents(_, at), .. },
     ..,
   }) and at / 8 == min(a, b)
@@ -407,18 +406,12 @@ test "the workload finds a resize that loses data too" {
 
 // Each of these is README.md's bump allocator, with a heap check. Its top is the word at 0.
 
-const checking = Options { requests: 1, heap_checks: true }
-
-fn with_check(take check_heap: fn(edit Region) -> Bool fails Stopped) -> Submission {
-  Submission { ..samples.bump(), check_heap }
-}
-
 fn answers_no(edit _memory: Region) -> Bool { false }
 fn top_is_low(edit memory: Region) -> Bool { memory.load32(0) <= 5000 }
 fn top_is_set(edit memory: Region) -> Bool { memory.load32(0) != 0 }
 
 test "a check that answers no fails the submission" {
-  expect "{grade(with_check(answers_no), checking)}" == """
+  expect "{grade(bump_with_check(answers_no), checking)}" == """
     FAILED in the workload of small blocks.
     Broken promise: The heap check passes.
     The check after call 0, set_up(), found a problem.
@@ -428,12 +421,12 @@ test "a check that answers no fails the submission" {
 test "with heap_checks off, or with no check, the grade is as it was" {
   plain = grade(samples.bump(), Options { requests: 1 })
   expect plain.score() == 55
-  expect grade(with_check(answers_no), Options { requests: 1 }) == plain
+  expect grade(bump_with_check(answers_no), Options { requests: 1 }) == plain
   expect grade(samples.bump(), checking) == plain
 }
 
 test "the first call after which a check answers no is named, in a probe too" {
-  expect "{grade(with_check(top_is_low), checking)}" == """
+  expect "{grade(bump_with_check(top_is_low), checking)}" == """
     FAILED in the probe for reuse.
     Broken promise: The heap check passes.
     The check after call 5, allocate(size 1000, alignment 8), found a problem.
@@ -459,15 +452,16 @@ fn allocate_clears_top(edit memory: Region, _size: Int, _alignment: Int, answer:
 }
 
 test "the frees that end a trial are checked" {
-  expect "{grade(Submission { ..with_check(top_is_set), free: free_clears_top }, checking)}" == """
-    FAILED in the workload of small blocks.
-    Broken promise: The heap check passes.
-    The check after call 2, free(8), found a problem.
-    """
+  expect "{grade(Submission { ..bump_with_check(top_is_set), free: free_clears_top }, checking)}"
+    == """
+      FAILED in the workload of small blocks.
+      Broken promise: The heap check passes.
+      The check after call 2, free(8), found a problem.
+      """
 }
 
 test "a refused resize is checked" {
-  allocator = Submission { ..with_check(top_is_set), resize: resize_clears_top }
+  allocator = Submission { ..bump_with_check(top_is_set), resize: resize_clears_top }
   expect "{grade(allocator, Options { ..checking, resizing: true })}" == """
     FAILED in the probe for growing in place.
     Broken promise: The heap check passes.
@@ -476,14 +470,22 @@ test "a refused resize is checked" {
 }
 
 test "a refused allocate is checked" {
-  allocator = Submission { ..with_check(top_is_set), allocate: allocate_clears_top(_, _, _, none) }
+  allocator = Submission {
+    ..bump_with_check(top_is_set),
+    allocate: allocate_clears_top(_, _, _, none),
+  }
+
   expect "{grade(allocator, checking)}".ends_with(
     "The check after call 1, allocate(size 96, alignment 8), found a problem."
   )
 }
 
 test "a call that breaks a promise fails for that, and isn't checked" {
-  allocator = Submission { ..with_check(top_is_set), allocate: allocate_clears_top(_, _, _, 9) }
+  allocator = Submission {
+    ..bump_with_check(top_is_set),
+    allocate: allocate_clears_top(_, _, _, 9),
+  }
+
   expect "{grade(allocator, checking)}" == """
     FAILED in the workload of small blocks.
     Broken promise: Blocks are aligned as requested.
@@ -498,8 +500,8 @@ fn loads_top(edit memory: Region, times: Int) -> Bool {
 
 test "each check may make max_accesses_per_call, whatever its call used" {
   tight = Options { ..checking, max_accesses_per_call: 2 }
-  expect grade(with_check(loads_top(_, 2)), tight).score() == 55
-  expect "{grade(with_check(loads_top(_, 3)), tight)}" == """
+  expect grade(bump_with_check(loads_top(_, 2)), tight).score() == 55
+  expect "{grade(bump_with_check(loads_top(_, 3)), tight)}" == """
     FAILED in the workload of small blocks.
     Broken promise: Every call returns.
     The check after call 0, set_up(), was still running after 2 accesses (max_accesses_per_call). {stuck_or_slow}
@@ -507,7 +509,7 @@ test "each check may make max_accesses_per_call, whatever its call used" {
 }
 
 test "a check's loads change no count, and aren't taken for a search" {
-  expect grade(with_check(loads_top(_, 200)), checking)
+  expect grade(bump_with_check(loads_top(_, 200)), checking)
     == grade(samples.bump(), Options { requests: 1 })
 }
 
@@ -532,21 +534,17 @@ fn goes_wrong(edit memory: Region, how: Mishap) -> Bool {
   true
 }
 
-fn fifth_check_fails(promise: Str, outcome: Str) -> Text {
-  "FAILED in the probe for reuse.\nBroken promise: {promise}.\n"
-    + "The check after call 5, allocate(size 1000, alignment 8), {outcome}."
-}
-
 test "a check that panics is contained and found, and never run with heap_checks off" {
   sim.allow_panics(2)
-  allocator = with_check(goes_wrong(_, :panics))
-  expect "{grade(allocator, checking)}" == fifth_check_fails("Every call returns", "panicked")
+  allocator = bump_with_check(goes_wrong(_, :panics))
+  expect "{grade(allocator, checking)}" == failure_at(fifth_check, "Every call returns", "panicked")
   expect grade(allocator, Options { requests: 1 }).score() == 55
 }
 
 test "a check that reads outside the region fails for that, whatever it then answers" {
   how = each(Mishap.reads_outside, :hides_a_read(true), :hides_a_read(false))
-  expect "{grade(with_check(goes_wrong(_, how)), checking)}" == fifth_check_fails(
+  expect "{grade(bump_with_check(goes_wrong(_, how)), checking)}" == failure_at(
+    fifth_check,
     "Accesses stay inside the region",
     "read 4 bytes at 1048576, which isn't all inside the region",
   )
@@ -564,13 +562,13 @@ test "a check that writes to a live block fails for that, even if it never retur
       "wrote to a live block, caught the refusal, and never returned. Pass the refusal on to see the details",
     ),
   )
-  expect "{grade(with_check(goes_wrong(_, how)), checking)}"
-    == fifth_check_fails("Live blocks are left alone", outcome)
+  expect "{grade(bump_with_check(goes_wrong(_, how)), checking)}"
+    == failure_at(fifth_check, "Live blocks are left alone", outcome)
 }
 
 test "a call that panics isn't mistaken for the check before it" {
   sim.allow_panics(2)
-  allocator = Submission { ..with_check(top_is_set), allocate: panics_over(_, _, _, 0) }
+  allocator = Submission { ..bump_with_check(top_is_set), allocate: panics_over(_, _, _, 0) }
   expect "{grade(allocator, checking)}".ends_with(
     "\nCall 1, allocate(size 96, alignment 8), panicked."
   )
@@ -590,8 +588,8 @@ fn follows_the_plan(edit memory: Region, _size: Int, _alignment: Int) -> Int? {
 }
 
 test "a check's stores neither earn marks nor cost them" {
-  allocator = each(with_check(plans_ahead), Submission {
-    ..with_check(plans_ahead),
+  allocator = each(bump_with_check(plans_ahead), Submission {
+    ..bump_with_check(plans_ahead),
     allocate: follows_the_plan,
   })
 
@@ -624,7 +622,7 @@ fn Student.submission(self) -> Submission {
     :allocate => Submission { ..samples.bump(), allocate: allocate_slips(_, _, _, @slip) }
     :free => Submission { ..samples.bump(), free: free_slips(_, _, @slip) }
     :resize => Submission { ..samples.bump(), resize: resize_slips(_, _, _, _, _, @slip) }
-    :check_heap => with_check(check_slips(_, @slip))
+    :check_heap => bump_with_check(check_slips(_, @slip))
   }
 }
 
@@ -676,8 +674,8 @@ fn check_panics_if_high(edit memory: Region) -> Bool {
 
 test "a check that panics in a probe is told where" {
   sim.allow_panics(3)
-  expect feedback_with_place(with_check(check_panics_if_high), checking)
-    == fifth_check_fails("Every call returns", "panicked")
+  expect feedback_with_place(bump_with_check(check_panics_if_high), checking)
+    == failure_at(fifth_check, "Every call returns", "panicked")
       + "\n"
       + place_line_for(() => panics_if_high(5001))
 }
@@ -686,9 +684,9 @@ fn stop_without_a_place() -> StopDetails? { StopDetails { kind: "Panic" } }
 
 test "a panic whose place isn't known gets no fourth line" {
   sim.allow_panics(2)
-  allocator = with_check(check_panics_if_high)
+  allocator = bump_with_check(check_panics_if_high)
   expect "{grade(allocator, checking, stop_without_a_place)}"
-    == fifth_check_fails("Every call returns", "panicked")
+    == failure_at(fifth_check, "Every call returns", "panicked")
 }
 
 fn strays_and_panics(edit memory: Region, address: Int) {
@@ -741,7 +739,7 @@ test "slow and stuck code get the same feedback, which names both" (
   options = Options { ..checking, region_size: 1 << 16, max_accesses_per_call: limit }
   [slow, stuck] = [limit + 1 + excess, Int.max_value()].map(times => {
     allocator = if is_in_check {
-      with_check(loads_top(_, times))
+      bump_with_check(loads_top(_, times))
     } else {
       Submission { ..samples.bump(), free: free_loads_top(_, _, times) }
     }

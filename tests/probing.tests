@@ -3,9 +3,7 @@
 import allocgrade { Options, Region, Submission, grade }
 import sim
 import ../src/samples
-import ./helpers { Site, failure_at, feedback_with_place, place_line_for }
-
-const probing = Options { requests: 1, resizing: true }
+import ./helpers { Site, failure_at, feedback_with_place, place_line_for, probing }
 
 test "each probe that had too few blocks says so" {
   feedback = "{grade(samples.cells(4), probing)}"
