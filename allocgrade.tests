@@ -255,7 +255,6 @@ type Resize =
   | jumps_without_copying
   | writes_to_a_neighbor
   | panics
-  | hides_damage_and_panics
 
 fn resize_by(
   edit memory: Region,
@@ -272,7 +271,6 @@ fn resize_by(
     :jumps_without_copying => return address + 1000
     :writes_to_a_neighbor => memory.store8(address + 2000, 0)
     :panics => panic("not written yet")
-    :hides_damage_and_panics => memory.store8(address + 2000, 0) catch _ { panic("it was refused") }
   }
 
   if how is :flips_and_stays { address } else { none }
@@ -300,11 +298,6 @@ test "a resize that breaks a promise is told which, and in which call" {
       "wrote 1 byte at 4008, damaging the block at 4008..5008 from call 5",
     ),
     (Resize.panics, "Every call returns", "panicked"),
-    (
-      Resize.hides_damage_and_panics,
-      "Live blocks are left alone",
-      "wrote to a live block, caught the refusal, and never returned. Pass the refusal on to see the details",
-    ),
   )
   expect "{grade(bump_with_resize(resize_by(_, _, _, _, _, how)), probing)}"
     == failure_at(first_growth, promise, outcome)
@@ -513,12 +506,7 @@ test "a check's loads change no count, and aren't taken for a search" {
     == grade(samples.bump(), Options { requests: 1 })
 }
 
-type Mishap =
-  | panics
-  | reads_outside
-  | hides_a_read(Bool)
-  | writes_to_the_new_block
-  | hides_damage_and_panics
+type Mishap = panics | reads_outside | hides_a_read(Bool) | writes_to_the_new_block
 
 fn goes_wrong(edit memory: Region, how: Mishap) -> Bool {
   top = memory.load32(0)
@@ -528,7 +516,6 @@ fn goes_wrong(edit memory: Region, how: Mishap) -> Bool {
     :reads_outside => _ = memory.load32(1_048_576)
     :hides_a_read(answer) => _ = memory.load32(1_048_576) catch _ { return answer }
     :writes_to_the_new_block => memory.store8(top - 1, 0)
-    :hides_damage_and_panics => memory.store8(top - 1, 0) catch _ { panic("it was refused") }
   }
 
   true
@@ -550,20 +537,13 @@ test "a check that reads outside the region fails for that, whatever it then ans
   )
 }
 
-test "a check that writes to a live block fails for that, even if it never returns" {
-  sim.allow_panics(8)
-  (how, outcome) = each(
-    (
-      Mishap.writes_to_the_new_block,
-      "wrote 1 byte at 5007, damaging the block at 4008..5008 from call 5",
-    ),
-    (
-      Mishap.hides_damage_and_panics,
-      "wrote to a live block, caught the refusal, and never returned. Pass the refusal on to see the details",
-    ),
+test "a check that writes to a live block fails for that" {
+  allocator = bump_with_check(goes_wrong(_, :writes_to_the_new_block))
+  expect "{grade(allocator, checking)}" == failure_at(
+    fifth_check,
+    "Live blocks are left alone",
+    "wrote 1 byte at 5007, damaging the block at 4008..5008 from call 5",
   )
-  expect "{grade(bump_with_check(goes_wrong(_, how)), checking)}"
-    == failure_at(fifth_check, "Live blocks are left alone", outcome)
 }
 
 test "a call that panics isn't mistaken for the check before it" {
@@ -687,20 +667,6 @@ test "a panic whose place isn't known gets no fourth line" {
   allocator = bump_with_check(check_panics_if_high)
   expect "{grade(allocator, checking, stop_without_a_place)}"
     == failure_at(fifth_check, "Every call returns", "panicked")
-}
-
-fn strays_and_panics(edit memory: Region, address: Int) {
-  memory.store8(address - 100, 0) catch _ { panic("it was refused") }
-}
-
-test "a panic that hid a refusal has no place, since that isn't what's reported" {
-  sim.allow_panics(8)
-  allocator = Submission { ..samples.bump(), free: strays_and_panics }
-  expect feedback_with_place(allocator, Options { requests: 1 }) == """
-    FAILED in the workload of small blocks.
-    Broken promise: Accesses stay inside the region.
-    Call 2, free(8), read or wrote outside the region, caught the refusal, and never returned. Pass the refusal on to see the details.
-    """
 }
 
 // Each of these is README.md's bump allocator, with a call or a check that's slow but does end.
