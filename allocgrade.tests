@@ -1,10 +1,8 @@
 import sim
-import tasks
-import ./src/faults { Fault, faulty }
 import ./src/samples
 import ./tests/helpers {
-  bump_with_check, bump_with_resize, checking, failure_at, feedback_with_place, fifth_check,
-  first_fit_with_allocate, first_fit_with_free, first_growth, place_line_for, probing, quick,
+  bump_with_check, bump_with_resize, checking, failure_at, fifth_check, first_fit_with_allocate,
+  first_fit_with_free, first_growth, probing, quick, quick_resizing,
 }
 
 fn violation_of(allocator: Submission) -> Violation? {
@@ -23,17 +21,15 @@ test "a valid allocator passes, wherever it puts its blocks" {
   expect grade(allocator, quick) is :passed(_)
 }
 
-const resizing = Options { ..quick, resizing: true }
-
 test "with resizing, it passes whether it moves blocks or has no resize" {
   allocator = each(samples.bump(), samples.first_fit(), samples.buddy(), samples.scattered(1))
-  expect grade(each(allocator, samples.moving(allocator)), resizing) is :passed(_)
+  expect grade(each(allocator, samples.moving(allocator)), quick_resizing) is :passed(_)
 }
 
 test "resizing adds a fourth workload, and leaves the other three as they were" {
   allocator = samples.moving(samples.first_fit())
   :passed(three) = grade(allocator, quick) else panic("it's valid")
-  :passed(four) = grade(allocator, resizing) else panic("it's valid")
+  :passed(four) = grade(allocator, quick_resizing) else panic("it's valid")
   expect four.runs[..3] == three.runs
   expect four.runs[3..].map(run => run.workload) == [:growing_blocks]
 }
@@ -46,7 +42,7 @@ test "grading again gives the same grade" {
 
 test "grading again with resizing gives the same grade" {
   allocator = each(samples.in_place(), Submission { ..samples.first_fit(), resize: frees_first })
-  expect grade(allocator, resizing) == grade(allocator, resizing)
+  expect grade(allocator, quick_resizing) == grade(allocator, quick_resizing)
 }
 
 test "another seed gives other requests" {
@@ -160,49 +156,6 @@ test "a list that leads back to itself fails" {
   }) is :failed(Failure { breach: Breach { violation: :too_many_accesses(5000), .. }, .. })
 }
 
-fn panics_at_once(edit _memory: Region) { panic("not written yet") }
-
-// The region's last byte counts the frees, in hundreds.
-fn overflows_later(edit memory: Region, address: Int) {
-  memory.store8(memory.size - 1, memory.load8(memory.size - 1) + 100)
-  samples.first_fit().free(edit memory, address)
-}
-
-fn fails_later(edit memory: Region, address: Int) {
-  if memory.load8(memory.size - 1) == 200 { _ = memory.load8(-1) }
-  overflows_later(edit memory, address)
-}
-
-test "a panic fails the submission" {
-  sim.allow_panics(2)
-  text = "{grade(Submission { ..samples.bump(), set_up: panics_at_once }, quick)}"
-  expect text.ends_with("Broken promise: Every call returns.\nCall 0, set_up(), panicked.")
-}
-
-test "a panic names the same call as any other breach there would" {
-  sim.allow_panics(2)
-  :failed(panicked) = grade(first_fit_with_free(overflows_later), quick) else panic("it overflows")
-  :failed(refused) = grade(first_fit_with_free(fails_later), quick) else panic("it reads at -1")
-  expect panicked.breach.violation is :panicked
-  expect panicked.breach.call is :free(_) and panicked.breach.call == refused.breach.call
-  expect panicked.breach.call_number == refused.breach.call_number
-}
-
-test "submissions that are graded at the same time don't affect each other" {
-  sim.allow_panics(18)
-  tiny = Options { ..quick, requests: 100 }
-  allocators = [
-    first_fit_with_free(overflows_later),
-    samples.bump(),
-    Submission { ..samples.bump(), set_up: panics_at_once },
-    faulty(Fault { misstep: :on_live_block, ending: :panics }),
-  ]
-  alone = allocators.map(allocator => grade(allocator, tiny))
-  simulate(only: [], () => {
-    expect tasks.map(allocators, allocator => grade(allocator, tiny)) == alone
-  })
-}
-
 fn hoards_memory(edit memory: Region) {
   hoard = List.filled(64 << 20, memory.load8(0))
   memory.store8(0, hoard[memory.load8(1)])
@@ -222,27 +175,12 @@ fn misaligns_over(edit memory: Region, size: Int, alignment: Int, limit: Int) ->
   if size > limit { 1 } else { samples.bump().allocate(edit memory, size, alignment) }
 }
 
-fn panics_over(edit memory: Region, size: Int, alignment: Int, limit: Int) -> Int? {
-  if size > limit { panic("it has no class for that size") }
-  samples.bump().allocate(edit memory, size, alignment)
-}
-
 test "a promise that's broken in a second try fails the submission" {
   allocator = Submission { ..samples.bump(), allocate: misaligns_over(_, _, _, 5000) }
   expect "{grade(allocator)}" == """
     FAILED in the probe for reuse with larger blocks.
     Broken promise: Blocks are aligned as requested.
     Call 1, allocate(size 8000, alignment 8), returned 1, which isn't a multiple of the alignment.
-    """
-}
-
-test "a panic in a second try is contained, and its call is found" {
-  sim.allow_panics(2)
-  allocator = Submission { ..samples.bump(), allocate: panics_over(_, _, _, 5000) }
-  expect "{grade(allocator, quick)}" == """
-    FAILED in the probe for reuse with larger blocks.
-    Broken promise: Every call returns.
-    Call 1, allocate(size 8000, alignment 8), panicked.
     """
 }
 
@@ -254,7 +192,6 @@ type Resize =
   | flips_twice_and_refuses
   | jumps_without_copying
   | writes_to_a_neighbor
-  | panics
 
 fn resize_by(
   edit memory: Region,
@@ -270,7 +207,6 @@ fn resize_by(
     :flips_twice_and_refuses => for _ in 0..2 { memory.store8(last, ~memory.load8(last)) }
     :jumps_without_copying => return address + 1000
     :writes_to_a_neighbor => memory.store8(address + 2000, 0)
-    :panics => panic("not written yet")
   }
 
   if how is :flips_and_stays { address } else { none }
@@ -279,7 +215,6 @@ fn resize_by(
 const keeps_contents = "A resized block keeps its contents"
 
 test "a resize that breaks a promise is told which, and in which call" {
-  sim.allow_panics(8)
   (how, promise, outcome) = each(
     (Resize.flips_and_refuses, keeps_contents, "refused, and byte 999 of the block has changed"),
     (
@@ -297,7 +232,6 @@ test "a resize that breaks a promise is told which, and in which call" {
       "Live blocks are left alone",
       "wrote 1 byte at 4008, damaging the block at 4008..5008 from call 5",
     ),
-    (Resize.panics, "Every call returns", "panicked"),
   )
   expect "{grade(bump_with_resize(resize_by(_, _, _, _, _, how)), probing)}"
     == failure_at(first_growth, promise, outcome)
@@ -389,7 +323,7 @@ fn frees_first(
 }
 
 test "the workload finds a resize that loses data too" {
-  expect grade(Submission { ..samples.first_fit(), resize: frees_first }, resizing)
+  expect grade(Submission { ..samples.first_fit(), resize: frees_first }, quick_resizing)
     is :failed(Failure {
       trial: :workload(:growing_blocks),
       breach: Breach { violation: :changed_contents(_, _), .. },
@@ -506,26 +440,18 @@ test "a check's loads change no count, and aren't taken for a search" {
     == grade(samples.bump(), Options { requests: 1 })
 }
 
-type Mishap = panics | reads_outside | hides_a_read(Bool) | writes_to_the_new_block
+type Mishap = reads_outside | hides_a_read(Bool) | writes_to_the_new_block
 
 fn goes_wrong(edit memory: Region, how: Mishap) -> Bool {
   top = memory.load32(0)
   if top <= 5000 { return true }
   match how {
-    :panics => panic("the top is too high")
     :reads_outside => _ = memory.load32(1_048_576)
     :hides_a_read(answer) => _ = memory.load32(1_048_576) catch _ { return answer }
     :writes_to_the_new_block => memory.store8(top - 1, 0)
   }
 
   true
-}
-
-test "a check that panics is contained and found, and never run with heap_checks off" {
-  sim.allow_panics(2)
-  allocator = bump_with_check(goes_wrong(_, :panics))
-  expect "{grade(allocator, checking)}" == failure_at(fifth_check, "Every call returns", "panicked")
-  expect grade(allocator, Options { requests: 1 }).score() == 55
 }
 
 test "a check that reads outside the region fails for that, whatever it then answers" {
@@ -543,14 +469,6 @@ test "a check that writes to a live block fails for that" {
     fifth_check,
     "Live blocks are left alone",
     "wrote 1 byte at 5007, damaging the block at 4008..5008 from call 5",
-  )
-}
-
-test "a call that panics isn't mistaken for the check before it" {
-  sim.allow_panics(2)
-  allocator = Submission { ..bump_with_check(top_is_set), allocate: panics_over(_, _, _, 0) }
-  expect "{grade(allocator, checking)}".ends_with(
-    "\nCall 1, allocate(size 96, alignment 8), panicked."
   )
 }
 
@@ -574,99 +492,6 @@ test "a check's stores neither earn marks nor cost them" {
   })
 
   expect grade(allocator, checking) == grade(allocator, Options { requests: 1 })
-}
-
-// Each of these is README.md's bump allocator, with a slip that panics.
-
-type Slip = calls_panic | bad_index | overflow | bad_conversion | zero_divisor | unmet_require
-
-// Each is on a line of its own. The size is at least 1 << 16.
-fn make_slip(slip: Slip, size: Int) -> Int {
-  match slip {
-    :calls_panic => panic("not written yet")
-    :bad_index => List.filled(2, 0)[size]
-    :overflow => size * Int.max_value()
-    :bad_conversion => u8(size)
-    :zero_divisor => 1 / (size - quick.region_size)
-    :unmet_require => size.round_up(quick.region_size - size)
-  }
-}
-
-type Function = set_up | allocate | free | resize | check_heap
-
-data Student { slip: Slip, function: Function }
-
-fn Student.submission(self) -> Submission {
-  match @function {
-    :set_up => Submission { ..samples.bump(), set_up: set_up_slips(_, @slip) }
-    :allocate => Submission { ..samples.bump(), allocate: allocate_slips(_, _, _, @slip) }
-    :free => Submission { ..samples.bump(), free: free_slips(_, _, @slip) }
-    :resize => Submission { ..samples.bump(), resize: resize_slips(_, _, _, _, _, @slip) }
-    :check_heap => bump_with_check(check_slips(_, @slip))
-  }
-}
-
-fn set_up_slips(edit memory: Region, slip: Slip) { _ = make_slip(slip, memory.size) }
-fn free_slips(edit memory: Region, _address: Int, slip: Slip) { _ = make_slip(slip, memory.size) }
-fn check_slips(edit memory: Region, slip: Slip) -> Bool { make_slip(slip, memory.size) == 0 }
-
-fn allocate_slips(edit memory: Region, _size: Int, _alignment: Int, slip: Slip) -> Int? {
-  make_slip(slip, memory.size)
-}
-
-fn resize_slips(
-  edit memory: Region,
-  _address: Int,
-  _old: Int,
-  _new: Int,
-  _alignment: Int,
-  slip: Slip,
-) -> Int? {
-  make_slip(slip, memory.size)
-}
-
-fn after_third_line(feedback: Str) -> List<Text> { feedback.lines()[3..].map(line => "{line}") }
-
-type Class = List<Student> where it.size <= 40
-
-test "everyone in a class is told where their own panic was, in turn or at the same time" (
-  class: Class,
-) {
-  sim.allow_panics(5 * class.size)
-  options = Options { ..resizing, requests: 1, heap_checks: true }
-  in_turn = class.map(student => feedback_with_place(student.submission(), options))
-  for at, student in class {
-    expect after_third_line(in_turn[at])
-      == [place_line_for(() => { _ = make_slip(student.slip, quick.region_size) })]
-  }
-
-  expect tasks.map(class, student => feedback_with_place(student.submission(), options)) == in_turn
-}
-
-fn panics_if_high(top: Int) {
-  if top > 5000 { panic("the top is too high") }
-}
-
-fn check_panics_if_high(edit memory: Region) -> Bool {
-  panics_if_high(memory.load32(0))
-  true
-}
-
-test "a check that panics in a probe is told where" {
-  sim.allow_panics(3)
-  expect feedback_with_place(bump_with_check(check_panics_if_high), checking)
-    == failure_at(fifth_check, "Every call returns", "panicked")
-      + "\n"
-      + place_line_for(() => panics_if_high(5001))
-}
-
-fn stop_without_a_place() -> StopDetails? { StopDetails { kind: "Panic" } }
-
-test "a panic whose place isn't known gets no fourth line" {
-  sim.allow_panics(2)
-  allocator = bump_with_check(check_panics_if_high)
-  expect "{grade(allocator, checking, stop_without_a_place)}"
-    == failure_at(fifth_check, "Every call returns", "panicked")
 }
 
 // Each of these is README.md's bump allocator, with a call or a check that's slow but does end.

@@ -6,6 +6,7 @@ import tasks
 import ../src/samples
 
 pub const quick = Options { region_size: 1 << 16, requests: 600 }
+pub const quick_resizing = Options { ..quick, resizing: true }
 
 // With one request for each workload, a mistake is usually left for the probes to find.
 pub const probing = Options { requests: 1, resizing: true }
