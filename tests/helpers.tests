@@ -1,6 +1,6 @@
 // What the tests of `grade` share.
 
-import allocgrade { Options, Region, Stopped, Submission, grade }
+import allocgrade { Options, Region, Stopped, Submission, Violation, grade }
 import runtime
 import tasks
 import ../src/samples
@@ -32,6 +32,17 @@ pub fn bump_with_resize(
 
 pub fn bump_with_check(take check_heap: fn(edit Region) -> Bool fails Stopped) -> Submission {
   Submission { ..samples.bump(), check_heap }
+}
+
+// A heap check that makes this many loads, and passes.
+pub fn loads_top(edit memory: Region, times: Int) -> Bool {
+  for _ in 0..times { _ = memory.load32(0) }
+  true
+}
+
+pub fn violation_of(allocator: Submission) -> Violation? {
+  :failed(failure) = grade(allocator, quick) else return none
+  failure.breach.violation
 }
 
 // Where a promise was broken, in the feedback's words.
