@@ -18,6 +18,20 @@ test "each probe that had too few blocks says so" {
   ]
 }
 
+// With a high limit, only a second try reaches this mistake.
+fn misaligns_over(edit memory: Region, size: Int, alignment: Int, limit: Int) -> Int? {
+  if size > limit { 1 } else { samples.bump().allocate(edit memory, size, alignment) }
+}
+
+test "a promise that's broken in a second try fails the submission" {
+  allocator = Submission { ..samples.bump(), allocate: misaligns_over(_, _, _, 5000) }
+  expect "{grade(allocator)}" == """
+    FAILED in the probe for reuse with larger blocks.
+    Broken promise: Blocks are aligned as requested.
+    Call 1, allocate(size 8000, alignment 8), returned 1, which isn't a multiple of the alignment.
+    """
+}
+
 type Mistake = misaligns | panics | spoils_the_heap
 
 fn panic_on_growth() -> never { panic("it can't join a buddy") }
