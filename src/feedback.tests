@@ -7,8 +7,24 @@ import ./score { Counts }
 import ./submission { Request, Submission }
 import ./trials
 
-fn advice_for(submission: Submission) -> List<Text> {
-  advice(trials.run_all(submission, Options { region_size: 1 << 16, requests: 100 }))
+const small = Options { region_size: 1 << 16, requests: 100 }
+
+// The probes don't depend on the workloads, so these two make few requests.
+const brief = Options { requests: 20 }
+const resizing = Options { region_size: 1 << 16, requests: 1, resizing: true }
+
+fn advice_for(submission: Submission, options: Options = small) -> List<Text> {
+  advice(trials.run_all(submission, options))
+}
+
+fn mentions(lines: [Text], words: Str) -> Bool { lines.any(line => line.contains(words)) }
+
+// It also expects that no technique went untested.
+fn named_as_missing(lines: [Text]) -> List<Technique> {
+  expect not mentions(lines, "too few blocks")
+  Technique.all.filter(technique => {
+    lines.any(line => line.starts_with("Missing technique: {technique.title}."))
+  })
 }
 
 test "a pass shows each workload's marks" {
@@ -52,23 +68,16 @@ test "each missing technique is named" {
   )
 }
 
-// The probes don't depend on the workloads, so those are kept short.
-fn named_as_missing(submission: Submission, region_size: Int) -> List<Technique> {
-  lines = advice(trials.run_all(submission, Options { region_size, requests: 20 }))
-  expect not lines.any(line => line.contains("too few blocks"))
-  Technique.all.filter(technique => {
-    lines.any(line => line.starts_with("Missing technique: {technique.title}."))
-  })
-}
-
 test "an allocator with slabs isn't told to add techniques that it has" {
   slabs = samples.with_slabs(each(512, 1024, 2048))
-  expect named_as_missing(slabs, each(1 << 16, 1 << 20)) == []
+  options = Options { ..brief, region_size: each(1 << 16, 1 << 20) }
+  expect named_as_missing(advice_for(slabs, options)) == []
 }
 
 test "an allocator with slabs is told of just the technique that it lacks" {
   slabs = samples.with_slabs(1024, Skills { merges_lower: false })
-  expect named_as_missing(slabs, each(1 << 16, 1 << 20)) == [:merging_lower]
+  options = Options { ..brief, region_size: each(1 << 16, 1 << 20) }
+  expect named_as_missing(advice_for(slabs, options)) == [:merging_lower]
 }
 
 // README.md gives this limit. Splitting is probed with blocks of at most 3,200 bytes.
@@ -88,19 +97,21 @@ test "the advice names just the techniques that are lacking, whatever is kept in
     :merging_higher => not skills.merges_higher
   })
 
-  expect named_as_missing(samples.with_slabs(slab_limit, skills), region_size) == lacking
+  lines = advice_for(samples.with_slabs(slab_limit, skills), Options { ..brief, region_size })
+  expect named_as_missing(lines) == lacking
 }
 
 test "a technique that only still larger blocks have is named as missing" {
-  expect named_as_missing(samples.with_slabs(3199), 1 << 20) == []
-  expect named_as_missing(samples.with_slabs(3200), 1 << 20) == [:splitting]
-  expect named_as_missing(samples.with_slabs(8000), 1 << 20)
+  expect named_as_missing(advice_for(samples.with_slabs(3199), brief)) == []
+  expect named_as_missing(advice_for(samples.with_slabs(3200), brief)) == [:splitting]
+  expect named_as_missing(advice_for(samples.with_slabs(8000), brief))
     == [:splitting, :merging_lower, :merging_higher]
 }
 
 test "lists by size are told to split and merge, whether or not they serve larger blocks" {
   lists = samples.powers_of_two(limit: each(1000, 1 << 20))
-  expect named_as_missing(lists, each(1 << 16, 1 << 20))
+  options = Options { ..brief, region_size: each(1 << 16, 1 << 20) }
+  expect named_as_missing(advice_for(lists, options))
     == [:splitting, :merging_lower, :merging_higher]
 }
 
@@ -108,22 +119,24 @@ test "lists by size are told to split and merge, whether or not they serve large
 test "scraps between the larger blocks aren't mistaken for merging" {
   habits = Habits { growth: each(16 << 10, 32 << 10) }
   one_way = samples.first_fit(Skills { merges_lower: false }, habits)
-  expect named_as_missing(one_way, each(1 << 16, 1 << 20)) == [:merging_lower]
+  options = Options { ..brief, region_size: each(1 << 16, 1 << 20) }
+  expect named_as_missing(advice_for(one_way, options)) == [:merging_lower]
 }
 
 test "nor are scraps between the usual blocks" {
-  habits = Habits { growth: 4 << 10 }
-  region_size = each(1 << 16, 1 << 20)
-  expect named_as_missing(samples.first_fit(Skills { merges_lower: false }, habits), region_size)
-    == [:merging_lower]
-  expect named_as_missing(samples.first_fit(Skills { merges_higher: false }, habits), region_size)
-    == [:merging_higher]
-  expect named_as_missing(samples.first_fit(habits: habits), region_size) == []
+  options = Options { ..brief, region_size: each(1 << 16, 1 << 20) }
+  missing = [Skills { merges_lower: false }, Skills { merges_higher: false }, Skills {}].map(
+    skills => {
+      named_as_missing(advice_for(samples.first_fit(skills, Habits { growth: 4 << 10 }), options))
+    }
+  )
+  expect missing == [[:merging_lower], [:merging_higher], []]
 }
 
 test "a scrap beside every block doesn't hide the merging that's there" {
   one_way = samples.first_fit(Skills { merges_higher: false }, Habits { growth: 2 << 10 })
-  expect named_as_missing(one_way, each(1 << 16, 1 << 19, 1 << 20)) == [:merging_higher]
+  options = Options { ..brief, region_size: each(1 << 16, 1 << 19, 1 << 20) }
+  expect named_as_missing(advice_for(one_way, options)) == [:merging_higher]
 }
 
 test "without reuse, the techniques that build on it aren't mentioned" {
@@ -133,21 +146,13 @@ test "without reuse, the techniques that build on it aren't mentioned" {
   ]
 }
 
-fn advice_with_resizing(submission: Submission) -> List<Text> {
-  advice(trials.run_all(submission, Options { region_size: 1 << 16, requests: 1, resizing: true }))
-}
-
 test "growing and shrinking in place are named last, and not at all without reuse" {
-  expect advice_with_resizing(samples.first_fit(Skills { merges_lower: false }))[1..] == [
+  expect advice_for(samples.first_fit(Skills { merges_lower: false }), resizing)[1..] == [
     "Missing technique: growing in place. With both neighbors free, 0 of 30 blocks grew where they were.",
     "Missing technique: shrinking in place. With the region full, 0 of 31 blocks shrank where they were and gave up the rest.",
   ]
-  expect advice_with_resizing(samples.bump())
+  expect advice_for(samples.bump(), resizing)
     == ["Missing technique: reuse. With the region full, 0 of 32 freed blocks were used again."]
-}
-
-fn lacks(results: Results, technique: Technique) -> Bool {
-  advice(results).any(line => line.starts_with("Missing technique: {technique.title}."))
 }
 
 test "a buddy allocator lacks growing in place just when it never joins a buddy" {
@@ -162,8 +167,9 @@ test "a buddy allocator lacks growing in place just when it never joins a buddy"
   })
 
   if joins_buddy and kept == 200 { expect results.score() == score }
-  expect lacks(results, :growing_in_place) == not joins_buddy
-  expect lacks(results, :shrinking_in_place)
+  missing = named_as_missing(advice(results))
+  expect missing.has(:growing_in_place) == not joins_buddy
+  expect missing.has(:shrinking_in_place)
 }
 
 // A chunk that a buddy allocator keeps for itself, of 64 to 4,096 bytes.
@@ -187,15 +193,15 @@ test "whether a buddy allocator lacks growing in place doesn't depend on where i
     submission = samples.keeping_chunk(submission, address, 1 << chunk.power)
   }
 
-  results = trials.run_all(submission, Options { region_size, requests: 1, resizing: true })
-  expect lacks(results, :growing_in_place) == not joins_buddy
+  lines = advice_for(submission, Options { ..resizing, region_size })
+  expect named_as_missing(lines).has(:growing_in_place) == not joins_buddy
 }
 
 test "it's enough that larger blocks grow into their buddies" {
   outgrowing = Outgrowing { joins_buddy: true, least_size: 4000 }
-  options = Options { region_size: each(1 << 16, 1 << 20), requests: 1, resizing: true }
-  results = trials.run_all(samples.resizing_buddy(each(0, 200), outgrowing), options)
-  expect not lacks(results, :growing_in_place)
+  options = Options { ..resizing, region_size: each(1 << 16, 1 << 20) }
+  lines = advice_for(samples.resizing_buddy(each(0, 200), outgrowing), options)
+  expect not named_as_missing(lines).has(:growing_in_place)
 }
 
 test "refusing everything isn't put down to a technique" {
@@ -206,18 +212,14 @@ test "refusing everything isn't put down to a technique" {
 }
 
 test "a search of every block is named" {
-  results = trials.run_all(samples.first_fit(), Options { region_size: 1 << 16, requests: 1000 })
-  [line] = advice(results) else panic("one line of advice")
+  lines = advice_for(samples.first_fit(), Options { ..small, requests: 1000 })
+  [line] = lines else panic("one line of advice")
   expect line.starts_with("Missing technique: fast search. On small blocks, it made 1")
 }
 
-fn is_told_to_search_faster(submission: Submission, requests: Int) -> Bool {
-  results = trials.run_all(submission, Options { region_size: 1 << 16, requests })
-  advice(results).any(line => line.contains("fast search"))
-}
-
 test "a bump allocator, which never searches, isn't told to search faster" {
-  expect not is_told_to_search_faster(samples.bump(), 10_000)
+  lines = advice_for(samples.bump(), Options { ..small, requests: 10_000 })
+  expect not mentions(lines, "fast search")
 }
 
 // The work that an allocator does. Only its loads for a request could be a search.
@@ -263,7 +265,8 @@ test "fast search is named just when requests take many loads, whatever else is 
   requests = 10
   frees = if effort.serves_once { 1 } else { requests }
   loads = requests * (effort.allocate_loads + 1) + frees * effort.free_loads
-  expect is_told_to_search_faster(submission, requests) == (loads > 100 * requests)
+  lines = advice_for(submission, Options { ..small, requests })
+  expect mentions(lines, "fast search") == (loads > 100 * requests)
 }
 
 fn advice_on(counts: Counts) -> List<Text> {
