@@ -1,8 +1,13 @@
 // Finds out which techniques an allocator has, from where it puts blocks.
 //
-// A probe fills the region, frees some blocks to make holes, and then makes requests that only the
-// technique can fit into those holes. The region is full so that an allocator that prefers fresh
-// memory has to use the holes too, and isn't mistaken for one that can't.
+// Every probe fills the region, gives up some of its blocks' space to make holes, and counts the
+// blocks that then use each hole. The region is full so that an allocator that prefers fresh memory
+// has to use the holes too, and isn't mistaken for one that can't.
+//
+// - For reuse, splitting and merging, it frees blocks, and asks for new ones that only the
+//   technique can fit into the holes.
+// - For shrinking in place, it shrinks blocks, and asks for new ones to fit into what they gave up.
+// - Both probes for growing free a block's neighbors and resize it. They ask for no new blocks.
 
 import ./blocks { Block }
 import ./referee { Held, Referee, has_found_breach }
@@ -44,66 +49,35 @@ pub fn Finding.evidence(self) -> Evidence uses nothing {
   if @holes == 0 { :untested } else if 2 * @holes_used >= @holes { :shown } else { :missing }
 }
 
-// The span of some neighboring blocks that were given up, and how many blocks have since landed in
-// it. It can't count if its block was asked to shrink there and didn't.
-data Hole { start: Int, end: Int, can_count: Bool, landed: Size = 0 }
+// A run of neighboring blocks that a probe gives up.
+data Hole { run: [Held] }
+
+fn Hole.start(self) -> Int { @run[0].block.address }
+fn Hole.end(self) -> Int { @run[@run.size - 1].block.end() }
+
+// The order in which a hole's blocks are freed. Going up, a block's free neighbor is always the
+// lower one. Going down, it's the higher.
+type Direction = upward | downward
 
 // Needs a referee with no live blocks, and leaves it with none.
 pub simd fn probe(technique: Technique, edit referee: Referee, scale: Scale = :usual) -> Finding {
   claim fails == has_found_breach()
 
-  block_size = scale.block_size(referee.region_size())
-  var slot = fill(edit referee, block_size)
-  layout = referee.layout()
-  var holes = make_holes(technique, edit referee, layout)
-  if technique is :growing_in_place { return grow_between(holes.size, edit referee, layout) }
+  size = scale.block_size(referee.region_size())
+  layout = fill(edit referee, size)
+  holes = plan_holes(layout, technique.run_length)
+  if holes.is_empty() { return conclude(technique, edit referee, []) }
 
-  // If few blocks fit in each extension of a heap, many have a free scrap beside them.
-  // Merging with that makes room too, but says nothing about the neighbor that's being probed.
-  discounts_scraps = technique is :merging_lower | :merging_higher
-
-  if not holes.is_empty() {
-    for size in refill_sizes(technique, block_size, layout) {
-      while referee.allocate(slot, Request { size, alignment: 8 }) is some(block) {
-        slot += 1
-        if discounts_scraps and fits_one_place(block, layout) { continue }
-        nearest = holes.partition_point(hole => hole.end <= block.address)
-        if edit holes.get(nearest) is some(hole) and block.overlaps(hole.start, hole.end) {
-          hole.landed += 1
-        }
-      }
-    }
+  blocks_by_hole = match technique {
+    :reuse => try_reuse(edit referee, layout, holes, [size, size * 3 / 4, size / 2, size / 4])
+    :splitting => try_reuse(edit referee, layout, holes, [size / 4, size * 2 / 5])
+    :merging_lower => try_merging(edit referee, layout, holes, :upward)
+    :merging_higher => try_merging(edit referee, layout, holes, :downward)
+    :growing_in_place => try_growing(edit referee, layout, holes)
+    :shrinking_in_place => try_shrinking(edit referee, layout, holes, size)
   }
 
-  _ = referee.finish()
-  holes_used = holes.count(hole => hole.can_count and hole.landed >= technique.needed_blocks)
-  Finding { technique, holes: holes.size, holes_used }
-}
-
-// Asks for blocks until one is refused, and returns the first empty slot.
-simd fn fill(edit referee: Referee, size: Size) -> Int {
-  claim fails == has_found_breach()
-
-  var slot = 0
-  while referee.allocate(slot, Request { size, alignment: 8 }) is not none { slot += 1 }
-  slot
-}
-
-// Ends the probe for growing in place, once every second block of the layout has been freed.
-fn grow_between(hole_count: Size, edit referee: Referee, layout: [Held]) -> Finding {
-  claim fails == has_found_breach()
-
-  between = max(hole_count - 1, 0)
-  var stayed = 0
-  if between > 0 {
-    size = merging_size(layout)
-    for at in 1..=between {
-      if stays(edit referee, layout[2 * at], size) { stayed += 1 }
-    }
-  }
-
-  _ = referee.finish()
-  Finding { technique: :growing_in_place, holes: between, holes_used: stayed }
+  conclude(technique, edit referee, blocks_by_hole)
 }
 
 // Another probe for growing in place. A buddy allocator can only grow every second block, and those
@@ -112,21 +86,137 @@ fn grow_between(hole_count: Size, edit referee: Referee, layout: [Held]) -> Find
 pub simd fn probe_buddies(edit referee: Referee, scale: Scale) -> Finding {
   claim fails == has_found_breach()
 
-  _ = fill(edit referee, scale.block_size(referee.region_size()))
-  layout = referee.layout()
-  pairs = layout.size / 6
-  var grown = 0
-  if pairs > 0 {
-    size = merging_size(layout)
-    for pair in 0..pairs {
-      first = grows_into_neighbor(edit referee, layout, 6 * pair + 1, size)
-      second = grows_into_neighbor(edit referee, layout, 6 * pair + 4, size)
-      if first or second { grown += 1 }
+  layout = fill(edit referee, scale.block_size(referee.region_size()))
+  if layout.size < 6 { return conclude(:growing_in_place, edit referee, []) }
+
+  size = merging_size(layout)
+  var grown_by_pair = List<Int>()
+  for pair in 0..layout.size / 6 {
+    first = grows_into_neighbor(edit referee, layout, 6 * pair + 1, size)
+    second = grows_into_neighbor(edit referee, layout, 6 * pair + 4, size)
+    grown_by_pair.push(Int(first) + Int(second))
+  }
+
+  conclude(:growing_in_place, edit referee, grown_by_pair)
+}
+
+// Asks for blocks until one is refused, and returns them by address. They take the first slots.
+simd fn fill(edit referee: Referee, size: Size) -> List<Held> {
+  claim fails == has_found_breach()
+
+  var slot = 0
+  while referee.allocate(slot, Request { size, alignment: 8 }) is not none { slot += 1 }
+  referee.layout()
+}
+
+// Picks runs of neighbors, and leaves a block on both sides of each.
+fn plan_holes(layout: [Held], run_length: Size) -> List<Hole> {
+  var holes = List<Hole>()
+  for first in 1..layout.size - run_length by run_length + 1 {
+    holes.push(Hole { run: layout[first..first + run_length] })
+  }
+
+  holes
+}
+
+// Ends a probe, given the number of blocks that count for each hole.
+fn conclude(technique: Technique, edit referee: Referee, blocks_by_hole: [Int]) -> Finding {
+  claim fails == has_found_breach()
+
+  _ = referee.finish()
+  holes_used = blocks_by_hole.count(blocks => blocks >= technique.needed_blocks)
+  Finding { technique, holes: blocks_by_hole.size, holes_used }
+}
+
+// Each try_ function makes the holes, and returns the number of blocks that count for each.
+
+// One size isn't enough, since an allocator may want more room than it takes, or keep its small
+// blocks somewhere else.
+fn try_reuse(edit referee: Referee, layout: [Held], holes: [Hole], sizes: [Size]) -> List<Int> {
+  claim fails == has_found_breach()
+
+  free_holes(edit referee, holes, :upward)
+  count_by_hole(refill(edit referee, layout, sizes), holes)
+}
+
+fn try_merging(
+  edit referee: Referee,
+  layout: [Held],
+  holes: [Hole],
+  direction: Direction,
+) -> List<Int> {
+  claim fails == has_found_breach()
+
+  free_holes(edit referee, holes, direction)
+  served = refill(edit referee, layout, [merging_size(layout)])
+
+  // If few blocks fit in each extension of a heap, many have a free scrap beside them.
+  // Merging with that makes room too, but says nothing about the neighbor that's being probed.
+  count_by_hole(served.filter(block => not fits_one_place(block, layout)), holes)
+}
+
+// Here the count is for each block between two holes, and is 1 if that stayed.
+fn try_growing(edit referee: Referee, layout: [Held], holes: [Hole]) -> List<Int> {
+  claim fails == has_found_breach()
+
+  free_holes(edit referee, holes, :upward)
+  size = merging_size(layout)
+  var stayed = List<Int>()
+  for at in 1..holes.size {
+    stayed.push(Int(resize_in_place(edit referee, layout[2 * at], size) is not none))
+  }
+
+  stayed
+}
+
+// A block that moves leaves room too, so new blocks only count where the old one stayed.
+fn try_shrinking(edit referee: Referee, layout: [Held], holes: [Hole], size: Size) -> List<Int> {
+  claim fails == has_found_breach()
+
+  var stayed = List<Bool>()
+  for hole in holes {
+    stayed.push(resize_in_place(edit referee, hole.run[0], size / 4) is not none)
+  }
+
+  landed = count_by_hole(refill(edit referee, layout, [size / 2]), holes)
+  List.filled_by(holes.size, at => if stayed[at] { landed[at] } else { 0 })
+}
+
+simd fn free_holes(edit referee: Referee, holes: [Hole], direction: Direction) {
+  claim fails == has_found_breach()
+
+  for hole in holes {
+    match direction {
+      :upward => for held in hole.run { referee.free(held.slot) }
+      :downward => for held in reverse hole.run { referee.free(held.slot) }
+    }
+  }
+}
+
+// Asks for each size until it's refused, in the slots after the layout's, and returns the blocks.
+simd fn refill(edit referee: Referee, layout: [Held], sizes: [Size]) -> List<Block> {
+  claim fails == has_found_breach()
+
+  var served = List<Block>()
+  for size in sizes {
+    request = Request { size, alignment: 8 }
+    while referee.allocate(layout.size + served.size, request) is some(block) { served.push(block) }
+  }
+
+  served
+}
+
+// A block counts for the lowest hole that it overlaps, if there is one.
+fn count_by_hole(blocks: [Block], holes: [Hole]) -> List<Int> {
+  var counts = List.filled(holes.size, 0)
+  for block in blocks {
+    nearest = holes.partition_point(hole => hole.end() <= block.address)
+    if holes.get(nearest) is some(hole) and block.overlaps(hole.start(), hole.end()) {
+      counts[nearest] += 1
     }
   }
 
-  _ = referee.finish()
-  Finding { technique: :growing_in_place, holes: pairs, holes_used: grown }
+  counts
 }
 
 // Frees a block's two neighbors, and resizes it. Staying isn't enough here, since one block of
@@ -137,17 +227,16 @@ fn grows_into_neighbor(edit referee: Referee, layout: [Held], at: Int, size: Siz
   (lower, held, higher) = (layout[at - 1], layout[at], layout[at + 1])
   referee.free(lower.slot)
   referee.free(higher.slot)
-  referee.resize(held.slot, Request { size, alignment: 8 }) is some(block)
-    and block.overlaps(held.block.address, held.block.end())
+  resize_in_place(edit referee, held, size) is some(block)
     and (block.address < lower.block.end() or block.end() > higher.block.address)
 }
 
-// Resizes a block, and says whether that was served overlapping its old place.
-fn stays(edit referee: Referee, held: Held, size: Size) -> Bool {
+// Resizes a block, and returns it if it stayed, which is to be served overlapping its old place.
+fn resize_in_place(edit referee: Referee, held: Held, size: Size) -> Block? {
   claim fails == has_found_breach()
 
-  referee.resize(held.slot, Request { size, alignment: 8 }) is some(block)
-    and block.overlaps(held.block.address, held.block.end())
+  block = try referee.resize(held.slot, Request { size, alignment: 8 })
+  if block.overlaps(held.block.address, held.block.end()) { block } else { none }
 }
 
 // Whether a block needed no more than the place of one in the layout, with the gap on one side.
@@ -167,42 +256,6 @@ fn fits_one_place(block: Block, layout: [Held]) -> Bool {
 fn room_at(layout: [Held], at: Int) -> Size {
   place = layout[at].block.address
   max(place - layout[at - 1].block.address, layout[at + 1].block.address - place)
-}
-
-// Frees runs of neighbors, or shrinks them, and leaves a live block on both sides of each.
-simd fn make_holes(technique: Technique, edit referee: Referee, layout: [Held]) -> List<Hole> {
-  claim fails == has_found_breach()
-
-  var holes = List<Hole>(), first = 1
-  while first + technique.run_length < layout.size {
-    run = layout[first..first + technique.run_length]
-
-    var can_count = true
-    match technique {
-      :shrinking_in_place => can_count = stays(edit referee, run[0], run[0].block.size / 4)
-
-      // Going down, a block's free neighbor is always the higher one. Going up, it's the lower.
-      :merging_higher => for held in reverse run { referee.free(held.slot) }
-      else => for held in run { referee.free(held.slot) }
-    }
-
-    holes.push(Hole { start: run[0].block.address, end: run[run.size - 1].block.end(), can_count })
-    first += run.size + 1
-  }
-
-  holes
-}
-
-// Each of these is asked for until it's refused. One size isn't enough, since an allocator may want
-// more room than it takes, or keep its small blocks somewhere else.
-fn refill_sizes(technique: Technique, block_size: Size, layout: [Held]) -> List<Size> {
-  match technique {
-    :reuse => [block_size, block_size * 3 / 4, block_size / 2, block_size / 4]
-    :splitting => [block_size / 4, block_size * 2 / 5]
-    :merging_lower | :merging_higher => [merging_size(layout)]
-    :growing_in_place => []
-    :shrinking_in_place => [block_size / 2]
-  }
 }
 
 // However much the allocator pads its blocks, this doesn't fit in the usual place of just one.
