@@ -417,18 +417,30 @@ inline fn Referee.make_call(edit self, call: Call) -> Int? {
       and @names(breach.violation, misstep)
   }
 
+  @supervise(call, is_in_check: false, run: (submission, edit region) => {
+    dispatch(submission, edit region, call) catch _ { none }
+  })
+}
+
+// Runs a student's call or check, with a new allowance of accesses, and fails if it made a misstep.
+// `run` can drop a misstep's failure, since the region keeps it, even if the student caught it.
+inline fn Referee.supervise<Answer: Owned>(
+  edit self,
+  call: Call,
+  is_in_check: Bool,
+  run: fn(Submission, edit Region) -> Answer,
+) -> Answer {
   @region.allow_accesses(@max_accesses_per_call)
   is_traced = @call_number >= @first_traced_call
   if is_traced {
-    Trace.set_running(RunningCall { call_number: @call_number, call })
+    Trace.set_running(RunningCall { call_number: @call_number, call, is_in_check })
   }
 
-  // The region has the reason for a failure, and has it even if the student's code caught it.
-  address = dispatch(@submission, edit @region, call) catch _ { none }
+  answer = run(@submission, edit @region)
   if is_traced { Trace.set_running(none) }
 
-  if @region.misstep is some(misstep) { @reject_call(call, misstep) }
-  address
+  if @region.misstep is some(misstep) { @reject_call(call, misstep, is_in_check) }
+  answer
 }
 
 inline fn dispatch(submission: Submission, edit region: Region, call: Call) -> Int? {
@@ -484,18 +496,11 @@ fn Referee.run_check(edit self, call: Call) {
   accesses = @region.accesses
   bytes = @region.bytes_touched()
   loads = @region.loads()
-  @region.allow_accesses(@max_accesses_per_call)
   @region.begin_check()
-  is_traced = @call_number >= @first_traced_call
-  if is_traced {
-    Trace.set_running(RunningCall { call_number: @call_number, call, is_in_check: true })
-  }
+  is_sound = @supervise(call, is_in_check: true, run: (submission, edit region) => {
+    ask_check(submission, edit region) catch _ { false }
+  })
 
-  // As in a call, the region has the reason for a failure.
-  is_sound = ask_check(@submission, edit @region) catch _ { false }
-  if is_traced { Trace.set_running(none) }
-
-  if @region.misstep is some(misstep) { @reject_call(call, misstep, is_in_check: true) }
   if not is_sound {
     fail Breach { call_number: @call_number, call, violation: :unsound_heap, is_in_check: true }
   }
@@ -579,7 +584,7 @@ fn Referee.reject_block(self, flaw: Flaw, call: Call, request: Request, address:
   fail Breach { call_number: @call_number, call, violation }
 }
 
-fn Referee.reject_call(self, call: Call, misstep: Misstep, is_in_check: Bool = false) -> never
+fn Referee.reject_call(self, call: Call, misstep: Misstep, is_in_check: Bool) -> never
     fails Breach {
   violation: Violation = match misstep {
     :outside(access) => :access_outside(access)
