@@ -5,6 +5,7 @@ import ./breach { Breach, Violation }
 import ./region { Misstep, Region, RegionSize, Replay }
 import ./score { Counts }
 import ./submission { Call, Request, Submission }
+import ./totals { Totals, Usage }
 import ./tracing { RunningCall, Trace }
 
 // The caller keeps each live block in a numbered slot of its choice.
@@ -15,19 +16,11 @@ pub type Referee {
   first_traced_call: Int,
   heap_checks: Bool,
   call_number: Int = 0,
-  set_up_loads: Int = 0,
-  requests: Int = 0,
-  requested_bytes: Int = 0,
-  refusals: Int = 0,
-  refused_bytes: Int = 0,
-  live_bytes: Int = 0,
-  peak_live_bytes: Int = 0,
-  kept_bytes: Int = 0,
+  totals: Totals = Totals.new(),
 
-  // The heap checks' part of the region's counts.
-  check_accesses: Int = 0,
-  check_bytes: Int = 0,
-  check_loads: Int = 0,
+  // The region counts these with the rest, so they're kept to be taken out again.
+  set_up_loads: Int = 0,
+  check_usage: Usage = Usage {},
 }
 
 // Whether a referee has failed any call so far.
@@ -181,11 +174,8 @@ inline fn Referee.judge_allocate(edit self, slot: Size, request: Request) -> Blo
   }
 
   @call_number += 1
-  @requests += 1
-  @requested_bytes += request.size
   address = @make_call(:allocate(request)) else {
-    @refusals += 1
-    @refused_bytes += request.size
+    @totals.count_refused(request.size)
     return none
   }
 
@@ -193,9 +183,7 @@ inline fn Referee.judge_allocate(edit self, slot: Size, request: Request) -> Blo
   if not @is_empty(slot) { panic("a slot was filled during an allocator's call") }
   @check_place(:allocate(request), request, address)
   block = @accept(slot, request, address)
-
-  @live_bytes += request.size
-  @peak_live_bytes = max(@peak_live_bytes, @live_bytes)
+  @totals.count_served(request.size, old_size: 0)
   block
 }
 
@@ -242,7 +230,7 @@ inline fn Referee.judge_free(edit self, slot: Size) -> Block? {
 
   if @is_empty(slot) { return none }
   freed = @region.vacate(slot)
-  @live_bytes -= freed.size
+  @totals.count_freed(freed.size)
   @call_number += 1
   _ = @make_call(:free(freed))
   freed
@@ -310,8 +298,6 @@ simd fn Referee.judge_resize(edit self, slot: Size, request: Request) -> Block? 
   held = @region.live.slots[slot]
   block = @region.vacate(slot)
   @call_number += 1
-  @requests += 1
-  @requested_bytes += request.size
   @region.stamp(block, @call_number)
   call = Call.resize(block, request)
   answer = @make_call(call)
@@ -325,17 +311,14 @@ simd fn Referee.judge_resize(edit self, slot: Size, request: Request) -> Block? 
 
     @check_contents(call, answer, block.address, block.size)
     @region.occupy(slot, held)
-    @refusals += 1
-    @refused_bytes += request.size
+    @totals.count_refused(request.size)
     return none
   }
 
   @check_place(call, request, address)
   kept = min(block.size, request.size)
   @check_contents(call, answer, address, kept)
-  @kept_bytes += kept
-  @live_bytes += request.size - block.size
-  @peak_live_bytes = max(@peak_live_bytes, @live_bytes)
+  @totals.count_served(request.size, old_size: block.size)
   @accept(slot, request, address)
 }
 
@@ -385,24 +368,27 @@ pub simd fn Referee.finish(edit self) -> Counts {
     @free(slot)
   }
 
+  own = @own_usage()
   Counts {
-    requests: @requests,
-    requested_bytes: @requested_bytes,
-    served: @requests - @refusals,
-    served_bytes: @requested_bytes - @refused_bytes,
-    peak_live_bytes: @peak_live_bytes,
+    requests: @totals.requests,
+    requested_bytes: @totals.requested_bytes,
+    served: @totals.requests - @totals.refusals,
+    served_bytes: @totals.requested_bytes - @totals.refused_bytes,
+    peak_live_bytes: @totals.peak_live_bytes,
     footprint: @region.footprint(),
-    accesses: @own_accesses(),
-    bytes_touched: @own_bytes(),
-    request_loads: @own_loads() - @set_up_loads,
-    kept_bytes: @kept_bytes,
+    accesses: own.accesses,
+    bytes_touched: own.bytes,
+    request_loads: own.loads - @set_up_loads,
+    kept_bytes: @totals.kept_bytes,
   }
 }
 
+fn Referee.all_usage(self) -> Usage {
+  Usage { accesses: @region.accesses, bytes: @region.bytes_touched(), loads: @region.loads() }
+}
+
 // What the allocator itself has used, leaving out its checks.
-fn Referee.own_accesses(self) -> Int { @region.accesses - @check_accesses }
-fn Referee.own_bytes(self) -> Int { @region.bytes_touched() - @check_bytes }
-fn Referee.own_loads(self) -> Int { @region.loads() - @check_loads }
+fn Referee.own_usage(self) -> Usage { @all_usage().minus(@check_usage) }
 
 // Runs the student's code, and returns the address if it gave one.
 inline fn Referee.make_call(edit self, call: Call) -> Int? {
@@ -487,15 +473,9 @@ fn Referee.run_check(edit self, call: Call) {
   }
 
   // Whatever it does, it adds nothing to the accesses, bytes and loads that are graded.
-  claim if succeeds {
-    @own_accesses() == (old self).own_accesses()
-      and @own_bytes() == (old self).own_bytes()
-      and @own_loads() == (old self).own_loads()
-  }
+  claim if succeeds { @own_usage() == (old self).own_usage() }
 
-  accesses = @region.accesses
-  bytes = @region.bytes_touched()
-  loads = @region.loads()
+  own = @own_usage()
   @region.begin_check()
   is_sound = @supervise(call, is_in_check: true, run: (submission, edit region) => {
     ask_check(submission, edit region) catch _ { false }
@@ -506,9 +486,7 @@ fn Referee.run_check(edit self, call: Call) {
   }
 
   @region.end_check()
-  @check_accesses += @region.accesses - accesses
-  @check_bytes += @region.bytes_touched() - bytes
-  @check_loads += @region.loads() - loads
+  @check_usage = @all_usage().minus(own)
 }
 
 // Claims can name this call, as they can't a stored function's.

@@ -330,7 +330,7 @@ fn loads_once(edit region: Region) -> Bool {
   true
 }
 
-// Its check_accesses is the number of checks that have been run.
+// Each of its checks makes one access, so check_usage counts them.
 fn counting_checks(allocator: Submission) -> Referee {
   Referee.start(
     Submission { ..allocator, check_heap: loads_once },
@@ -343,13 +343,13 @@ fn counting_checks(allocator: Submission) -> Referee {
 test "a workload has one check for each call, whether that's served or refused" {
   var referee = counting_checks(each(samples.bump(), samples.in_place()))
   _ = workloads.run(each(Workload.all), edit referee, seed: 0, requests: 600)
-  expect referee.check_accesses == referee.call_number + 1
+  expect referee.check_usage.accesses == referee.call_number + 1
 }
 
 test "so does a probe" {
   var referee = counting_checks(each(samples.bump(), samples.in_place()))
   _ = probes.probe(each(Technique.all), edit referee, each(Scale.all))
-  expect referee.check_accesses == referee.call_number + 1
+  expect referee.check_usage.accesses == referee.call_number + 1
 }
 
 fn sees_pattern(edit region: Region, filled: Slot) -> Bool {
