@@ -6,7 +6,7 @@ import ./breach { Breach, Violation }
 import ./grades { Failure, Run, Trial, Ungraded }
 import ./options { Options }
 import ./probes { Finding }
-import ./referee { Referee, has_found_breach }
+import ./referee { Conditions, Referee, has_found_breach }
 import ./region { MisstepKind, Replay }
 import ./submission { Submission }
 import ./tracing { Recorder, RunningCall, Trace }
@@ -161,11 +161,14 @@ fn run_trial(trial: Trial, submission: Submission, options: Options, attempt: At
     }
   }
 
-  max_accesses = options.accesses_per_call()
-  var referee = Referee.start(
-    submission, options.region_size, max_accesses, attempt.replay, attempt.first_traced_call,
-    options.heap_checks,
-  )
+  var referee = Referee.start(submission, Conditions {
+    region_size: options.region_size,
+    max_accesses_per_call: options.accesses_per_call(),
+    heap_checks: options.heap_checks,
+    replay: attempt.replay,
+    first_traced_call: attempt.first_traced_call,
+  })
+
   match trial {
     :workload(workload) => {
       counts = workloads.run(workload, edit referee, options.seed, options.requests_per_workload())

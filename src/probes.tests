@@ -1,8 +1,11 @@
 import ./blocks { Block }
 import ./breach { Breach }
+import ./referee { Conditions }
 import ./region { Region }
 import ./samples { Habits, Outgrowing, Resizing, Skills }
 import ./submission { Submission }
+
+const lenient = Conditions { region_size: 1 << 16, max_accesses_per_call: 1 << 20 }
 
 fn findings(
   submission: Submission,
@@ -10,7 +13,7 @@ fn findings(
   scale: Scale = :usual,
 ) -> List<Finding> {
   Technique.all.filter(technique => not technique.resizes()).map(technique => {
-    var referee = Referee.start(submission, region_size, 1 << 20)
+    var referee = Referee.start(submission, Conditions { ..lenient, region_size })
     probe(technique, edit referee, scale)
   })
 }
@@ -179,8 +182,8 @@ fn strays_at_first_cell(edit region: Region, address: Int) {
 }
 
 test "a probe ends by freeing every block, and checks those calls too" {
-  var referee =
-    Referee.start(Submission { ..tight_cells(), free: strays_at_first_cell }, 1 << 16, 100)
+  submission = Submission { ..tight_cells(), free: strays_at_first_cell }
+  var referee = Referee.start(submission, Conditions { ..lenient, max_accesses_per_call: 100 })
   expect probe(each(Technique.all), edit referee) fails Breach { violation: :access_outside(_), .. }
 }
 
@@ -223,7 +226,7 @@ test "half of the holes is enough" {
 // The blocks that counted and those that could have, for growing and then for shrinking.
 fn resizing_tallies(submission: Submission) -> List<(Int, Int)> {
   [Technique.growing_in_place, :shrinking_in_place].map(technique => {
-    var referee = Referee.start(submission, 1 << 16, 1 << 20)
+    var referee = Referee.start(submission, lenient)
     finding = probe(technique, edit referee)
     expect referee.layout().is_empty()
     (Int(finding.holes_used), Int(finding.holes))
@@ -271,7 +274,7 @@ test "growing is only tested with a block between two holes" {
 
 // The pairs in which a block grew into a neighbor, and those that were asked.
 fn buddy_tally(submission: Submission) -> (Int, Int) {
-  var referee = Referee.start(submission, 1 << 16, 1 << 20)
+  var referee = Referee.start(submission, lenient)
   finding = probe_buddies(edit referee, :usual)
   expect referee.layout().is_empty()
   (Int(finding.holes_used), Int(finding.holes))

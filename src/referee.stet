@@ -8,6 +8,17 @@ import ./submission { Call, Request, Submission }
 import ./totals { Totals, Usage }
 import ./tracing { RunningCall, Trace }
 
+// What a referee holds an allocator to, and how it watches for a call that never returns.
+pub data Conditions {
+  region_size: RegionSize,
+  max_accesses_per_call: Size,
+  heap_checks: Bool = false,
+  replay: Replay? = none,
+
+  // From this call on, Trace is told which is running.
+  first_traced_call: Int? = none,
+}
+
 // The caller keeps each live block in a numbered slot of its choice.
 pub type Referee {
   submission: Submission,
@@ -32,33 +43,26 @@ pub spec fn has_found_breach() -> Bool {
 }
 
 // Makes a new region, and has the allocator set it up.
-pub fn Referee.start(
-  submission: Submission,
-  size: RegionSize,
-  max_accesses_per_call: Size,
-  replay: Replay? = none,
-  first_traced_call: Int? = none,
-  heap_checks: Bool = false,
-) -> Referee {
+pub fn Referee.start(submission: Submission, conditions: Conditions) -> Referee {
   // set_up is called once, and judged like any other call.
   claim dispatch.calls.size == 1
   claim before dispatch(_, _, call) { call == :set_up }
   claim fails == (Referee.make_call failed _ or Referee.run_check failed _)
   claim if succeeds { result.region.misstep is none }
   claim if fails breach { breach.call == :set_up and breach.call_number == 0 }
-  claim Referee.run_check.calls.size == Int(heap_checks and Referee.make_call returned _)
+  claim Referee.run_check.calls.size == Int(conditions.heap_checks and Referee.make_call returned _)
 
   var referee = Referee {
     submission,
-    region: Region.new(size, replay),
-    max_accesses_per_call,
-    first_traced_call: first_traced_call else Int.max_value(),
-    heap_checks,
+    region: Region.new(conditions.region_size, conditions.replay),
+    max_accesses_per_call: conditions.max_accesses_per_call,
+    first_traced_call: conditions.first_traced_call else Int.max_value(),
+    heap_checks: conditions.heap_checks,
   }
 
   _ = referee.make_call(:set_up)
   referee.set_up_loads = referee.region.loads()
-  if heap_checks { referee.run_check(:set_up) }
+  if conditions.heap_checks { referee.run_check(:set_up) }
   referee
 }
 

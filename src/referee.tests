@@ -4,6 +4,7 @@ import ./samples
 import ./workloads { Workload }
 
 const region_size = 1 << 16
+const strict = Conditions { region_size, max_accesses_per_call: 100 }
 
 // What a scripted allocator does in one call: an optional access, and then its answer.
 data Move { access: Access? = none, hides_failure: Bool = false, answer: Int? = none }
@@ -43,7 +44,7 @@ fn scripted(move: Move) -> Submission {
   }
 }
 
-fn new_referee() -> Referee { Referee.start(scripted(Move {}), region_size, 100) }
+fn new_referee() -> Referee { Referee.start(scripted(Move {}), strict) }
 
 fn Referee.place(edit self, slot: Size, address: Int, size: Size, alignment: Size = 1) -> Block? {
   @submission = scripted(Move { answer: address })
@@ -99,7 +100,7 @@ test "damage is a breach even if the allocator catches the failure" {
 }
 
 test "set_up is checked too" {
-  expect Referee.start(scripted(Move { access: write_at(-8) }), region_size, 100) fails Breach {
+  expect Referee.start(scripted(Move { access: write_at(-8) }), strict) fails Breach {
     call_number: 0,
     call: :set_up,
     violation: :access_outside(_),
@@ -334,9 +335,7 @@ fn loads_once(edit region: Region) -> Bool {
 fn counting_checks(allocator: Submission) -> Referee {
   Referee.start(
     Submission { ..allocator, check_heap: loads_once },
-    region_size,
-    1 << 20,
-    heap_checks: true,
+    Conditions { region_size, max_accesses_per_call: 1 << 20, heap_checks: true },
   )
 }
 

@@ -1,11 +1,13 @@
 import ./plain_workloads
+import ./referee { Conditions }
 import ./samples
 import ./submission { Submission }
 
 const region_size = 1 << 16
+const lenient = Conditions { region_size, max_accesses_per_call: 1 << 20 }
 
 fn counts_for(submission: Submission, workload: Workload, seed: Int, requests: Size) -> Counts {
-  var referee = Referee.start(submission, region_size, 1 << 20)
+  var referee = Referee.start(submission, lenient)
   counts = run(workload, edit referee, seed, requests)
   expect referee.layout().is_empty()
   counts
@@ -35,8 +37,8 @@ fn agrees_with_plain(
   size: Int,
   requests: Size,
 ) -> Bool {
-  var fast = Referee.start(submission, size, 1 << 20)
-  var plain = Referee.start(submission, size, 1 << 20)
+  var fast = Referee.start(submission, Conditions { ..lenient, region_size: size })
+  var plain = Referee.start(submission, Conditions { ..lenient, region_size: size })
   run(workload, edit fast, seed, requests)
     == plain_workloads.run(workload, edit plain, seed, requests)
 }
@@ -74,7 +76,7 @@ test "the seed picks the requests" {
 }
 
 test "blocks are freed by where they are, and not by when they were made" {
-  var referee = Referee.start(samples.scattered(7), region_size, 1 << 20)
+  var referee = Referee.start(samples.scattered(7), lenient)
   for slot in 0..8 {
     _ = referee.allocate(slot, Request { size: 16, alignment: 8 })
   }
