@@ -1,5 +1,5 @@
 #!/bin/sh
 # A .stet script would get a development build, which has no vector instructions to check.
 set -e
-stet build bench/long_run.stet -o tmp/long_run
-tmp/long_run
+stet build tests/optimized/main.stet -o tmp/optimized
+tmp/optimized

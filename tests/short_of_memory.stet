@@ -2,8 +2,8 @@
 // for `process`, test/short_of_memory.sh limits the process to 1 GiB.
 
 import allocgrade { Options, Region, Submission }
-import ../demo/bump
-import ../demo/free_lists
+import /demo/bump
+import /demo/free_lists
 
 fn hoards(edit region: Region, address: Int) {
   var hoard = List<Int>()
