@@ -163,11 +163,11 @@ inline fn is_nonzero(row: Row) -> Bool {
 }
 
 // The position of a bit, counted from the start of a word. It may be outside that word.
-type Place = Int where -(1 << 32) <= it <= 1 << 32
+type BitPosition = Int where -(1 << 32) <= it <= 1 << 32
 
-inline fn assigned(word: u64, low: Place, high: Place, is_member: Bool) -> u64 {
-  claim every place in 0..64 {
-    has_bit(result, place) == if low <= place < high { is_member } else { has_bit(word, place) }
+inline fn assigned(word: u64, low: BitPosition, high: BitPosition, is_member: Bool) -> u64 {
+  claim every bit in 0..64 {
+    has_bit(result, bit) == if low <= bit < high { is_member } else { has_bit(word, bit) }
   }
 
   mask = mask_for(low, high)
@@ -175,14 +175,14 @@ inline fn assigned(word: u64, low: Place, high: Place, is_member: Bool) -> u64 {
 }
 
 // A word with the bits from low up to high set.
-inline fn mask_for(low: Place, high: Place) -> u64 {
-  claim every place in 0..64 { has_bit(result, place) == (low <= place < high) }
+inline fn mask_for(low: BitPosition, high: BitPosition) -> u64 {
+  claim every bit in 0..64 { has_bit(result, bit) == (low <= bit < high) }
 
   bits_from(low) & ~bits_from(high)
 }
 
-inline fn bits_from(low: Place) -> u64 {
-  claim every place in 0..64 { has_bit(result, place) == (low <= place) }
+inline fn bits_from(low: BitPosition) -> u64 {
+  claim every bit in 0..64 { has_bit(result, bit) == (low <= bit) }
 
   shift = u64(max(low, 0))
   if shift < 64 { u64.max_value() <<% shift } else { 0 }
@@ -206,9 +206,9 @@ spec fn has_bits(row: Row) -> Bool {
   any lane in 0..lanes { row[lane] != 0 }
 }
 
-proof fn byte_has_bit(word: u64, place: Int) {
-  require 0 <= place < 64
-  claim has_bit(word, place) == (((byte_of(word, place / 8) >> (place % 8)) & 1) == 1) by bits
+proof fn byte_has_bit(word: u64, bit: Int) {
+  require 0 <= bit < 64
+  claim has_bit(word, bit) == (((byte_of(word, bit / 8) >> (bit % 8)) & 1) == 1) by bits
 }
 
 proof fn word_has_bits(bits: [u8], at: Size) {

@@ -157,9 +157,9 @@ inline fn with_changes(changes: Row, bytes: [u8], start: Size, offset: Size, pat
 inline fn pattern_at(offset: Size, pattern: u64) -> u64 { pattern.rotate_right(offset % 8 * 8) }
 
 // The position of a byte, counted from the start of a word. It may be outside that word.
-type Place = Int where -row_size <= it <= row_size
+type BytePosition = Int where -row_size <= it <= row_size
 
-inline fn spliced(low: u64, high: u64, cut: Place) -> u64 {
+inline fn spliced(low: u64, high: u64, cut: BytePosition) -> u64 {
   claim every k in 0..8 {
     byte_of(result, k) == byte_of(if k < cut { low } else { high }, k)
   }
@@ -167,7 +167,7 @@ inline fn spliced(low: u64, high: u64, cut: Place) -> u64 {
   (low & ~bytes_from(cut)) | (high & bytes_from(cut))
 }
 
-inline fn bytes_from(first: Place) -> u64 {
+inline fn bytes_from(first: BytePosition) -> u64 {
   shift = u64(max(8 * first, 0))
   if shift < 64 { u64.max_value() <<% shift } else { 0 }
 }
@@ -221,7 +221,7 @@ proof fn rotation_moves_bytes(word: u64, turn: Int, k: Int) {
   claim byte_of(word.rotate_right(turn * 8), k) == byte_of(word, (turn + k) % 8) by bits
 }
 
-proof fn word_agrees(bytes: [u8], start: Size, pattern: u64, offset: Size, count: Place) {
+proof fn word_agrees(bytes: [u8], start: Size, pattern: u64, offset: Size, count: BytePosition) {
   require start + offset + 8 <= bytes.size
 
   spec at = start + offset
@@ -233,7 +233,7 @@ proof fn word_agrees(bytes: [u8], start: Size, pattern: u64, offset: Size, count
   low_bytes_agree(bytes.load_le64(at), pattern_at(offset, pattern), count)
 }
 
-proof fn low_bytes_agree(a: u64, b: u64, count: Place) {
+proof fn low_bytes_agree(a: u64, b: u64, count: BytePosition) {
   claim (((a ^ b) & ~bytes_from(count)) == 0)
     == every k in 0..8 { k >= count or byte_of(a, k) == byte_of(b, k) } by bits
 }

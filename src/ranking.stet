@@ -131,10 +131,10 @@ proof fn spaced_starts_have_own_cells(starts: [Start], limit: u32, spacing: u32,
   pigeonhole_in_range(starts, start => start.address, 0, limit)
 }
 
-proof fn one_more_bit(word: u64, place: Int) {
-  require 0 <= place < 64
-  claim low_bits(word, place + 1).count_ones()
-    == low_bits(word, place).count_ones() + Int(has_bit(word, place))
+proof fn one_more_bit(word: u64, bit: Int) {
+  require 0 <= bit < 64
+  claim low_bits(word, bit + 1).count_ones()
+    == low_bits(word, bit).count_ones() + Int(has_bit(word, bit))
 }
 
 proof fn word_counts_cells(cells: [u64], starts: [Start], shift: Int, at: Int, count: Int) {
