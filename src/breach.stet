@@ -14,7 +14,7 @@ pub type Violation =
   | too_many_accesses(Size)
   | panicked
 
-  // The call caught a refusal and then never returned, so the access's details were lost.
+  // The call caught a misstep's failure and then never returned, so the details were lost.
   | hidden(MisstepKind)
 
   // A resize's answer, and the offset of the lowest byte that it should have kept and didn't.

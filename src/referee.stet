@@ -166,7 +166,7 @@ inline fn Referee.judge_allocate(edit self, slot: Size, request: Request) -> Blo
     not last dispatch returned _ or last dispatch returned answer and answer == result?.address
   }
 
-  // It's failed only for a promise that it broke, and a refused access comes first.
+  // It's failed only for a promise that it broke, and a misstep comes first.
   claim if fails breach {
     @is_current(breach, :allocate(request))
       and if @region.misstep is some(misstep) {
@@ -218,7 +218,7 @@ inline fn Referee.accept(edit self, slot: Size, request: Request, address: Int) 
 inline fn Referee.judge_free(edit self, slot: Size) -> Block? {
   claim if succeeds and not (old self).is_empty(slot) { @region.misstep is none }
 
-  // The allocator is given just that block back, and is failed only for a refused access.
+  // The allocator is given just that block back, and is failed only for a misstep.
   claim before dispatch(_, region, call) {
     call == :free((old @region).live.at(slot).block())
       and region.live.is_empty(slot)
@@ -463,7 +463,7 @@ fn Referee.run_check(edit self, call: Call) {
 
   claim if succeeds { not @region.is_checking }
 
-  // It passes just when it answers yes with no access refused, and a refused access comes first.
+  // It passes just when it answers yes with no misstep, and a misstep comes first.
   claim succeeds == (@region.misstep is none and ask_check returned true)
   claim if fails breach {
     breach.is_in_check

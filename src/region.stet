@@ -35,7 +35,9 @@ pub type Width = Int where 1 <= it <= 8
 
 pub data Access { is_write: Bool, address: Int, width: Width }
 
-// Why the region refused an access. The Block is the lowest one that it would have damaged.
+// An access that breaks a promise, and so fails. The Block is the lowest that it would have
+// damaged. Messages call it a refusal, but names and comments keep that word for an allocator's
+// answer.
 pub type Misstep = outside(Access) | on_live_block(Access, Block) | too_many_accesses
 
 pub type MisstepKind = outside | on_live_block | too_many_accesses
@@ -60,9 +62,10 @@ fn Replay.stop_at(self, misstep: Misstep) -> never {
   out_of_memory()
 }
 
-// The failure of a refused access. An allocator should just pass it on. The region keeps the
-// reason, so catching this hides nothing, and its private field keeps anyone else from making one.
-pub type Stopped { is_refused: Bool = true }
+// What a misstep, and any later access, fails with. An allocator should just pass it on. The region
+// keeps the misstep, so catching this hides nothing. The private field keeps anyone else from
+// making one.
+pub type Stopped { is_from_region: Bool = true }
 
 Stopped is Shown {
   fn text(self) -> LogLine { "the grader refused an access to the region" }
@@ -212,29 +215,29 @@ pub fn Region.store64(edit self, address: Int, value: u64) fails Stopped uses no
 }
 
 // What a load or a store does to the region that it found. It's counted if it keeps every promise,
-// and is otherwise refused, for the first promise that it breaks.
+// and otherwise fails, for the first promise that it breaks.
 spec fn Region.follows_access(
   self,
   before: Region,
-  is_refused: Bool,
+  has_failed: Bool,
   is_write: Bool,
   address: Int,
   width: Width,
 ) -> Bool {
   access = Access { is_write, address, width }
   if before.misstep is not none {
-    is_refused and @misstep == before.misstep
+    has_failed and @misstep == before.misstep
   } else if address < 0 or address + width > before.size {
-    is_refused and @misstep == :outside(access)
+    has_failed and @misstep == :outside(access)
   } else if is_write and before.live.is_hit(address, address + width) {
-    is_refused
+    has_failed
       and @misstep is some(:on_live_block(made, block))
       and made == access
       and before.live.is_lowest_in(block, address, address + width)
   } else if before.accesses_left() <= 0 {
-    is_refused and @misstep == :too_many_accesses
+    has_failed and @misstep == :too_many_accesses
   } else {
-    not is_refused
+    not has_failed
       and @misstep is none
       and @accesses == before.accesses + 1
       and @loads() == before.loads() + Int(not is_write)
@@ -243,7 +246,7 @@ spec fn Region.follows_access(
   }
 }
 
-// Counts an access and returns its address, or refuses it.
+// Counts an access and returns its address, or fails if it's a misstep.
 inline fn Region.admit(edit self, is_write: Bool, address: Int, width: Width) -> Size
     fails Stopped {
   proved require width is 1 | 2 | 4 | 8
@@ -256,10 +259,10 @@ inline fn Region.admit(edit self, is_write: Bool, address: Int, width: Width) ->
   claim never panics except [Replay.stop_at]
 
   // Without its sign, a negative address is a huge one, so one test covers both ends.
-  if u64.wrap(address) > u64(@size - width) { @refuse(is_write, address, width) }
+  if u64.wrap(address) > u64(@size - width) { @fail_access(is_write, address, width) }
   at = Int(u64.wrap(address))
   if @accesses >= @access_limit or (is_write and @live.has_any_short(at, width)) {
-    @refuse(is_write, address, width)
+    @fail_access(is_write, address, width)
   }
 
   @accesses += 1
@@ -298,8 +301,9 @@ fn Region.save_row(edit self, row: Size) {
   @saved_rows[row] = saved
 }
 
-// Works out why an access was refused. It leaves no accesses, so every later one comes here too.
-fn Region.refuse(edit self, is_write: Bool, address: Int, width: Width) -> never fails Stopped {
+// Records the misstep, if it's the first. It leaves no accesses, so every later one comes here too.
+fn Region.fail_access(edit self, is_write: Bool, address: Int, width: Width) -> never
+    fails Stopped {
   if @misstep is none {
     access = Access { is_write, address, width }
     misstep: Misstep = if not @holds(address, width) {

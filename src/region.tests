@@ -61,7 +61,7 @@ test "each access is counted, with its bytes" {
   expect region.accesses == 2 and region.bytes_touched() == 2 * width
 }
 
-test "an access outside the region is refused" {
+test "an access outside the region is a misstep" {
   width = each(1, 2, 4, 8)
   address = each(Int.min_value(), -1, size - width + 1, Int.max_value())
   var reader = open_region(), writer = open_region()
@@ -71,7 +71,7 @@ test "an access outside the region is refused" {
   expect writer.misstep == :outside(Access { is_write: true, address, width })
 }
 
-test "a write is refused just when it reaches a live byte, and a read never is" {
+test "a write is a misstep just when it reaches a live byte, and a read never is" {
   width = each(1, 2, 4, 8)
   address = each(50..72)
   var region = open_region()
@@ -182,7 +182,7 @@ fn Model.first_owner(self, start: Int, end: Int) -> Block? {
   none
 }
 
-// Writes a word's low bytes or reads, and returns none if that's refused.
+// Writes a word's low bytes or reads, and returns none if that fails.
 fn Model.touch(edit self, access: Access, word: u64) -> u64? {
   end = access.address + access.width
   if @misstep is none {

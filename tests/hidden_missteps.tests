@@ -65,7 +65,7 @@ fn strays_and_panics(edit memory: Region, address: Int) {
   store_or_panic(edit memory, address - 100)
 }
 
-test "a panic that hid a refusal has no place, since that isn't what's reported" {
+test "a panic that hid a misstep has no place, since that isn't what's reported" {
   sim.allow_panics(8)
   allocator = Submission { ..samples.bump(), free: strays_and_panics }
   expect feedback_with_place(allocator, Options { requests: 1 }) == """

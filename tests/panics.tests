@@ -32,10 +32,10 @@ test "a panic fails the submission" {
 test "a panic names the same call as any other breach there would" {
   sim.allow_panics(2)
   :failed(panicked) = grade(first_fit_with_free(overflows_later), quick) else panic("it overflows")
-  :failed(refused) = grade(first_fit_with_free(fails_later), quick) else panic("it reads at -1")
+  :failed(strayed) = grade(first_fit_with_free(fails_later), quick) else panic("it reads at -1")
   expect panicked.breach.violation is :panicked
-  expect panicked.breach.call is :free(_) and panicked.breach.call == refused.breach.call
-  expect panicked.breach.call_number == refused.breach.call_number
+  expect panicked.breach.call is :free(_) and panicked.breach.call == strayed.breach.call
+  expect panicked.breach.call_number == strayed.breach.call_number
 }
 
 test "submissions that are graded at the same time don't affect each other" {
