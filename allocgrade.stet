@@ -17,14 +17,6 @@ import ./src/submission
 import ./src/trials
 import ./src/workloads
 
-pub type Width = region.Width
-
-pub type Percent = score.Percent
-
-pub type RequestCount = options.RequestCount
-
-pub type RegionSize = region.RegionSize
-
 // What a student needs.
 pub type Submission = submission.Submission
 pub type Region = region.Region
@@ -32,6 +24,8 @@ pub type Stopped = region.Stopped
 
 // What a course needs.
 pub type Options = options.Options
+pub type RegionSize = region.RegionSize
+pub type RequestCount = options.RequestCount
 pub type Grade = passed(Results) | failed(Failure)
 pub type Ungraded = grades.Ungraded
 
@@ -41,6 +35,7 @@ pub type Run = grades.Run
 pub type Workload = workloads.Workload
 pub type Counts = score.Counts
 pub type Marks = score.Marks
+pub type Percent = score.Percent
 pub type Finding = probes.Finding
 pub type Technique = probes.Technique
 pub type Evidence = probes.Evidence
@@ -56,6 +51,7 @@ pub type Call = submission.Call
 pub type Request = submission.Request
 pub type Block = blocks.Block
 pub type Access = region.Access
+pub type Width = region.Width
 pub type MisstepKind = region.MisstepKind
 
 // Stops at the first broken promise. It fails only if a trial is cut off, and gives no grade then.
@@ -83,6 +79,8 @@ pub fn grade(
   :passed(results)
 }
 
+// The default for last_stop. It's only public because a course that leaves that out passes this, so
+// it has to be able to name it.
 pub fn no_stop_details() -> StopDetails? uses nothing { none }
 
 // From 0 to 100. A failed submission gets 0.
