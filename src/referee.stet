@@ -479,6 +479,15 @@ fn Referee.run_check(edit self, call: Call) {
   // Whatever it does, it adds nothing to the accesses, bytes and loads that are graded.
   claim if succeeds { @own_usage() == (old self).own_usage() }
 
+  // The same, from the region's own counts, so that it doesn't rest on the code's helpers.
+  claim if succeeds {
+    spec (was, now) = (old @check_usage, @check_usage)
+
+    now.accesses - was.accesses == @region.accesses - old @region.accesses
+      and now.bytes - was.bytes == @region.bytes_touched() - (old @region).bytes_touched()
+      and now.loads - was.loads == @region.loads() - (old @region).loads()
+  }
+
   own = @own_usage()
   @region.begin_check()
   is_sound = @supervise(call, is_in_check: true, run: (submission, edit region) => {
