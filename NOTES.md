@@ -24,7 +24,7 @@
 - "growing blocks" has a slot for each whole 2,048 bytes of region. Each request picks a random slot, and first frees its block if that's over 2,048 bytes. An empty slot asks for 16 to 128 bytes, aligned to 8, 16, 32 or 64. Otherwise its block is resized: three times in four it grows by 1 to 192 bytes, and else it's halved, rounding down, to at least 16. So a resize may ask for the size that the block has.
 
 ### Heap checks
-- A heap check may write wherever a call may, and reads back what it wrote. Its stores count toward its own limit on accesses.
+- A heap check may write wherever a call may, and reads back what it wrote. Its stores count toward its own limit on accesses, and what's saved to undo them counts toward `memory_limit`.
 
 ### Calls and checks that never return
 - If one catches a misstep's failure and then panics, hangs or runs out of memory, it fails for that misstep, as `:hidden(kind)`.
